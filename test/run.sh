@@ -1,0 +1,38 @@
+#!/bin/sh
+# Runs the built program, $PROGRAM, on real files, in an empty folder.
+set -eu
+
+# Expects the exit code 2, no report, and an error that has this text.
+expect_refusal() {
+  text=$1
+  shift
+  code=0
+  "$PROGRAM" "$@" > out 2> err || code=$?
+  if [ "$code" != 2 ] || [ -s out ] || ! grep -qF -- "$text" err; then
+    echo "$*: expected '$text', but got exit code $code: $(cat err)"
+    exit 1
+  fi
+}
+
+expect_line() {
+  grep -qxF -- "$1" out || { echo "expected '$1' in: $(cat out)"; exit 1; }
+}
+
+printf 'From x Thu Jan  7 09:30:00 2027\nFrom: ann@example.org\n\nPlease help.\n' > inbox
+cp inbox original
+"$PROGRAM" inbox > out
+expect_line '1 message'
+cmp inbox original
+
+mkdir -p maildir/cur maildir/new
+tail -n +2 inbox > maildir/new/1
+"$PROGRAM" maildir | cmp - out
+test -f maildir/new/1
+
+: > empty
+"$PROGRAM" empty > out
+expect_line '0 messages'
+
+expect_refusal 'no such file' missing
+expect_refusal "isn't an mbox file" maildir/new/1
+expect_refusal 'not a Maildir' maildir/new

@@ -1,0 +1,3 @@
+From: bob@example.org
+
+Second.

@@ -1,0 +1,3 @@
+From: ann@example.org
+
+First.
