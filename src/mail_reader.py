@@ -7,6 +7,7 @@ import os
 import re
 from contextlib import closing
 
+from html_text import html_to_text
 from stet import Mail, Unread, Unreadable
 
 # The line that begins a message in an mbox, such as "From ann@example.org Thu Jan  7 09:30:00 2027".
@@ -60,11 +61,16 @@ def mbox_sources(path):
 
 
 def decode_mail(source):
-    message = email.message_from_bytes(source)
-    name, address = sender_of(message)
-    unread = []
-    texts = texts_of(message, unread)
-    date, subject = (decode_header(raw_header(message, key)) for key in ("date", "subject"))
+    address = name = date = subject = ""
+    texts, unread = [], []
+    # Anyone can send mail, so a message that breaks a parser mustn't stop the rest from being read.
+    try:
+        message = email.message_from_bytes(source)
+        date, subject = (decode_header(raw_header(message, key)) for key in ("date", "subject"))
+        name, address = sender_of(message)
+        texts = texts_of(message, unread)
+    except Exception as error:
+        unread.append(Unread.damage(f"it couldn't be decoded ({type(error).__name__})"))
     return Mail(address, name, date, subject, texts, unread)
 
 
@@ -74,7 +80,7 @@ def raw_header(message, wanted):
 
 
 def decode_header(value):
-    return str(as_free_text("subject", value)) if "=?" in value else value
+    return without_surrogates(str(as_free_text("subject", value)) if "=?" in value else value)
 
 
 def sender_of(message):
@@ -89,12 +95,46 @@ def sender_of(message):
 
 def texts_of(part, unread):
     """Returns the texts in a part, and adds to `unread` whatever else it holds."""
+    kind = part.get_content_type()
     if part.is_multipart():
-        return [text for child in part.get_payload() for text in texts_of(child, unread)]
-    if part.get_content_type() != "text/plain":
-        unread.append(Unread.attachment(decode_header(part.get_filename() or part.get_content_type())))
+        children = [texts_of(child, unread) for child in part.get_payload()]
+        if kind == "multipart/alternative":
+            children = distinct_versions(children)
+        return [text for texts in children for text in texts]
+
+    # A multipart only gets here if its boundary is missing, and then it's read as it stands.
+    if kind not in ("text/plain", "text/html") and not kind.startswith("multipart/"):
+        unread.append(Unread.attachment(decode_header(part.get_filename() or kind)))
         return []
-    return [decode_body(part, unread)]
+
+    text = without_surrogates(decode_body(part, unread))
+    if part.defects:
+        unread.append(Unread.damage("a part of it is malformed"))
+    if kind == "text/html":
+        return [html_to_text(text)]
+    if str(part.get_param("delsp")).lower() == "yes":
+        return [re.sub(r" \r?\n", "", text)]  # RFC 3676 lets such a break fall inside a word.
+    return [text]
+
+
+def distinct_versions(versions):
+    """Drops each alternative whose words all appear, in order, in one that's kept.
+
+    Alternatives should say the same, but a plain one may be a stub that lacks the writer's note.
+    """
+    def covers(whole, part):
+        words = iter(words_of(whole))
+        return all(word in words for word in words_of(part))
+
+    kept = []
+    for version in versions:
+        if not any(covers(other, version) for other in kept):
+            kept = [other for other in kept if not covers(version, other)] + [version]
+    return kept
+
+
+def words_of(texts):
+    return re.findall(r"\w+", " ".join(texts))
 
 
 def decode_body(part, unread):
@@ -115,3 +155,8 @@ def guess_text(data):
         return data.decode("utf-8")
     except UnicodeError:
         return data.decode("windows-1252", "replace")
+
+
+def without_surrogates(text):
+    """Some codecs, such as UTF-7, can give half of a surrogate pair, which Stet's Text refuses."""
+    return text.encode("utf-8", "replace").decode("utf-8")

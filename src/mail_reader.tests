@@ -26,3 +26,39 @@ test "a Maildir's new and seen messages are read in the order of their names" {
   :ok(mail) = MailReader.read(grants.readable("testdata/maildir")) else panic("no mail")
   expect mail.flat_map(each => each.texts) == ["First.\n", "Second.\n"]
 }
+
+fn mime_samples() -> List<Mail> {
+  :ok(mail) = MailReader.read(grants.readable("testdata/mime.mbox")) else panic("no mail")
+  mail
+}
+
+test "HTML becomes the text that its reader sees" {
+  expect mime_samples()[0].texts[0].trim() == "Fish & game\nmatter."
+}
+
+test "an alternative is dropped only if another has all of its words" {
+  mail = mime_samples()
+  expect mail[1].texts == ["Vote *no*."]
+  expect mail[2].texts == ["Vote no. Help my son."]
+  expect mail[3].texts == ["See the HTML.", "Help my son."]
+}
+
+test "a forwarded message is read, and another attachment is named" {
+  mail = mime_samples()
+  expect mail[4].texts == ["See my letter.", "Forwarded."]
+  expect mail[4].unread == [:attachment("plea.pdf")]
+}
+
+test "a soft line break inside a word is removed" {
+  expect mime_samples()[5].texts == ["Wetlands.\n"]
+}
+
+test "damaged mail is flagged, and doesn't stop the rest" {
+  :ok([no_boundary, half_pair, too_deep, fine]) =
+    MailReader.read(grants.readable("testdata/damaged.mbox")) else panic("no mail")
+  expect no_boundary.texts == ["Help my son.\n"]
+  expect no_boundary.unread == [:damage("a part of it is malformed")]
+  expect half_pair.texts == ["Half ? a pair.\n"]
+  expect too_deep.unread == [:damage("it couldn't be decoded (RecursionError)")]
+  expect fine.texts == ["Fine.\n"] and fine.unread.is_empty()
+}

@@ -1,0 +1,36 @@
+"""Turns an HTML message into the text that its reader sees."""
+import re
+from html.parser import HTMLParser
+
+BLOCKS = set("blockquote div h1 h2 h3 h4 h5 h6 hr li ol p pre table td th tr ul".split())
+HIDDEN = {"script", "style"}
+
+
+class TextCollector(HTMLParser):
+    def __init__(self):
+        super().__init__()
+        self.pieces = []
+        self.is_hidden = False
+
+    def handle_starttag(self, tag, attributes):
+        self.is_hidden = tag in HIDDEN
+        if tag == "br":
+            self.pieces.append("\n")
+        elif tag in BLOCKS:
+            self.pieces.append("\n\n")
+
+    def handle_endtag(self, tag):
+        self.is_hidden = False
+        if tag in BLOCKS:
+            self.pieces.append("\n\n")
+
+    def handle_data(self, data):
+        if not self.is_hidden:
+            self.pieces.append(re.sub(r"\s+", " ", data))
+
+
+def html_to_text(html):
+    collector = TextCollector()
+    collector.feed(html)
+    collector.close()
+    return "".join(collector.pieces)

@@ -1,0 +1,76 @@
+From x Thu Jan  7 09:30:00 2027
+From: ann@example.org
+Content-Type: text/html
+
+<style>p { color: red }</style><p>Fish &amp;
+<b>ga</b>me<br>matter.</p>
+
+From x Thu Jan  7 09:30:00 2027
+From: ann@example.org
+Content-Type: multipart/alternative; boundary=b
+
+--b
+Content-Type: text/plain
+
+Vote *no*.
+--b
+Content-Type: text/html
+
+Vote <b>no</b>.
+--b--
+
+From x Thu Jan  7 09:30:00 2027
+From: ann@example.org
+Content-Type: multipart/alternative; boundary=b
+
+--b
+Content-Type: text/plain
+
+Vote no.
+--b
+Content-Type: text/html
+
+Vote no. Help my son.
+--b--
+
+From x Thu Jan  7 09:30:00 2027
+From: ann@example.org
+Content-Type: multipart/alternative; boundary=b
+
+--b
+Content-Type: text/plain
+
+See the HTML.
+--b
+Content-Type: text/html
+
+Help my son.
+--b--
+
+From x Thu Jan  7 09:30:00 2027
+From: ann@example.org
+Content-Type: multipart/mixed; boundary=b
+
+--b
+Content-Type: text/plain
+
+See my letter.
+--b
+Content-Type: application/pdf; name=plea.pdf
+
+%PDF
+--b
+Content-Type: message/rfc822
+
+From: bob@example.org
+
+Forwarded.
+--b--
+
+From x Thu Jan  7 09:30:00 2027
+From: ann@example.org
+Content-Type: text/plain; format=flowed; delsp=yes
+
+Wet 
+lands.
+
