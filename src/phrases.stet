@@ -1,0 +1,77 @@
+// Reduces each message to the phrases that it has in common with other people's.
+import fnv
+import unicode
+import extra/ucd/breaks
+import ./messages { Message, Sender }
+
+// Shorter phrases often recur by chance, and one changed word spoils too many longer ones.
+const phrase_words = 4
+
+// The hash of a run of words, whatever their case and punctuation. A collision could only affect
+// how messages are grouped, since the queue compares the sentences themselves.
+pub type Phrase = u64
+
+pub data Profile {
+  sender: Sender,
+  shared: List<Phrase>,  // those that enough senders use, in ascending order
+  phrase_count: Size,    // including the rest
+}
+
+pub fn profiles(messages: [Message], min_senders: Int) -> List<Profile> {
+  var found = messages.map(message => {
+    phrases = phrases_of(message.sentences)
+    Profile { sender: message.sender, phrase_count: phrases.size, shared: phrases }
+  })
+
+  counts = sender_counts(found, List.filled_by(found.size, at => at))
+  for edit profile in found {
+    profile.shared.retain(phrase => counts[phrase] >= min_senders)
+  }
+
+  found
+}
+
+// Returns how many senders use each phrase, among the profiles at these positions.
+pub fn sender_counts(profiles: [Profile], members: [Size]) -> Map<Phrase, Int> {
+  var counts = Map<Phrase, Int>()
+  for _, own in members.group_by(at => profiles[at].sender) {
+    for phrase in sorted_set(own.flat_map(at => profiles[at].shared)) { counts.increment(phrase) }
+  }
+
+  counts
+}
+
+// Counts the phrases that are in both of two ascending lists.
+pub fn overlap(first: [Phrase], second: [Phrase]) -> Int {
+  var count = 0, at = 0
+  for phrase in first {
+    while at < second.size and second[at] < phrase { at += 1 }
+    if at < second.size and second[at] == phrase { count += 1 }
+  }
+
+  count
+}
+
+// A sentence that's too short for a phrase is one by itself.
+fn phrases_of(sentences: [Text]) -> List<Phrase> {
+  var phrases = List<Phrase>()
+  for sentence in sentences {
+    words = breaks.words(unicode.lower(sentence)).map(word => fnv.hash_64(word.text))
+    if 0 < words.size < phrase_words { phrases.push(hash_of(words)) }
+    for end in phrase_words..=words.size { phrases.push(hash_of(words[end - phrase_words..end])) }
+  }
+
+  sorted_set(phrases)
+}
+
+fn hash_of(words: [u64]) -> Phrase {
+  var hash = fnv.hash_64("")
+  for word in words { hash = fnv.hash_64(word.le_bytes(), earlier: hash) }
+  hash
+}
+
+fn sorted_set(take phrases: List<Phrase>) -> List<Phrase> {
+  phrases.sort()
+  phrases.dedup()
+  phrases
+}
