@@ -10,3 +10,13 @@ pub fn mailbox(mail: [(Text, Text)]) -> List<Message> {
 }
 
 pub type Writer = ann | bob | cy | dee | eve
+
+pub const wetlands = """
+  I urge you to support the Wetlands Protection Act. Marshes shield our towns from floods and storms.
+  They also filter the water that our children drink. Please vote for the bill when it comes up.
+  """
+
+pub const transit = """
+  Our county needs more buses on nights and weekends. Workers without cars are losing their jobs.
+  Restore the transit money in this year's budget.
+  """

@@ -1,0 +1,95 @@
+import ./samples { mailbox, transit, wetlands }
+
+// Each text is from a different sender. Returns a letter for each campaign, in the order that they
+// appear, and "-" for none.
+fn grouped(texts: [Text]) -> Text {
+  found = labels(mailbox(List.filled_by(texts.size, at => ("writer {at}", texts[at]))), 3)
+  order = Set.of(found.filter_map(label => label)).keys()
+  found
+    .map(label => match order.find_where(each => label == each) {
+      some(at) => "{Char(u8('A' + at))}"
+      none => "-"
+    })
+    .join("")
+}
+
+fn story(topic: Str) -> Text {
+  List.filled_by(40, day => "On day {day} my {topic} got worse.").join(" ")
+}
+
+expect grouped([]) == ""
+
+test "a campaign needs enough senders" {
+  expect grouped([wetlands, transit, wetlands, "Where is my passport?", transit, wetlands])
+    == "A-A--A"
+  expect labels(mailbox(List.filled(9, ("ann", wetlands))), 2).all(label => label is none)
+}
+
+test "edits and a long story keep a message in its campaign" {
+  edited = wetlands.replace("support", "oppose").replace("floods", "tides")
+  expect grouped([edited, "{story("farm")} {wetlands}", "{wetlands} {story("roof")}"]) == "AAA"
+}
+
+test "a message with two letters joins one campaign, and doesn't merge them" {
+  expect grouped(["{wetlands} {transit}", wetlands, wetlands, wetlands, transit, transit, transit])
+    == "AAAABBB"
+}
+
+test "a site's footer neither merges campaigns nor makes one" {
+  footer = "This message was sent through Civic Voice on behalf of a voter who lives in your state."
+  texts: List<Text> = [
+    wetlands,
+    wetlands,
+    wetlands,
+    transit,
+    transit,
+    transit,
+    "Help.",
+    "Why?",
+    "Call me.",
+  ]
+  expect grouped(texts.map(text => "{text} {footer}")) == "AAABBB---"
+}
+
+test "stock phrases don't make a campaign" {
+  pleas = [
+    "My passport has been stuck in the mail since last March.",
+    "The clinic that treats my father is going to close soon.",
+    "Nobody at the tax office will answer any of my calls.",
+  ]
+  expect grouped(pleas.map(plea => "Dear Senator,\n{plea} Thank you for your time.\nSincerely,"))
+    == "---"
+  expect grouped(List.filled(3, each("Sent from my iPhone", ""))) == "---"
+}
+
+test "a letter of one sentence is a campaign" {
+  letter = "Please vote no on S. 123."
+  expect grouped([letter, letter, letter, "{letter} {story("farm")}"]) == "AAAA"
+}
+
+test "quoting one sentence doesn't join a campaign" {
+  quote = "They say this. Marshes shield our towns from floods and storms. It's false."
+  expect grouped([wetlands, wetlands, wetlands, quote]) == "AAA-"
+}
+
+type FewPhrases = u64 where it < 9
+
+test "the index finds all that comparing every pair does" (lists: List<List<FewPhrases>>) {
+  profiles = lists.filter(list => not list.is_empty()).map(list => {
+    Profile {
+      sender: "",
+      shared: Set.of(list.map(n => u64(n))).keys().sorted(),
+      phrase_count: list.size,
+    }
+  })
+
+  index = index_by_phrase(profiles.map(profile => profile.shared))
+  for seed in profiles {
+    found = similar_to(seed.shared, profiles, index, List.filled(profiles.size, false))
+    for at, other in profiles {
+      both = seed.shared.count(phrase => other.shared.has(phrase))
+      expect found.has(at)
+        == (3 * both >= 2 * seed.shared.size and 3 * both >= 2 * other.shared.size)
+    }
+  }
+}
