@@ -3,6 +3,8 @@ import ./messages { Message, Sender }
 
 // The number of messages that are the first from their address.
 pub spec fn address_count(messages: [Message]) -> Int {
+  claim result >= 0
+
   last = messages.last() else return 0
   earlier = messages[..messages.size - 1]
   address_count(earlier) + Int(not earlier.any(message => message.sender == last.sender))
@@ -10,6 +12,8 @@ pub spec fn address_count(messages: [Message]) -> Int {
 
 // The number of messages that are the first from their address to have this sentence.
 pub spec fn writer_count(messages: [Message], sentence: Text) -> Int {
+  claim result == 0 or messages.any(message => message.sentences.has(sentence))
+
   last = messages.last() else return 0
   earlier = messages[..messages.size - 1]
   writer_count(earlier, sentence)
