@@ -3,11 +3,15 @@ import cli
 import grants
 import io
 import system
+import ./grouping { MinSenders }
 import ./mail_reader { MailReader }
+import ./messages { Message }
+import ./report
 
 // Groups a mailbox's form letters into campaigns, and lists what each writer added.
 data Options {
-  mailbox: cli.File,  // an mbox file or a Maildir folder
+  mailbox: cli.File,            // an mbox file or a Maildir folder
+  min_senders: MinSenders = 3,  // the fewest senders that make a campaign
 }
 
 Options is cli.Cli { mailbox as "MAILBOX" }
@@ -25,6 +29,13 @@ fn main() -> u8 {
       return report_unreadable(options.mailbox, "Python didn't answer")
   }
 
-  Console.print(mail.size.with_noun("message", "messages"))
+  var messages = List<Message>()
+  for at, each in take mail { messages.push(Message.of(at + 1, each)) }
+
+  io.write_stdout(report.write(messages, options.min_senders)) catch e {
+    if e.reason is :closed { return 141 }  // The reader has seen enough, as with `| head`.
+    return io.report(3, "sorter: the report is incomplete: {e}")
+  }
+
   0
 }

@@ -21,7 +21,7 @@ expect_line() {
 printf 'From x Thu Jan  7 09:30:00 2027\nFrom: ann@example.org\n\nPlease help.\n' > inbox
 cp inbox original
 "$PROGRAM" inbox > out
-expect_line '1 message'
+expect_line 'Mailbox: 1 message from 1 sender'
 cmp inbox original
 
 mkdir -p maildir/cur maildir/new
@@ -31,8 +31,9 @@ test -f maildir/new/1
 
 : > empty
 "$PROGRAM" empty > out
-expect_line '0 messages'
+expect_line 'Mailbox: 0 messages from 0 senders'
 
 expect_refusal 'no such file' missing
 expect_refusal "isn't an mbox file" maildir/new/1
 expect_refusal 'not a Maildir' maildir/new
+expect_refusal '--min-senders' --min-senders 1 inbox

@@ -1,0 +1,71 @@
+// Sorts messages into campaigns. The claims here hold however the grouping module labels them.
+import ./grouping { MinSenders }
+import ./letters { Letter, is_common }
+import ./messages { Message }
+import ./senders { address_count }
+
+pub type Campaign {
+  pub readonly messages: List<Message>,
+  pub readonly sender_count: Size,
+  pub readonly letter: Letter,
+}
+  claim @sender_count == address_count(@messages) and @sender_count >= 2
+  claim every sentence: Text { @letter.has(sentence) == is_common(@messages, sentence) }
+
+pub data SortedMail {
+  campaigns: List<Campaign>,  // those with the most senders first
+  individual: List<Message>,  // the messages that are in no campaign
+}
+
+pub fn sort(messages: [Message], min_senders: MinSenders) -> SortedMail {
+  // No message is lost, and none is in two places.
+  claim every message: Message {
+    copies_in(result.campaigns, message) + copies(result.individual, message)
+      == copies(messages, message)
+  }
+
+  claim every campaign in result.campaigns { campaign.sender_count >= min_senders }
+
+  labels = grouping.labels(messages, min_senders)
+  var groups = Map<Size, List<Message>>(), individual = List<Message>()
+  for at, message in messages {
+    invariant every other: Message {
+      groups.values().sum(group => copies(group, other)) + copies(individual, other)
+        == copies(messages[..at], other)
+    }
+
+    match labels[at] {
+      some(label) => groups.get_or_insert(label, []).push(message)
+      none => individual.push(message)
+    }
+  }
+
+  var campaigns = List<Campaign>()
+  candidates = groups.values()
+  for at, group in candidates {
+    invariant every other: Message {
+      copies_in(campaigns, other)
+          + copies(individual, other)
+          + candidates[at..].sum(rest => copies(rest, other))
+        == copies(messages, other)
+    }
+
+    sender_count = senders.count(group)
+    if sender_count >= min_senders {
+      campaigns.push(Campaign { letter: Letter.of(group), sender_count, messages: group })
+    } else {
+      individual.extend(group)
+    }
+  }
+
+  campaigns.sort_by(campaign => -campaign.sender_count)
+  SortedMail { campaigns, individual }
+}
+
+pub spec fn copies(messages: [Message], message: Message) -> Int {
+  messages.count(each => each == message)
+}
+
+pub spec fn copies_in(campaigns: [Campaign], message: Message) -> Int {
+  campaigns.sum(campaign => copies(campaign.messages, message))
+}
