@@ -1,0 +1,51 @@
+// Aligns a message with its campaign's letter, to isolate what the writer added and changed.
+import unicode
+import extra/ucd/breaks
+import ./letters { Letter }
+
+// A sentence that isn't in the letter. If it's a rewording, `original` is the line that it
+// replaces.
+pub data Passage { text: Text, original: Text? = none }
+
+pub data Alignment {
+  passages: List<Passage>,
+  omitted: List<Text>,  // the letter's lines that were neither kept nor reworded
+}
+
+// Sentences are matched by their words and not their places, so that moving one doesn't change it.
+pub fn align(sentences: [Text], letter: Letter) -> Alignment {
+  claim every sentence: Text {
+    result.passages.any(passage => passage.text == sentence)
+      == (sentences.has(sentence) and not letter.has(sentence))
+  }
+
+  missing = letter.lines.filter(line => not sentences.has(line))
+  missing_words = missing.map(line => words_of(line))
+  passages = sentences.filter(sentence => not letter.has(sentence)).map(sentence => {
+    Passage { text: sentence, original: closest(sentence, missing_words).map(at => missing[at]) }
+  })
+
+  omitted = missing.filter(line => not passages.any(passage => passage.original == line))
+  Alignment { passages, omitted }
+}
+
+// Finds the line that's most like the sentence, if they have at least half of their words in
+// common.
+fn closest(sentence: Str, lines: [Set<Text>]) -> Size? {
+  if lines.is_empty() { return none }
+  words = words_of(sentence)
+  best = try lines.find_max_by(line => likeness(words, line))
+  if likeness(words, lines[best]) >= 0.5 { best } else { none }
+}
+
+// The Dice coefficient, which runs from 0 to 1.
+fn likeness(first: Set<Text>, second: Set<Text>) -> F64 {
+  shared = first.count(word => second.has(word))
+  if shared == 0 { 0.0 } else { F64(2 * shared) / F64(first.size + second.size) }
+}
+
+fn words_of(sentence: Str) -> Set<Text> {
+  var words = Set<Text>()
+  for word in breaks.words(unicode.lower(sentence)) { words.add(word.text) }
+  words
+}

@@ -1,0 +1,40 @@
+import ./sentences
+
+fn aligned(text: Str) -> Alignment {
+  letter = Letter {
+    subject: none,
+    lines: ["I support the bill.", "I support the amendment.", "Thank you."],
+  }
+
+  align(sentences.split(text), letter)
+}
+
+test "moving or repeating the letter's sentences adds nothing" {
+  expect aligned("Thank you. I support the amendment. I support the bill. Thank you.")
+    == Alignment { passages: [], omitted: [] }
+}
+
+test "a change of one word, of case or of punctuation is paired with its line" {
+  text = each(
+    "I oppose the bill.",
+    "I never support the bill.",
+    "I SUPPORT the bill.",
+    "I support the bill?",
+  )
+  expect aligned("{text} I support the amendment. Thank you.")
+    == Alignment { passages: [Passage { text, original: "I support the bill." }], omitted: [] }
+}
+
+test "an addition, a change and an omission are told apart" {
+  expect aligned("My son is ill. I oppose the amendment. Thank you.") == Alignment {
+    passages: [
+      Passage { text: "My son is ill." },
+      Passage { text: "I oppose the amendment.", original: "I support the amendment." },
+    ],
+    omitted: ["I support the bill."],
+  }
+}
+
+test "a sentence with no words is an addition" {
+  expect aligned("😢").passages == [Passage { text: "😢" }]
+}
