@@ -4,6 +4,9 @@ import ./senders { Tally, address_count, writer_count }
 
 pub data Letter { subject: Text?, lines: List<Text> }
 
+// What a message in no campaign is compared with.
+pub fn Letter.empty() -> Letter { Letter { subject: none, lines: [] } }
+
 pub fn Letter.has(self, sentence: Text) -> Bool { @lines.has(sentence) }
 
 // More than half of the senders wrote it, word for word.

@@ -1,0 +1,127 @@
+// Decides what staff have to read.
+import ./alignment { Passage, align }
+import ./campaigns { Campaign, SortedMail }
+import ./letters { Letter }
+import ./mail_reader { Unread }
+import ./messages { Message, Sender }
+
+// What there is to read in a message. Sending the message again gives an equal one.
+pub data Reading {
+  sender: Sender,
+  name: Text,
+  campaign: Size?,  // its number in the report, from 1
+  subject: Text?,   // none if it's empty or the campaign's
+  passages: List<Passage>,
+  omitted: List<Text>,
+  unread: List<Unread>,
+}
+
+// Where to find a message in the mailbox.
+pub data Source { number: Size, date: Text }
+
+pub type Queue = Map<Reading, List<Source>>
+
+// The queue has an entry for the message, with all that it says beyond the letter.
+pub spec fn covers(queue: Queue, message: Message, letter: Letter) -> Bool {
+  any reading, sources in queue {
+    sources.any(source => source.number == message.number) and is_complete(reading, message, letter)
+  }
+}
+
+pub spec fn is_complete(reading: Reading, message: Message, letter: Letter) -> Bool {
+  reading.sender == message.sender
+    and reading.unread == message.unread
+    and (message.subject == ""
+      or letter.subject == message.subject
+      or reading.subject == message.subject)
+    and every sentence in message.sentences {
+      letter.has(sentence) or reading.passages.any(passage => passage.text == sentence)
+    }
+}
+
+pub spec fn adds_nothing(message: Message, letter: Letter) -> Bool {
+  message.unread.is_empty()
+    and (message.subject == "" or letter.subject == message.subject)
+    and every sentence in message.sentences { letter.has(sentence) }
+}
+
+pub fn build(mail: SortedMail) -> Queue {
+  claim every campaign in mail.campaigns {
+    every message in campaign.messages {
+      adds_nothing(message, campaign.letter) or covers(result, message, campaign.letter)
+    }
+  }
+
+  claim every message in mail.individual { covers(result, message, Letter.empty()) }
+
+  var queue: Queue = Map()
+  for at, campaign in mail.campaigns {
+    invariant every done in mail.campaigns[..at] {
+      every message in done.messages {
+        adds_nothing(message, done.letter) or covers(queue, message, done.letter)
+      }
+    }
+
+    add_all(edit queue, campaign.messages, campaign.letter, campaign: at + 1)
+  }
+
+  add_all(edit queue, mail.individual, Letter.empty(), campaign: none)
+  queue
+}
+
+fn add_all(edit queue: Queue, messages: [Message], letter: Letter, campaign: Size?) {
+  claim every message in messages {
+    covers(queue, message, letter) or campaign is not none and adds_nothing(message, letter)
+  }
+
+  claim keeps(old queue, queue)
+
+  for at, message in messages {
+    invariant every done in messages[..at] {
+      covers(queue, done, letter) or campaign is not none and adds_nothing(done, letter)
+    }
+
+    invariant keeps(old queue, queue)
+
+    reading = Reading.of(message, letter, campaign)
+    if campaign is none or not reading.is_empty() { add(edit queue, message, reading) }
+  }
+}
+
+fn add(edit queue: Queue, message: Message, reading: Reading) {
+  claim every letter: Letter {
+    if is_complete(reading, message, letter) { covers(queue, message, letter) }
+  }
+
+  claim keeps(old queue, queue)
+
+  queue.get_or_insert(reading, []).push(Source { number: message.number, date: message.date })
+}
+
+spec fn keeps(before: Queue, after: Queue) -> Bool {
+  every message: Message {
+    every letter: Letter {
+      if covers(before, message, letter) { covers(after, message, letter) }
+    }
+  }
+}
+
+fn Reading.of(message: Message, letter: Letter, campaign: Size?) -> Reading {
+  claim is_complete(result, message, letter)
+
+  aligned = align(message.sentences, letter)
+  has_own_subject = message.subject != "" and letter.subject != message.subject
+  Reading {
+    sender: message.sender,
+    name: message.name,
+    campaign,
+    subject: if has_own_subject { message.subject } else { none },
+    passages: aligned.passages,
+    omitted: aligned.omitted,
+    unread: message.unread,
+  }
+}
+
+fn Reading.is_empty(self) -> Bool {
+  @subject is none and @passages.is_empty() and @omitted.is_empty() and @unread.is_empty()
+}
