@@ -44,7 +44,7 @@ fn likeness(first: Set<Text>, second: Set<Text>) -> F64 {
   if shared == 0 { 0.0 } else { F64(2 * shared) / F64(first.size + second.size) }
 }
 
-fn words_of(sentence: Str) -> Set<Text> {
+pub fn words_of(sentence: Str) -> Set<Text> {
   var words = Set<Text>()
   for word in breaks.words(unicode.lower(sentence)) { words.add(word.text) }
   words

@@ -1,0 +1,75 @@
+// Orders the reading queue, so that the most personal writing comes first.
+import unicode
+import ./alignment { Passage, words_of }
+import ./reading_queue { Queue, Reading, Source }
+import ./senders { Tally }
+
+// Something that wasn't read may be a whole letter, so it counts as a short paragraph.
+const unread_words = 25
+
+pub data Entry { reading: Reading, sources: List<Source>, weight: F64 }
+
+pub fn rank(queue: Queue) -> List<Entry> {
+  claim result.size == queue.size
+  claim every reading, sources in queue {
+    result.any(entry => entry.reading == reading and entry.sources == sources)
+  }
+
+  var tally = Tally.new()
+  for reading, _ in queue {
+    for (text, _) in contributions(reading) { tally.add(reading.sender, text) }
+  }
+
+  var entries =
+    queue.map((reading, sources) => Entry { reading, sources, weight: weigh(reading, tally) })
+  entries.sort_by(entry => (-entry.weight, entry.sources[0].number))
+  entries
+}
+
+// Words are divided among all who wrote them, so that a campaign's optional paragraph or "Sent from
+// my iPhone" weighs almost nothing.
+fn weigh(reading: Reading, tally: Tally) -> F64 {
+  var weight = 0.0
+  for (text, words) in contributions(reading) { weight += F64(words) / F64(tally.count(text)) }
+  weight
+}
+
+// Lists each thing that the writer did, apart from signing, and how many words it's worth.
+fn contributions(reading: Reading) -> List<(Text, Int)> {
+  var found = List<(Text, Int)>(), is_signature = false
+  for passage in reading.passages {
+    is_signature =
+      is_name_or_address(passage.text) and (is_signature or names_writer(passage.text, reading))
+    if not is_signature { found.push((passage.text, new_words(passage))) }
+  }
+
+  if reading.subject is some(subject) {
+    found.push((subject, new_words(Passage { text: subject })))
+  }
+
+  for line in reading.omitted { found.push((line, 1)) }
+  for unread in reading.unread { found.push(("{unread}", unread_words)) }
+  found
+}
+
+// A change that adds no word, such as dropping a "not", counts as one.
+fn new_words(passage: Passage) -> Int {
+  original = words_of(passage.original else "")
+  max(words_of(passage.text).count(word => not original.has(word)), 1)
+}
+
+// Accepts "Ann Lee 12 Elm Road, Troy, NY", but neither "Help me" nor "HELP ME".
+fn is_name_or_address(text: Str) -> Bool {
+  text.words().all(word => {
+    letters = word.char_list().filter(c => unicode.is_letter(c))
+    first = letters.first() else return true
+    is_shouted = letters.size > 3 and letters.all(c => unicode.is_upper(c))
+    word.has('@') or word[0].is_digit() or unicode.is_upper(first) and not is_shouted
+  })
+}
+
+fn names_writer(text: Str, reading: Reading) -> Bool {
+  name = words_of(reading.name)
+  (user, _) = reading.sender.cut('@')
+  words_of(text).any(word => name.has(word) or word.size >= 3 and user.contains(word))
+}

@@ -1,0 +1,34 @@
+import ./campaigns
+import ./reading_queue
+import ./samples { mailbox, wetlands }
+
+fn senders_in_order(mail: [(Text, Text)]) -> Text {
+  queue = reading_queue.build(campaigns.sort(mailbox(mail), 3))
+  rank(queue).map(entry => entry.reading.sender).join(" ")
+}
+
+test "a plea comes before a changed word, and that before a long signature" {
+  expect senders_in_order([
+    ("ann", "{wetlands}\n\nAnn Lee\n\n1200 5th Ave. Apt 4\nTroy, NY 12180\nann@example.org"),
+    ("bob", wetlands.replace("support", "oppose")),
+    ("cy", "{wetlands} My son is ill."),
+  ]) == "cy bob ann"
+}
+
+test "a plea isn't taken for a signature" {
+  plea = each("PLEASE HELP\nBOB", "Please Help Me", "Bob Lee\nhelp me", "Bob 请帮助我")
+  expect senders_in_order([
+    ("ann", "{wetlands} Ann Lee"),
+    ("bob", "{wetlands} {plea}"),
+    ("cy", wetlands),
+  ]) == "bob ann"
+}
+
+test "what several people added weighs less than what one did" {
+  expect senders_in_order([
+    ("ann", "{wetlands} Sent from my iPhone"),
+    ("bob", "{wetlands} Sent from my iPhone"),
+    ("cy", "{wetlands} Please help me."),
+    ("dee", wetlands),
+  ]) == "cy ann bob"
+}
