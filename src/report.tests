@@ -1,0 +1,90 @@
+import ./samples { Writer, mailbox, transit, wetlands }
+
+expect write([], 3) == """
+  Mailbox: 0 messages from 0 senders
+  Campaigns: 0
+  In no campaign: 0 messages from 0 senders
+  Reading queue: 0 entries
+
+  """
+
+test "an entry shows its repeats and what wasn't read, without control characters" {
+  message = Message {
+    number: 1,
+    sender: "",
+    sentences: ["Help\u{1b}[2J."],
+    unread: [:attachment("a\nb.pdf"), :damage("it's malformed")],
+  }
+
+  expect write([message, Message { ..message, number: 2 }], 3).ends_with("""
+    1. (no address), no campaign
+      Message 1, undated
+      Message 2, undated
+      Wrote:    Help\u{fffd}[2J.
+      Attached: a\u{fffd}b.pdf (open the original)
+      Damaged:  it's malformed (open the original)
+
+    """)
+}
+
+table Form | text: Str {
+  wetlands | wetlands
+  transit  | transit
+  blank    | ""
+}
+
+table Edit | before: Str  | after: Str {
+  oppose   | "support"    | "oppose"
+  shout    | "buses"      | "BUSES"
+  cut      | "Marshes shield our towns from floods and storms." | ""
+  troy     | "Our county" | "Troy"
+  rome     | "Our county" | "Rome"
+}
+
+table Note      | text: Str {
+  plea          | "My son is ill and nobody will help."
+  thanks        | "Thanks."
+  second_letter | transit
+}
+
+data Draft { writer: Writer, form: Form, change: Edit?, note: Note? }
+
+fn Draft.text(self) -> Text {
+  var text: Text = @form.text
+  if @change is some(change) { text = text.replace(change.before, change.after) }
+  "{text} {@note?.text else ""}"
+}
+
+// Returns the rest of each line that starts with one of these labels.
+fn labeled(block: Str, labels: [Str]) -> List<Text> {
+  block.lines().filter_map(line => {
+    (label, rest) = line.trim().cut(' ')
+    if labels.has(label) { some("{(try rest).trim()}") } else { none }
+  })
+}
+
+test "the printed report accounts for every sentence" (drafts: List<Draft>) {
+  mail = mailbox(drafts.map(draft => ("{draft.writer}", draft.text())))
+  report = write(mail, each(2, 3))
+  blocks = report.split_text("\n\n").list()
+  letters =
+    blocks.filter(block => block.starts_with("CAMPAIGN")).map(block => labeled(block, ["|"]))
+  for message in mail {
+    entries = blocks.filter(block => block.contains("  Message {message.number},"))
+    expect entries.size <= 1
+    entry = entries.first() else {
+      expect letters.any(letter => Set.of(letter) == Set.of(message.sentences))
+      continue
+    }
+
+    campaign = entry.lines()[0].words().last()?.to_int()
+    letter: List<Text> = if campaign is some(number) { letters[number - 1] } else { [] }
+    expect labeled(entry, ["Added:", "Changed:", "Wrote:"])
+      == message.sentences.filter(sentence => not letter.has(sentence))
+  }
+}
+
+test "any text at all can be sorted" (texts: List<(Writer, Text)>) {
+  mail = mailbox(texts.map(((writer, text)) => ("{writer}", "{wetlands} {text}")))
+  expect write(mail, 2).starts_with("Mailbox: {mail.size} ")
+}
