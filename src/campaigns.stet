@@ -1,8 +1,8 @@
 // Sorts messages into campaigns. The claims here hold however the grouping module labels them.
 import ./grouping { MinSenders }
 import ./letters { Letter, is_common }
-import ./messages { Message }
-import ./senders { address_count }
+import ./messages { Message, Sender }
+import ./senders { address_count, is_only_writer }
 
 pub type Campaign {
   pub readonly messages: List<Message>,
@@ -11,6 +11,14 @@ pub type Campaign {
 }
   claim @sender_count == address_count(@messages) and @sender_count >= 2
   claim every sentence: Text { @letter.has(sentence) == is_common(@messages, sentence) }
+
+// However often someone sends a plea, it's never passed off as the campaign's text.
+pub proof fn a_plea_stays_personal(campaign: Campaign, sender: Sender, plea: Text) {
+  require is_only_writer(campaign.messages, sender, plea)
+  claim not campaign.letter.has(plea)
+
+  senders.lone_writer_counts_once(campaign.messages, sender, plea)
+}
 
 pub data SortedMail {
   campaigns: List<Campaign>,  // those with the most senders first

@@ -24,6 +24,21 @@ pub spec fn wrote(messages: [Message], sender: Sender, sentence: Text) -> Bool {
   any message in messages { message.sender == sender and message.sentences.has(sentence) }
 }
 
+pub spec fn is_only_writer(messages: [Message], sender: Sender, sentence: Text) -> Bool {
+  every message in messages {
+    message.sender == sender or not message.sentences.has(sentence)
+  }
+}
+
+pub proof fn lone_writer_counts_once(messages: [Message], sender: Sender, sentence: Text) {
+  require is_only_writer(messages, sender, sentence)
+  claim writer_count(messages, sentence) == Int(wrote(messages, sender, sentence))
+
+  if not messages.is_empty() {
+    lone_writer_counts_once(messages[..messages.size - 1], sender, sentence)
+  }
+}
+
 pub fn count(messages: [Message]) -> Size {
   claim result == address_count(messages)
 
