@@ -19,7 +19,9 @@ pub fn align(sentences: [Text], letter: Letter) -> Alignment {
       == (sentences.has(sentence) and not letter.has(sentence))
   }
 
-  missing = letter.lines.filter(line => not sentences.has(line))
+  missing = letter.lines
+    .filter(line => line.has_blanks or not sentences.has(line.text))
+    .map(line => line.text)
   missing_words = missing.map(line => words_of(line))
   passages = sentences.filter(sentence => not letter.has(sentence)).map(sentence => {
     Passage { text: sentence, original: closest(sentence, missing_words).map(at => missing[at]) }

@@ -1,9 +1,12 @@
+import ./letters { Line }
 import ./sentences
 
 fn aligned(text: Str) -> Alignment {
   letter = Letter {
     subject: none,
-    lines: ["I support the bill.", "I support the amendment.", "Thank you."],
+    lines: ["I support the bill.", "I support the amendment.", "Thank you."].map(line => Line {
+      text: line,
+    }),
   }
 
   align(sentences.split(text), letter)

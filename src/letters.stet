@@ -1,13 +1,18 @@
 // Reconstructs the letter that a campaign's writers started from.
+import ./blanks
 import ./messages { Message }
 import ./senders { Tally, address_count, writer_count }
 
-pub data Letter { subject: Text?, lines: List<Text> }
+// A line that has blanks stands for many sentences, and each of those still differs from the
+// letter.
+pub data Line { text: Text, has_blanks: Bool = false }
+
+pub data Letter { subject: Text?, lines: List<Line> }
 
 // What a message in no campaign is compared with.
 pub fn Letter.empty() -> Letter { Letter { subject: none, lines: [] } }
 
-pub fn Letter.has(self, sentence: Text) -> Bool { @lines.has(sentence) }
+pub fn Letter.has(self, sentence: Text) -> Bool { @lines.has(Line { text: sentence }) }
 
 // More than half of the senders wrote it, word for word.
 pub spec fn is_common(messages: [Message], sentence: Text) -> Bool {
@@ -19,11 +24,26 @@ pub fn Letter.of(messages: [Message]) -> Letter {
 
   sender_count = senders.count(messages)
   tally = Tally.of_sentences(messages)
-  drafts = messages.map(message => {
-    message.sentences.filter(sentence => 2 * tally.count(sentence) > sender_count)
-  })
-
+  filled_in = blanks.find(tally, sender_count)
+  drafts = messages.map(message => draft_of(message.sentences, tally, sender_count, filled_in))
   Letter { subject: common_subject(messages, sender_count), lines: merge(drafts) }
+}
+
+// Returns the letter's lines as one message has them.
+fn draft_of(
+  sentences: [Text],
+  tally: Tally,
+  sender_count: Size,
+  filled_in: Map<Text, Text>,
+) -> List<Line> {
+  claim every text: Text {
+    result.has(Line { text }) == (sentences.has(text) and 2 * tally.count(text) > sender_count)
+  }
+
+  sentences.filter_map(text => {
+    if 2 * tally.count(text) > sender_count { return some(Line { text }) }
+    filled_in.get(text).map(line => Line { text: line, has_blanks: true })
+  })
 }
 
 fn common_subject(messages: [Message], sender_count: Size) -> Text? {
@@ -34,8 +54,8 @@ fn common_subject(messages: [Message], sender_count: Size) -> Text? {
 
 // Starts from the commonest draft. A line that it lacks goes after the one that it follows
 // elsewhere.
-fn merge(drafts: [List<Text>]) -> List<Text> {
-  claim every line: Text { result.has(line) == drafts.any(draft => draft.has(line)) }
+fn merge(drafts: [List<Line>]) -> List<Line> {
+  claim every line: Line { result.has(line) == drafts.any(draft => draft.has(line)) }
 
   var merged = commonest(drafts) else []
   for at, draft in drafts {
@@ -50,22 +70,22 @@ fn merge(drafts: [List<Text>]) -> List<Text> {
   merged
 }
 
-fn commonest(drafts: [List<Text>]) -> List<Text>? {
+fn commonest(drafts: [List<Line>]) -> List<Line>? {
   claim if result is some(draft) { drafts.has(draft) }
 
-  var counts = Map<List<Text>, Int>()
+  var counts = Map<List<Line>, Int>()
   for draft in drafts { counts.increment(draft) }
   drafts.min_by(draft => (-counts[draft], draft.size))
 }
 
-fn insert_missing(edit merged: List<Text>, draft: [Text]) {
-  claim every line: Text {
+fn insert_missing(edit merged: List<Line>, draft: [Line]) {
+  claim every line: Line {
     merged.has(line) == ((old merged).has(line) or draft.has(line))
   }
 
   var next = 0
   for done, line in draft {
-    invariant every other: Text {
+    invariant every other: Line {
       merged.has(other) == ((old merged).has(other) or draft[..done].has(other))
     }
 

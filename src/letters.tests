@@ -2,7 +2,9 @@ import ./samples { mailbox }
 
 // Each text is from a different sender.
 fn letter_from(texts: [Text]) -> Text {
-  Letter.of(mailbox(List.filled_by(texts.size, at => ("writer {at}", texts[at])))).lines.join(" ")
+  Letter.of(mailbox(List.filled_by(texts.size, at => ("writer {at}", texts[at])))).lines
+    .map(line => line.text)
+    .join(" ")
 }
 
 test "the letter is rebuilt though nobody sent all of it" {
@@ -11,6 +13,11 @@ test "the letter is rebuilt though nobody sent all of it" {
 
 test "the usual order wins" {
   expect letter_from(["Two. One. Two.", "One. Two.", "One. Two."]) == "One. Two."
+}
+
+test "a line with blanks keeps its place" {
+  texts = ["Troy", "Rome", "Utica"].map(town => "One. I live and vote in {town}. Two.")
+  expect letter_from(texts) == "One. I live and vote in ___. Two."
 }
 
 test "a refrain is kept" {

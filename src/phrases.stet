@@ -53,7 +53,7 @@ pub fn overlap(first: [Phrase], second: [Phrase]) -> Int {
 }
 
 // A sentence that's too short for a phrase is one by itself.
-fn phrases_of(sentences: [Text]) -> List<Phrase> {
+pub fn phrases_of(sentences: [Text]) -> List<Phrase> {
   var phrases = List<Phrase>()
   for sentence in sentences {
     words = breaks.words(unicode.lower(sentence)).map(word => fnv.hash_64(word.text))

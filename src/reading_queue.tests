@@ -25,6 +25,17 @@ test "a plea in the middle of the letter is queued by itself" {
   expect readings(mail) == [Reading { ..from_dee, passages: [Passage { text: "My son is ill." }] }]
 }
 
+test "whatever fills in a blank is queued" {
+  var mail = form_letters()
+  for at, place in ["Troy", "Rome", "Utica", "my car"] {
+    mail[at].sentences.push("I live and vote in {place}.")
+  }
+
+  expect readings(mail).size == 4
+  expect readings(mail)[3].passages
+    == [Passage { text: "I live and vote in my car.", original: "I live and vote in ___." }]
+}
+
 test "a plea in the subject is queued" {
   var mail = form_letters()
   for edit message in mail { message.subject = "Wetlands" }

@@ -41,7 +41,7 @@ fn Report.campaign(edit self, number: Int, campaign: Campaign) {
     @line("  Subject: {subject}")
   }
 
-  for line in campaign.letter.lines { @line("  | {line}") }
+  for line in campaign.letter.lines { @line("  | {line.text}") }
 }
 
 fn Report.entry(edit self, place: Int, entry: Entry) {
