@@ -1,0 +1,90 @@
+#!/usr/bin/env python3
+"""Sorts a made-up mailbox whose campaigns and personal sentences are known.
+
+An argument sets the number of messages.
+"""
+import html
+import itertools
+import os
+import random
+import re
+import subprocess
+import sys
+import textwrap
+from collections import defaultdict
+
+MESSAGES = int(sys.argv[1]) if len(sys.argv) > 1 else 10_000
+CAMPAIGNS = 25
+FOOTER = "This message was sent through Civic Voice on behalf of a voter in your state."
+
+rng = random.Random(1)
+WORDS = ["".join(rng.choices("abcdefghilmnoprstu", k=rng.randint(4, 8))) for _ in range(5000)]
+ZIPF = list(itertools.accumulate(1 / rank for rank in range(1, len(WORDS) + 1)))
+
+
+def sentences(fewest, most):
+    return [
+        " ".join(rng.choices(WORDS, cum_weights=ZIPF, k=rng.randint(9, 20))).capitalize() + "."
+        for _ in range(rng.randint(fewest, most))
+    ]
+
+
+def personalize(letter):
+    text = list(letter)
+    at = rng.randrange(len(text))
+    edit = rng.random()
+    if edit < 0.1:
+        text[at] = text[at].replace(" ", " not ", 1)
+    elif edit < 0.15:
+        del text[at]
+    if rng.random() < 0.2:
+        text[at:at] = sentences(1, 20)
+    return text
+
+
+def mail(sender, text):
+    paragraphs = ["Dear Senator,", " ".join(text), f"Sincerely,\nWriter {sender}", FOOTER]
+    if rng.random() < 0.2:
+        kind = "html"
+        body = "".join("<p>" + html.escape(each).replace("\n", "<br>") for each in paragraphs)
+    else:
+        kind = "plain"
+        paragraphs[1] = textwrap.fill(paragraphs[1], rng.randint(50, 90))
+        body = "\n\n".join(paragraphs)
+    return (
+        f"From x Thu Jan  7 09:30:00 2027\nFrom: Writer {sender} <w{sender}@example.org>\n"
+        f"Content-Type: text/{kind}\n\n{body}\n\n"
+    )
+
+
+letters = [tuple(sentences(6, 16)) for _ in range(CAMPAIGNS)]
+senders_of, personal = defaultdict(list), {}
+with open("inbox", "w") as inbox:
+    for number in range(1, MESSAGES + 1):
+        sender = rng.randrange(MESSAGES)
+        if rng.random() < 0.1:
+            letter, text = (), sentences(1, 20)
+        else:
+            [letter] = rng.choices(letters, cum_weights=ZIPF[:CAMPAIGNS])
+            text = personalize(letter)
+            senders_of[letter].append(sender)
+        personal[number] = set(text) - set(letter)
+        inbox.write(mail(sender, text))
+
+report = subprocess.check_output([os.environ["PROGRAM"], "inbox"], text=True)
+
+campaigns, queued = [], defaultdict(set)
+for block in report.split("\n\n"):
+    if heading := re.match(r"CAMPAIGN \d+: (\S+) messages from (\S+) senders", block):
+        counts = [int(count.replace(",", "")) for count in heading.groups()]
+        campaigns.append((re.findall(r"^  \| (.*)", block, re.M), counts))
+    for number in re.findall(r"^  Message (\d+)", block, re.M):
+        queued[int(number)] = set(re.findall(r"^  (?:Added|Changed|Wrote): +(.*)", block, re.M))
+
+expected = [
+    (["Dear Senator,", *letter, "Sincerely,", FOOTER], [len(senders), len(set(senders))])
+    for letter, senders in senders_of.items()
+]
+assert sorted(campaigns) == sorted(expected), [each for each in campaigns if each not in expected]
+for number, own in personal.items():
+    assert own <= queued[number], f"message {number} lost {own - queued[number]}"
