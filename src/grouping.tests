@@ -67,6 +67,13 @@ test "a letter of one sentence is a campaign" {
   expect grouped([letter, letter, letter, "{letter} {story("farm")}"]) == "AAAA"
 }
 
+test "a letter is a campaign even if its signatures are longer than it is" {
+  signed = [1, 2, 3].map(
+    n => "Please vote no on S. 123.\n\nWriter {n}\n{n} Elm Road, Unit {n}\nTroy, NY 1218{n}"
+  )
+  expect grouped(signed) == "AAA"
+}
+
 test "quoting one sentence doesn't join a campaign" {
   quote = "They say this. Marshes shield our towns from floods and storms. It's false."
   expect grouped([wetlands, wetlands, wetlands, quote]) == "AAA-"

@@ -14,13 +14,15 @@ pub type Phrase = u64
 pub data Profile {
   sender: Sender,
   shared: List<Phrase>,  // those that enough senders use, in ascending order
-  phrase_count: Size,    // including the rest
+  phrase_count: Size,    // of all that come before the signature, shared or not
 }
 
 pub fn profiles(messages: [Message], min_senders: Int) -> List<Profile> {
   var found = messages.map(message => {
-    phrases = phrases_of(message.sentences)
-    Profile { sender: message.sender, phrase_count: phrases.size, shared: phrases }
+    end = prose_end(message.sentences)
+    prose = phrases_of(message.sentences[..end])
+    phrases = sorted_set(prose + phrases_of(message.sentences[end..]))
+    Profile { sender: message.sender, phrase_count: prose.size, shared: phrases }
   })
 
   counts = sender_counts(found, List.filled_by(found.size, at => at))
@@ -29,6 +31,13 @@ pub fn profiles(messages: [Message], min_senders: Int) -> List<Profile> {
   }
 
   found
+}
+
+// What follows the last punctuated sentence is taken to be a signature.
+fn prose_end(sentences: [Text]) -> Size {
+  last =
+    sentences.find_last_where(sentence => [".", "?", "!"].any(stop => sentence.ends_with(stop)))
+  if last is some(at) { at + 1 } else { sentences.size }
 }
 
 // Returns how many senders use each phrase, among the profiles at these positions.
