@@ -1,5 +1,6 @@
 """Turns an HTML message into the text that its reader sees."""
 import re
+from html import unescape
 from html.parser import HTMLParser
 
 BLOCKS = set("blockquote div h1 h2 h3 h4 h5 h6 hr li ol p pre table td th tr ul".split())
@@ -32,5 +33,6 @@ class TextCollector(HTMLParser):
 def html_to_text(html):
     collector = TextCollector()
     collector.feed(html)
-    collector.close()
+    # All that follows an unclosed tag is kept as text. close() can take minutes to do the same.
+    collector.pieces.append(unescape(collector.rawdata))
     return "".join(collector.pieces)

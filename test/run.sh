@@ -29,6 +29,15 @@ tail -n +2 inbox > maildir/new/1
 "$PROGRAM" maildir | cmp - out
 test -f maildir/new/1
 
+# Unclosed tags neither stall the run nor hide what follows them.
+{
+  printf 'From x Thu Jan  7 09:30:00 2027\nContent-Type: text/html\n\n'
+  yes '<a ' | head -n 50000
+  printf '\nPlease help.\n'
+} > unclosed
+timeout 60 "$PROGRAM" unclosed > out
+expect_line '  Wrote:    Please help.'
+
 : > empty
 "$PROGRAM" empty > out
 expect_line 'Mailbox: 0 messages from 0 senders'
