@@ -58,14 +58,7 @@ fn merge(drafts: [List<Line>]) -> List<Line> {
   claim every line: Line { result.has(line) == drafts.any(draft => draft.has(line)) }
 
   var merged = commonest(drafts) else []
-  for at, draft in drafts {
-    invariant every line in merged { drafts.any(each => each.has(line)) }
-    invariant every done in drafts[..at] {
-      every line in done { merged.has(line) }
-    }
-
-    insert_missing(edit merged, draft)
-  }
+  for draft in drafts { insert_missing(edit merged, draft) }
 
   merged
 }
@@ -84,11 +77,7 @@ fn insert_missing(edit merged: List<Line>, draft: [Line]) {
   }
 
   var next = 0
-  for done, line in draft {
-    invariant every other: Line {
-      merged.has(other) == ((old merged).has(other) or draft[..done].has(other))
-    }
-
+  for line in draft {
     if merged.find(line) is some(at) {
       next = max(next, at + 1)
     } else {

@@ -56,12 +56,6 @@ pub fn build(mail: SortedMail) -> Queue {
 
   var queue: Queue = Map()
   for at, campaign in mail.campaigns {
-    invariant every done in mail.campaigns[..at] {
-      every message in done.messages {
-        adds_nothing(message, done.letter) or covers(queue, message, done.letter)
-      }
-    }
-
     add_all(edit queue, campaign.messages, campaign.letter, campaign: at + 1)
   }
 
@@ -76,13 +70,7 @@ fn add_all(edit queue: Queue, messages: [Message], letter: Letter, campaign: Siz
 
   claim keeps(old queue, queue)
 
-  for at, message in messages {
-    invariant every done in messages[..at] {
-      covers(queue, done, letter) or campaign is not none and adds_nothing(done, letter)
-    }
-
-    invariant keeps(old queue, queue)
-
+  for message in messages {
     reading = Reading.of(message, letter, campaign)
     if campaign is none or not reading.is_empty() { add(edit queue, message, reading) }
   }

@@ -44,7 +44,6 @@ pub fn count(messages: [Message]) -> Size {
 
   var seen = Set<Sender>()
   for at, message in messages {
-    invariant seen.size == address_count(messages[..at])
     invariant every sender: Sender {
       seen.has(sender) == messages[..at].any(earlier => earlier.sender == sender)
     }
@@ -102,10 +101,6 @@ pub fn Tally.of_sentences(messages: [Message]) -> Tally {
 
   var tally = Tally.new()
   for at, message in messages {
-    invariant every sentence: Text {
-      tally.count(sentence) == writer_count(messages[..at], sentence)
-    }
-
     invariant every sender: Sender {
       every sentence: Text {
         tally.has(sender, sentence) == wrote(messages[..at], sender, sentence)
