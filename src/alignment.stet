@@ -1,7 +1,6 @@
 // Aligns a message with its campaign's letter, to isolate what the writer added and changed.
-import unicode
-import extra/ucd/breaks
 import ./letters { Letter }
+import ./words
 
 // A sentence that isn't in the letter. If it's a rewording, `original` is the line that it
 // replaces.
@@ -22,7 +21,7 @@ pub fn align(sentences: [Text], letter: Letter) -> Alignment {
   missing = letter.lines
     .filter(line => line.has_blanks or not sentences.has(line.text))
     .map(line => line.text)
-  missing_words = missing.map(line => words_of(line))
+  missing_words = missing.map(line => words.distinct_in(line))
   passages = sentences.filter(sentence => not letter.has(sentence)).map(sentence => {
     Passage { text: sentence, original: closest(sentence, missing_words).map(at => missing[at]) }
   })
@@ -35,19 +34,13 @@ pub fn align(sentences: [Text], letter: Letter) -> Alignment {
 // common.
 fn closest(sentence: Str, lines: [Set<Text>]) -> Size? {
   if lines.is_empty() { return none }
-  words = words_of(sentence)
-  best = try lines.find_max_by(line => likeness(words, line))
-  if likeness(words, lines[best]) >= 0.5 { best } else { none }
+  own = words.distinct_in(sentence)
+  best = try lines.find_max_by(line => likeness(own, line))
+  if likeness(own, lines[best]) >= 0.5 { best } else { none }
 }
 
 // The Dice coefficient, which runs from 0 to 1.
 fn likeness(first: Set<Text>, second: Set<Text>) -> F64 {
   shared = first.count(word => second.has(word))
   if shared == 0 { 0.0 } else { F64(2 * shared) / F64(first.size + second.size) }
-}
-
-pub fn words_of(sentence: Str) -> Set<Text> {
-  var words = Set<Text>()
-  for word in breaks.words(unicode.lower(sentence)) { words.add(word.text) }
-  words
 }

@@ -1,8 +1,8 @@
 // Recovers the lines of a letter that each writer fills in, such as "I live in ___ and I vote."
-import extra/ucd/breaks
 import ./messages { Sender }
 import ./phrases { Phrase, phrases_of }
 import ./senders { Tally }
+import ./words
 
 const blank = "___"
 
@@ -30,14 +30,14 @@ pub fn find(tally: Tally, sender_count: Size) -> Map<Text, Text> {
 // Blanks out the words that most senders don't use. If most are then left with less than half of
 // their sentence, they only shared a turn of phrase, and there's no line.
 fn shared_line(versions: [Str], tally: Tally, sender_count: Size) -> Text? {
-  var words = Tally.new()
+  var usage = Tally.new()
   for version in versions {
-    for word in breaks.words(version) {
-      for writer in tally.writers[version] { words.add(writer, word.text) }
+    for word in words.split(version) {
+      for writer in tally.writers[version] { usage.add(writer, word.text) }
     }
   }
 
-  common = Set.of(words.writers.keys().filter(word => 2 * words.count(word) > sender_count))
+  common = Set.of(usage.writers.keys().filter(word => 2 * usage.count(word) > sender_count))
   close = versions.filter(version => is_mostly(version, common))
   if 2 * writers_of(close, tally) <= sender_count { return none }
 
@@ -50,14 +50,14 @@ fn shared_line(versions: [Str], tally: Tally, sender_count: Size) -> Text? {
 }
 
 fn is_mostly(sentence: Str, common: Set<Text>) -> Bool {
-  words = breaks.words(sentence).list()
-  2 * words.count(word => common.has(word.text)) >= words.size
+  own = words.split(sentence)
+  2 * own.count(word => common.has(word.text)) >= own.size
 }
 
 // Replaces each run of words that aren't common with one blank.
 fn with_blanks(sentence: Str, common: Set<Text>) -> Text {
   var line = "", done = 0, is_in_blank = false
-  for word in breaks.words(sentence) {
+  for word in words.split(sentence) {
     gap = sentence[done..word.offset]
     if common.has(word.text) {
       line.add("{gap}{word.text}")

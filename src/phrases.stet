@@ -1,8 +1,8 @@
 // Reduces each message to the phrases that it has in common with other people's.
 import fnv
 import unicode
-import extra/ucd/breaks
 import ./messages { Message, Sender }
+import ./words
 
 // Shorter phrases often recur by chance, and one changed word spoils too many longer ones.
 const phrase_words = 4
@@ -65,17 +65,17 @@ pub fn overlap(first: [Phrase], second: [Phrase]) -> Int {
 pub fn phrases_of(sentences: [Text]) -> List<Phrase> {
   var phrases = List<Phrase>()
   for sentence in sentences {
-    words = breaks.words(unicode.lower(sentence)).map(word => fnv.hash_64(word.text))
-    if 0 < words.size < phrase_words { phrases.push(hash_of(words)) }
-    for end in phrase_words..=words.size { phrases.push(hash_of(words[end - phrase_words..end])) }
+    hashes = words.split(unicode.lower(sentence)).map(word => fnv.hash_64(word.text))
+    if 0 < hashes.size < phrase_words { phrases.push(hash_of(hashes)) }
+    for end in phrase_words..=hashes.size { phrases.push(hash_of(hashes[end - phrase_words..end])) }
   }
 
   sorted_set(phrases)
 }
 
-fn hash_of(words: [u64]) -> Phrase {
+fn hash_of(hashes: [u64]) -> Phrase {
   var hash = fnv.hash_64("")
-  for word in words { hash = fnv.hash_64(word.le_bytes(), earlier: hash) }
+  for word in hashes { hash = fnv.hash_64(word.le_bytes(), earlier: hash) }
   hash
 }
 

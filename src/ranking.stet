@@ -1,8 +1,9 @@
 // Orders the reading queue, so that the most personal writing comes first.
 import unicode
-import ./alignment { Passage, words_of }
+import ./alignment { Passage }
 import ./reading_queue { Queue, Reading, Source }
 import ./senders { Tally }
+import ./words
 
 // Something that wasn't read may be a whole letter, so it counts as a short paragraph.
 const unread_words = 25
@@ -30,7 +31,7 @@ pub fn rank(queue: Queue) -> List<Entry> {
 // my iPhone" weighs almost nothing.
 fn weigh(reading: Reading, tally: Tally) -> F64 {
   var weight = 0.0
-  for (text, words) in contributions(reading) { weight += F64(words) / F64(tally.count(text)) }
+  for (text, worth) in contributions(reading) { weight += F64(worth) / F64(tally.count(text)) }
   weight
 }
 
@@ -54,8 +55,8 @@ fn contributions(reading: Reading) -> List<(Text, Int)> {
 
 // A change that adds no word, such as dropping a "not", counts as one.
 fn new_words(passage: Passage) -> Int {
-  original = words_of(passage.original else "")
-  max(words_of(passage.text).count(word => not original.has(word)), 1)
+  original = words.distinct_in(passage.original else "")
+  max(words.distinct_in(passage.text).count(word => not original.has(word)), 1)
 }
 
 // Accepts "Ann Lee 12 Elm Road, Troy, NY", but neither "Help me" nor "HELP ME".
@@ -69,7 +70,7 @@ fn is_name_or_address(text: Str) -> Bool {
 }
 
 fn names_writer(text: Str, reading: Reading) -> Bool {
-  name = words_of(reading.name)
+  name = words.distinct_in(reading.name)
   (user, _) = reading.sender.cut('@')
-  words_of(text).any(word => name.has(word) or word.size >= 3 and user.contains(word))
+  words.distinct_in(text).any(word => name.has(word) or word.size >= 3 and user.contains(word))
 }

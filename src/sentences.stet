@@ -1,13 +1,15 @@
 // Splits a text into sentences, in a form that doesn't depend on the program that sent it.
 import unicode
-import extra/ucd/breaks
 
 // "Dear Senator Mary Van Dyke," is about as long as a greeting gets.
 const max_greeting_words = 5
 
-const titles: List<Text> = [
+const brackets = ascii_set(`"'()[]`)
+
+const abbreviations: List<Text> = [
   "Mr.", "Mrs.", "Ms.", "Dr.", "Prof.", "Rev.", "Hon.", "Sen.", "Rep.", "Gov.", "Sgt.", "St.",
-  "Mt.", "Ft.",
+  "Mt.", "Ft.", "Jr.", "Sr.", "Inc.", "vs.", "Jan.", "Feb.", "Aug.", "Sept.", "Oct.", "Nov.",
+  "Dec.",
 ]
 
 // Evens out what mail programs change by themselves: spacing, curly quotes and how accents are
@@ -21,19 +23,26 @@ pub fn normalize(text: Str) -> Text {
 pub fn split(text: Str) -> List<Text> {
   var found = List<Text>()
   for paragraph in paragraphs(text) {
-    var sentence = ""
-    for piece in breaks.sentences(paragraph) {
-      sentence.add(piece)
-      if not ends_with_abbreviation(piece) {
-        found.push(sentence.trim())
-        sentence.clear()
+    var start = 0
+    for (at, next) in unicode.char_indices(paragraph) {
+      if is_whole(paragraph[start..at], next) {
+        found.push(paragraph[start..at].trim())
+        start = at
       }
     }
 
-    if not sentence.is_empty() { found.push(sentence) }
+    found.push(paragraph[start..].trim())
   }
 
   found
+}
+
+// Says whether the text is a whole sentence, given the character that follows it.
+fn is_whole(text: Str, next: Char) -> Bool {
+  if ["。", "！", "？"].any(stop => text.ends_with(stop)) { return true }
+  if next != ' ' { return false }
+  word = (text.cut_last(' ').1 else text).trim_chars(brackets)
+  word.ends_with("?") or word.ends_with("!") or word.ends_with(".") and not is_abbreviation(word)
 }
 
 // Joins wrapped lines. A greeting or a closing on a line of its own is a paragraph too.
@@ -69,10 +78,8 @@ fn is_greeting_or_closing(line: Str) -> Bool {
   (line.ends_with(",") or line.ends_with(":")) and line.words().count() <= max_greeting_words
 }
 
-// Recognizes titles, and initials such as those in "H.R. 12" or "John Q. Public".
-fn ends_with_abbreviation(piece: Str) -> Bool {
-  last_word = piece.words().last() else return false
-  word = last_word.trim_prefix("(")
-  letters = word.strip_suffix(".") else return false
-  titles.has(word) or letters.split('.').all(part => part.size == 1 and part[0] is 'A'..='Z')
+// This includes initials, such as those in "H.R. 12", "9 a.m." or "John Q. Public".
+fn is_abbreviation(word: Str) -> Bool {
+  abbreviations.has(word)
+    or word.trim_suffix(".").split('.').all(part => part.size == 1 and part[0].is_letter())
 }

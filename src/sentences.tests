@@ -1,6 +1,7 @@
 expect split("").is_empty() and split(" \n\u{a0}\n").is_empty()
 expect split("Vote no. Will you? Please!") == ["Vote no.", "Will you?", "Please!"]
 expect split("No full stop\n\nNor here") == ["No full stop", "Nor here"]
+expect split(`He said "No." my rent is $3.50 more`) == [`He said "No."`, "my rent is $3.50 more"]
 expect split("请投反对票。请帮助我。") == ["请投反对票。", "请帮助我。"]
 
 test "wrapping, quoting and typography don't change a sentence" {
