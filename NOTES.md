@@ -15,3 +15,22 @@
 4. Repeat messages from one address count as one sender.
 5. A message that's in no campaign, or that couldn't be read in full, reaches the reading queue.
 6. The mailbox is never changed.
+
+## Other rules
+- Addresses are compared without case. All messages that have no address count as one sender.
+- Messages are numbered from 1, in an mbox's order or by a Maildir's file names. A Maildir's
+  subfolders are separate mailboxes.
+- Spacing, line wrapping, ">" quote marks, curly quotes and the encoding of accents don't make a
+  sentence differ. Case and other punctuation do.
+- Plain text, HTML and forwarded messages are read. Any other attachment is only named. Of a plain
+  and an HTML version, one is skipped only if the other has all of its words in order.
+- A message joins a campaign if it has more than half of the campaign's four-word phrases. If it
+  fits several, it joins the best fit. Mail that's shuffled from a pool of sentences has no one
+  letter, and comes out as many small campaigns.
+- Shared text of under 20 phrases is a campaign only if it's the bulk of a third of its messages,
+  so that courtesies and footers aren't. Text of under 3 phrases never is.
+- A line that writers fill in is shown with `___`, and each writer's version of it is queued.
+- A message that leaves out a line of the letter is queued. One that only reorders them isn't.
+- One sender's repeats share a queue entry if there's the same to read in each.
+- The queue is ordered by the number of the writer's own words. Words that several people added are
+  divided among them, an unread part counts as 25, and a signature with the writer's name as none.
