@@ -1,11 +1,155 @@
-import system { FakeEnv, FakeStdout }
+import system { FakeDisk, FakeEnv, FakeStdout }
+import ./mail_reader { Mail }
+import ./samples { caution, footer, guns, no_links, postal }
 
 const sample_report: [u8] = embed "../testdata/sample.txt"
 
-with Env = FakeEnv.new(), Stdout, Console = FakeStdout.new()
+with Env = FakeEnv.new(), Stdout, Console = FakeStdout.new(), Fs, Disk = FakeDisk.new()
 
 test "the sample mailbox gives its report" {
   Env.arguments = ["testdata/sample.mbox"]
   expect main() == 0
   expect Stdout.out == sample_report
+}
+
+const banner = "{caution} {no_links}"
+
+const names: List<Text> = ["Ann", "Bob", "Cy", "Dee", "Eve", "Fay", "Gus", "Hal", "Ida", "Jo"]
+
+// Returns the report on a message from each of the names in turn, when `stamps` is to be ignored.
+fn report_ignoring(stamps: Str, bodies: [Text]) -> Text {
+  MailReader.read.answer_next(:ok(List.filled_by(bodies.size, at => Mail {
+    address: "{names[at]}@example.org",
+    name: names[at],
+    date: "",
+    subject: "",
+    texts: [bodies[at]],
+    unread: [],
+  })))
+
+  Fs.write_file("stamps.txt", stamps)
+  Env.arguments = ["--ignore", "stamps.txt", "inbox"]
+  expect main() == 0
+  Stdout.out.utf8_lossy()
+}
+
+// The queue's entry for a message that's in no campaign.
+fn entry(place: Int, number: Int, wrote: [Text]) -> Text {
+  name = names[number - 1]
+  "\n{place}. {name} <{name.lower_ascii()}@example.org>, no campaign\n"
+    + "  Message {number}, undated\n"
+    + wrote.map(sentence => "  Wrote:    {sentence}\n").join("")
+}
+
+test "a named banner doesn't merge two campaigns" {
+  letters: List<Text> = [guns, guns, guns, guns, postal, postal, postal]
+  expect report_ignoring("{banner}\n", letters.map(letter => "{banner}\n\n{letter}")) == """
+    Mailbox: 7 messages from 7 senders
+    Campaigns: 2
+    In no campaign: 0 messages from 0 senders
+    Reading queue: 0 entries
+
+    CAMPAIGN 1: 4 messages from 4 senders
+      | {caution}
+      | {no_links}
+      | {guns}
+
+    CAMPAIGN 2: 3 messages from 3 senders
+      | {caution}
+      | {no_links}
+      | {postal}
+
+    """
+}
+
+const three_in_no_campaign = """
+  Mailbox: 3 messages from 3 senders
+  Campaigns: 0
+  In no campaign: 3 messages from 3 senders
+  Reading queue: 3 entries
+
+  READING QUEUE, most personal first
+
+  """
+
+test "a named banner doesn't make a campaign of personal letters" {
+  pleas: List<Text> = [
+    "Where is my passport?",
+    "The clinic that treats my father will close soon.",
+    "Nobody at the tax office answers.",
+  ]
+  expect report_ignoring("{banner}\n", pleas.map(plea => "{banner}\n\n{plea}"))
+    == three_in_no_campaign
+      + entry(1, 2, [caution, no_links, pleas[1]])
+      + entry(2, 3, [caution, no_links, pleas[2]])
+      + entry(3, 1, [caution, no_links, pleas[0]])
+}
+
+test "a named footer doesn't hide a campaign" {
+  letters: List<Text> = [
+    guns,
+    guns,
+    guns,
+    "My passport has been stuck in the mail since last March and nobody at the agency can tell me "
+      + "where it went.",
+    "The clinic that treats my father is going to close soon and we do not know where else he can "
+      + "get his dialysis done each week.",
+    "Nobody at the tax office will answer any of my calls although they have held our refund for "
+      + "fourteen months without giving a reason.",
+    "Our well water turned brown after the quarry began blasting in June and the county man who "
+      + "took a sample never came back.",
+    "My husband served two tours overseas but his benefits stopped in October so the bank will "
+      + "take our home next month.",
+    "I would like to bring my fourth grade class to see the Capitol during their spring trip if "
+      + "someone could show us around.",
+    "The bridge on Route Nine has been shut for two years now and school buses must drive an extra "
+      + "hour every single morning because of it, rain or shine.",
+  ]
+  var expected = """
+    Mailbox: 10 messages from 10 senders
+    Campaigns: 1
+    In no campaign: 7 messages from 7 senders
+    Reading queue: 7 entries
+
+    CAMPAIGN 1: 3 messages from 3 senders
+      | {guns}
+      | {footer}
+
+    READING QUEUE, most personal first
+
+    """
+  for at, number in [10, 5, 6, 7, 9, 4, 8] {
+    expected.add(entry(at + 1, number, [letters[number - 1], footer]))
+  }
+
+  expect report_ignoring("{footer}\n", letters.map(letter => "{letter}\n\n{footer}")) == expected
+}
+
+test "a message that has only named sentences is in no campaign" {
+  expect report_ignoring("{banner}\n", [banner, banner, banner])
+    == three_in_no_campaign + [1, 2, 3].map(n => entry(n, n, [caution, no_links])).join("")
+}
+
+test "the named text may have a byte-order mark, and be wrapped differently from the mail" {
+  stamps = "\u{feff}CAUTION: This email originated from outside\r\n"
+    + "of the organization. Do not click links or\r\n"
+    + "open attachments unless you recognize the\r\n"
+    + "sender and know the content is safe.\r\n\r\n{footer}\r\n"
+  wrapped = banner.replace("not click", "not\nclick").replace("know the", "know\nthe")
+  letters: List<Text> = [guns, guns, guns, "Where is my passport?"]
+  expect report_ignoring(stamps, letters.map(letter => "{wrapped}\n\n{letter}\n\n{footer}")) == """
+    Mailbox: 4 messages from 4 senders
+    Campaigns: 1
+    In no campaign: 1 message from 1 sender
+    Reading queue: 1 entry
+
+    CAMPAIGN 1: 3 messages from 3 senders
+      | {caution}
+      | {no_links}
+      | {guns}
+      | {footer}
+
+    READING QUEUE, most personal first
+    {entry(1, 4, [caution, no_links, letters[3], footer])}
+    """
 }

@@ -20,3 +20,13 @@ pub const transit = """
   Our county needs more buses on nights and weekends. Workers without cars are losing their jobs.
   Restore the transit money in this year's budget.
   """
+
+pub const guns = "Please vote yes on the gun safety bill this week."
+pub const postal = "Please protect the postal service from cuts in the budget."
+
+// The two sentences of a gateway's banner, and a campaign site's footer.
+pub const caution = "CAUTION: This email originated from outside of the organization."
+pub const no_links = "Do not click links or open attachments unless you recognize the sender and know the content is safe."
+
+pub const footer =
+  "This message was sent through Civic Voice on behalf of a voter who lives in your state."
