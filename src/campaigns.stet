@@ -25,7 +25,11 @@ pub data SortedMail {
   individual: List<Message>,  // the messages that are in no campaign
 }
 
-pub fn sort(messages: [Message], min_senders: MinSenders) -> SortedMail {
+pub fn sort(
+  messages: [Message],
+  min_senders: MinSenders,
+  ignored: Set<Text> = Set(),
+) -> SortedMail {
   // No message is lost, and none is in two places.
   claim every message: Message {
     copies_in(result.campaigns, message) + copies(result.individual, message)
@@ -34,7 +38,7 @@ pub fn sort(messages: [Message], min_senders: MinSenders) -> SortedMail {
 
   claim every campaign in result.campaigns { campaign.sender_count >= min_senders }
 
-  labels = grouping.labels(messages, min_senders)
+  labels = grouping.labels(messages, min_senders, ignored)
   var groups = Map<Size, List<Message>>(), individual = List<Message>()
   for at, message in messages {
     invariant every other: Message {

@@ -18,7 +18,11 @@ const min_template_phrases = 3
 const form_letter_phrases = 20
 
 // Returns a label for each message's campaign, or none if it's in none.
-pub fn labels(messages: [Message], min_senders: MinSenders) -> List<Size?> {
+pub fn labels(
+  messages: [Message],
+  min_senders: MinSenders,
+  _ignored: Set<Text> = Set(),
+) -> List<Size?> {
   profiles = phrases.profiles(messages, min_senders)
   templates = find_templates(profiles, min_senders)
   index = index_by_phrase(templates)

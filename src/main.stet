@@ -7,21 +7,31 @@ import ./grouping { MinSenders }
 import ./mail_reader { MailReader }
 import ./messages { Message }
 import ./report
+import ./sentences
 
 // Groups a mailbox's form letters into campaigns, and lists what each writer added.
 data Options {
   mailbox: cli.File,            // an mbox file or a Maildir folder
   min_senders: MinSenders = 3,  // the fewest senders that make a campaign
+  ignore: List<cli.File>,       // text, such as a banner or a footer, to leave out of the grouping
 }
 
-Options is cli.Cli { mailbox as "MAILBOX" }
+Options is cli.Cli { mailbox as "MAILBOX", ignore as "--ignore FILE" }
 
 fn report_unreadable(mailbox: cli.File, reason: Str) -> u8 {
   io.report(2, "sorter: can't read {mailbox}: {system.unquoted_line(reason)}")
 }
 
+fn read_sentences(file: cli.File) -> List<Text> {
+  sentences.split(io.read_text(file.path()).trim_prefix("\u{feff}"))
+}
+
 fn main() -> u8 {
   options = cli.read<Options>("sorter") catch e { return cli.report(e) }
+  ignored = Set.of(options.ignore.flat_map(file => read_sentences(file))) catch e {
+    return io.report(2, "sorter: can't read {e}")
+  }
+
   mail = match MailReader.read(grants.readable(options.mailbox.path())) {
     :ok(mail) => mail
     :failed(e) => return report_unreadable(options.mailbox, e.reason)
@@ -32,7 +42,7 @@ fn main() -> u8 {
   var messages = List<Message>()
   for at, each in take mail { messages.push(Message.of(at + 1, each)) }
 
-  io.write_stdout(report.write(messages, options.min_senders)) catch e {
+  io.write_stdout(report.write(messages, options.min_senders, ignored)) catch e {
     if e.reason is :closed { return 141 }  // The reader has seen enough, as with `| head`.
     return io.report(3, "sorter: the report is incomplete: {e}")
   }

@@ -153,3 +153,37 @@ test "the named text may have a byte-order mark, and be wrapped differently from
     {entry(1, 4, [caution, no_links, letters[3], footer])}
     """
 }
+
+const gun_campaign = """
+  CAMPAIGN 1: 3 messages from 3 senders
+    | {guns}
+
+  """
+
+test "a named sentence that only one sender has is queued" {
+  expect report_ignoring("{footer}\n", [guns, guns, "{guns}\n\n{footer}"]) == """
+    Mailbox: 3 messages from 3 senders
+    Campaigns: 1
+    In no campaign: 0 messages from 0 senders
+    Reading queue: 1 entry
+
+    {gun_campaign}
+    READING QUEUE, most personal first
+
+    1. Cy <cy@example.org>, campaign 1
+      Message 3, undated
+      Added:    {footer}
+
+    """
+}
+
+test "a file with no sentences changes nothing" {
+  expect report_ignoring(each("", "\u{feff}", " \r\n"), [guns, guns, guns]) == """
+    Mailbox: 3 messages from 3 senders
+    Campaigns: 1
+    In no campaign: 0 messages from 0 senders
+    Reading queue: 0 entries
+
+    {gun_campaign}
+    """
+}

@@ -9,8 +9,8 @@ import ./ranking { Entry }
 import ./reading_queue { Reading }
 import ./senders
 
-pub fn write(messages: [Message], min_senders: MinSenders) -> Text {
-  sorted = campaigns.sort(messages, min_senders)
+pub fn write(messages: [Message], min_senders: MinSenders, ignored: Set<Text> = Set()) -> Text {
+  sorted = campaigns.sort(messages, min_senders, ignored)
   queue = ranking.rank(reading_queue.build(sorted))
 
   var report = Report {}

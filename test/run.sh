@@ -42,6 +42,13 @@ expect_line '  Wrote:    Please help.'
 "$PROGRAM" empty > out
 expect_line 'Mailbox: 0 messages from 0 senders'
 
+"$PROGRAM" inbox > plain
+"$PROGRAM" --ignore empty inbox | cmp - plain
+
+printf 'Caf\351.\n' > latin1.txt
+expect_refusal latin1.txt --ignore latin1.txt inbox
+expect_refusal missing.txt --ignore missing.txt inbox
+expect_refusal maildir --ignore maildir inbox
 expect_refusal 'no such file' missing
 expect_refusal "isn't an mbox file" maildir/new/1
 expect_refusal 'not a Maildir' maildir/new
