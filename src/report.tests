@@ -1,4 +1,5 @@
 import ./samples { Writer, mailbox, transit, wetlands }
+import ./sentences
 
 expect write([], 3) == """
   Mailbox: 0 messages from 0 senders
@@ -63,9 +64,12 @@ fn labeled(block: Str, labels: [Str]) -> List<Text> {
   })
 }
 
-test "the printed report accounts for every sentence" (drafts: List<Draft>) {
+test "the printed report accounts for every sentence, named or not" (
+  drafts: List<Draft>,
+  named: Draft?,
+) {
   mail = mailbox(drafts.map(draft => ("{draft.writer}", draft.text())))
-  report = write(mail, each(2, 3))
+  report = write(mail, each(2, 3), Set.of(sentences.split(named?.text() else "")))
   blocks = report.split_text("\n\n").list()
   letters =
     blocks.filter(block => block.starts_with("CAMPAIGN")).map(block => labeled(block, ["|"]))
