@@ -17,13 +17,14 @@ const min_template_phrases = 3
 // Greetings and stock sentences don't add up to this many phrases by chance.
 const form_letter_phrases = 20
 
-// Returns a label for each message's campaign, or none if it's in none.
+// Returns a label for each message's campaign, or none if it's in none. The answer is the same as
+// if the ignored sentences weren't in the messages.
 pub fn labels(
   messages: [Message],
   min_senders: MinSenders,
-  _ignored: Set<Text> = Set(),
+  ignored: Set<Text> = Set(),
 ) -> List<Size?> {
-  profiles = phrases.profiles(messages, min_senders)
+  profiles = phrases.profiles(messages, min_senders, ignored)
   templates = find_templates(profiles, min_senders)
   index = index_by_phrase(templates)
   profiles.map(profile => best_template(profile, templates, index))

@@ -1,9 +1,13 @@
-import ./samples { mailbox, transit, wetlands }
+import ./samples { footer, mailbox, transit, wetlands }
 
 // Each text is from a different sender. Returns a letter for each campaign, in the order that they
 // appear, and "-" for none.
-fn grouped(texts: [Text]) -> Text {
-  found = labels(mailbox(List.filled_by(texts.size, at => ("writer {at}", texts[at]))), 3)
+fn grouped(texts: [Text], ignored: [Text] = []) -> Text {
+  found = labels(
+    mailbox(List.filled_by(texts.size, at => ("writer {at}", texts[at]))),
+    3,
+    Set.of(ignored),
+  )
   order = Set.of(found.filter_map(label => label)).keys()
   found
     .map(label => match order.find_where(each => label == each) {
@@ -36,7 +40,6 @@ test "a message with two letters joins one campaign, and doesn't merge them" {
 }
 
 test "a site's footer neither merges campaigns nor makes one" {
-  footer = "This message was sent through Civic Voice on behalf of a voter who lives in your state."
   texts: List<Text> = [
     wetlands,
     wetlands,
@@ -72,6 +75,9 @@ test "a letter is a campaign even if its signatures are longer than it is" {
     n => "Please vote no on S. 123.\n\nWriter {n}\n{n} Elm Road, Unit {n}\nTroy, NY 1218{n}"
   )
   expect grouped(signed) == "AAA"
+
+  // A named footer doesn't make the signature above it a part of the letter.
+  expect grouped(signed.map(text => "{text}\n\n{footer}"), ignored: [footer]) == "AAA"
 }
 
 test "quoting one sentence doesn't join a campaign" {

@@ -17,11 +17,16 @@ pub data Profile {
   phrase_count: Size,    // of all that come before the signature, shared or not
 }
 
-pub fn profiles(messages: [Message], min_senders: Int) -> List<Profile> {
+pub fn profiles(
+  messages: [Message],
+  min_senders: Int,
+  ignored: Set<Text> = Set(),
+) -> List<Profile> {
   var found = messages.map(message => {
-    end = prose_end(message.sentences)
-    prose = phrases_of(message.sentences[..end])
-    phrases = sorted_set(prose + phrases_of(message.sentences[end..]))
+    sentences = message.sentences.filter(sentence => not ignored.has(sentence))
+    end = prose_end(sentences)
+    prose = phrases_of(sentences[..end])
+    phrases = sorted_set(prose + phrases_of(sentences[end..]))
     Profile { sender: message.sender, phrase_count: prose.size, shared: phrases }
   })
 
