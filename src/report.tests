@@ -92,3 +92,35 @@ test "any text at all can be sorted" (texts: List<(Writer, Text)>) {
   mail = mailbox(texts.map(((writer, text)) => ("{writer}", "{wetlands} {text}")))
   expect write(mail, 2).starts_with("Mailbox: {mail.size} ")
 }
+
+// Returns the letter's lines after the wetlands text, when each sender ends it in one of these
+// ways.
+fn common_ending(endings: [Text]) -> List<Text> {
+  mail = mailbox(List.filled_by(endings.size, at => ("writer {at}", "{wetlands} {endings[at]}")))
+  labeled(write(mail, 3), ["|"])[sentences.split(wetlands).size..]
+}
+
+test "one sender's wording isn't printed as the campaign's, even if most use each of its words" {
+  expect common_ending([
+    "I want you to vote for the bill.",
+    "I want you to vote for the bill today.",
+    "I do not want you to vote for the bill.",
+  ]) == ["I want you to vote for the bill ___."]
+
+  mail = mailbox([
+    ("ann", transit.replace("Our county", "Troy")),
+    ("eve", "{transit.replace("Our county", "Troy")} {transit}"),
+    ("ann", transit.replace("Our county", "Rome")),
+    ("ann", transit.replace("buses", "BUSES")),
+  ])
+  expect not labeled(write(mail, 2), ["|"]).has(sentences.split(transit)[0])
+}
+
+test "a wording that several senders share may stand for a line that has no majority" {
+  expect common_ending([
+    "Please vote for the bill.",
+    "Please vote for the bill.",
+    "Please vote for the bill!",
+    "Please do vote for the bill.",
+  ]) == ["Please vote for the bill."]
+}
