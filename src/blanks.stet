@@ -4,10 +4,12 @@ import ./phrases { Phrase, phrases_of }
 import ./senders { Tally }
 import ./words
 
-const blank = "___"
+pub const blank = "___"
 
 // Maps each sentence that fills in such a line to that line. `tally` has one campaign's sentences.
 pub fn find(tally: Tally, sender_count: Size) -> Map<Text, Text> {
+  claim every _, line in result { line.contains(blank) or tally.count(line) >= 2 }
+
   var by_phrase = Map<Phrase, List<Str>>()
   for sentence, writers in tally.writers {
     if 2 * writers.size > sender_count { continue }
@@ -30,6 +32,8 @@ pub fn find(tally: Tally, sender_count: Size) -> Map<Text, Text> {
 // Blanks out the words that most senders don't use. If most are then left with less than half of
 // their sentence, they only shared a turn of phrase, and there's no line.
 fn shared_line(versions: [Str], tally: Tally, sender_count: Size) -> Text? {
+  claim if result is some(line) { line.contains(blank) or tally.count(line) >= 2 }
+
   var usage = Tally.new()
   for version in versions {
     for word in words.split(version) {

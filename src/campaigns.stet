@@ -1,8 +1,9 @@
 // Sorts messages into campaigns. The claims here hold however the grouping module labels them.
+import ./blanks { blank }
 import ./grouping { MinSenders }
 import ./letters { Letter, is_common }
 import ./messages { Message, Sender }
-import ./senders { address_count, is_only_writer }
+import ./senders { address_count, is_only_writer, writer_count }
 
 pub type Campaign {
   pub readonly messages: List<Message>,
@@ -11,11 +12,15 @@ pub type Campaign {
 }
   claim @sender_count == address_count(@messages) and @sender_count >= 2
   claim every sentence: Text { @letter.has(sentence) == is_common(@messages, sentence) }
+  claim every line in @letter.lines {
+    line.text.contains(blank) or writer_count(@messages, line.text) >= 2
+  }
 
 // However often someone sends a plea, it's never passed off as the campaign's text.
 pub proof fn a_plea_stays_personal(campaign: Campaign, sender: Sender, plea: Text) {
   require is_only_writer(campaign.messages, sender, plea)
   claim not campaign.letter.has(plea)
+  claim every line in campaign.letter.lines { line.text != plea or line.text.contains(blank) }
 
   senders.lone_writer_counts_once(campaign.messages, sender, plea)
 }

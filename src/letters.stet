@@ -1,5 +1,5 @@
 // Reconstructs the letter that a campaign's writers started from.
-import ./blanks
+import ./blanks { blank }
 import ./messages { Message }
 import ./senders { Tally, address_count, writer_count }
 
@@ -21,6 +21,11 @@ pub spec fn is_common(messages: [Message], sentence: Text) -> Bool {
 
 pub fn Letter.of(messages: [Message]) -> Letter {
   claim every sentence: Text { result.has(sentence) == is_common(messages, sentence) }
+  claim every line in result.lines {
+    if line.has_blanks {
+      line.text.contains(blank) or writer_count(messages, line.text) >= 2
+    }
+  }
 
   sender_count = senders.count(messages)
   tally = Tally.of_sentences(messages)
