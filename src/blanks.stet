@@ -50,7 +50,10 @@ fn shared_line(versions: [Str], tally: Tally, sender_count: Size) -> Text? {
     votes.get_or_insert(with_blanks(version, common), 0) += tally.count(version)
   }
 
-  votes.keys().max_by(line => votes[line])
+  // A version that needs no blank reads as the campaign's own words, so it can't be one person's.
+  votes.keys()
+    .filter(line => line.contains(blank) or tally.count(line) >= 2)
+    .max_by(line => votes[line])
 }
 
 fn is_mostly(sentence: Str, common: Set<Text>) -> Bool {
