@@ -64,12 +64,20 @@ fn labeled(block: Str, labels: [Str]) -> List<Text> {
   })
 }
 
+fn has_majority(messages: [Message], sentence: Text) -> Bool {
+  writers = messages.filter(message => message.sentences.has(sentence)).map(each => each.sender)
+  2 * Set.of(writers).size > Set.of(messages.map(each => each.sender)).size
+}
+
 test "the printed report accounts for every sentence, named or not" (
   drafts: List<Draft>,
   named: Draft?,
 ) {
   mail = mailbox(drafts.map(draft => ("{draft.writer}", draft.text())))
-  report = write(mail, each(2, 3), Set.of(sentences.split(named?.text() else "")))
+  min_senders = each(2, 3)
+  ignored = Set.of(sentences.split(named?.text() else ""))
+  sorted = campaigns.sort(mail, min_senders, ignored)
+  report = write(mail, min_senders, ignored)
   blocks = report.split_text("\n\n").list()
   letters =
     blocks.filter(block => block.starts_with("CAMPAIGN")).map(block => labeled(block, ["|"]))
@@ -82,7 +90,14 @@ test "the printed report accounts for every sentence, named or not" (
     }
 
     campaign = entry.lines()[0].words().last()?.to_int()
-    letter: List<Text> = if campaign is some(number) { letters[number - 1] } else { [] }
+
+    // A line that has no majority is queued in every wording, even the one that the letter shows.
+    letter: List<Text> = if campaign is some(number) {
+      letters[number - 1].filter(line => has_majority(sorted.campaigns[number - 1].messages, line))
+    } else {
+      []
+    }
+
     expect labeled(entry, ["Added:", "Changed:", "Wrote:"])
       == message.sentences.filter(sentence => not letter.has(sentence))
   }
@@ -123,4 +138,19 @@ test "a wording that several senders share may stand for a line that has no majo
     "Please vote for the bill!",
     "Please do vote for the bill.",
   ]) == ["Please vote for the bill."]
+}
+
+test "a wording that only half of the senders share is queued, though the letter shows it" {
+  report = write(
+    mailbox([
+      ("eve", transit),
+      ("ann", transit.replace("Our county", "Rome")),
+      ("dee", transit),
+      ("bob", transit.replace("buses", "BUSES")),
+    ]),
+    2,
+  )
+  wording = sentences.split(transit)[0]
+  expect labeled(report, ["|"]).has(wording)
+  expect labeled(report, ["Changed:"]).count(text => text == wording) == 2
 }
