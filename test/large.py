@@ -1,5 +1,6 @@
 #!/usr/bin/env python3
-"""Sorts a made-up mailbox whose campaigns and personal sentences are known.
+"""Sorts a made-up mailbox whose campaigns and personal sentences are known. It then sorts the
+same mail under a banner that's longer than any of its letters, and is named by --ignore.
 
 An argument sets the number of messages.
 """
@@ -71,20 +72,35 @@ with open("inbox", "w") as inbox:
         personal[number] = set(text) - set(letter)
         inbox.write(mail(sender, text))
 
-report = subprocess.check_output([os.environ["PROGRAM"], "inbox"], text=True)
 
-campaigns, queued = [], defaultdict(set)
-for block in report.split("\n\n"):
-    if heading := re.match(r"CAMPAIGN \d+: (\S+) messages from (\S+) senders", block):
-        counts = [int(count.replace(",", "")) for count in heading.groups()]
-        campaigns.append((re.findall(r"^  \| (.*)", block, re.M), counts))
-    for number in re.findall(r"^  Message (\d+)", block, re.M):
-        queued[int(number)] = set(re.findall(r"^  (?:Added|Changed|Wrote): +(.*)", block, re.M))
+def check(args, banner):
+    report = subprocess.check_output([os.environ["PROGRAM"], *args], text=True)
 
-expected = [
-    (["Dear Senator,", *letter, "Sincerely,", FOOTER], [len(senders), len(set(senders))])
-    for letter, senders in senders_of.items()
-]
-assert sorted(campaigns) == sorted(expected), [each for each in campaigns if each not in expected]
-for number, own in personal.items():
-    assert own <= queued[number], f"message {number} lost {own - queued[number]}"
+    campaigns, queued = [], defaultdict(set)
+    for block in report.split("\n\n"):
+        if heading := re.match(r"CAMPAIGN \d+: (\S+) messages from (\S+) senders", block):
+            counts = [int(count.replace(",", "")) for count in heading.groups()]
+            campaigns.append((re.findall(r"^  \| (.*)", block, re.M), counts))
+        for number in re.findall(r"^  Message (\d+)", block, re.M):
+            queued[int(number)] = set(re.findall(r"^  (?:Added|Changed|Wrote): +(.*)", block, re.M))
+
+    expected = [
+        (
+            [*banner, "Dear Senator,", *letter, "Sincerely,", FOOTER],
+            [len(senders), len(set(senders))],
+        )
+        for letter, senders in senders_of.items()
+    ]
+    assert sorted(campaigns) == sorted(expected), [c for c in campaigns if c not in expected]
+    for number, own in personal.items():
+        assert own <= queued[number], f"message {number} lost {own - queued[number]}"
+
+
+check(["inbox"], [])
+
+banner = sentences(30, 30)
+with open("banner", "w") as file:
+    file.write(textwrap.fill(" ".join(banner)))
+with open("inbox") as inbox, open("stamped", "w") as stamped:
+    stamped.write(re.sub(r"(?:<p>)?Dear Senator,", " ".join(banner) + r"\n\n\g<0>", inbox.read()))
+check(["--ignore", "banner", "stamped"], banner)

@@ -45,6 +45,19 @@ expect_line 'Mailbox: 0 messages from 0 senders'
 "$PROGRAM" inbox > plain
 "$PROGRAM" --ignore empty inbox | cmp - plain
 
+# Each file's sentences count, and a sentence that differs by a word doesn't match.
+for name in ann bob cy; do
+  printf 'From x Thu Jan  7 09:30:00 2027\nFrom: %s@example.org\n\n' "$name"
+  printf 'This came from outside the office. It was scanned for known viruses.\n\n'
+done > stamped
+echo 'This came from outside the office.' > banner
+echo 'It was scanned for known viruses.' > footer
+echo 'It was scanned for viruses.' > near_miss
+"$PROGRAM" --ignore banner --ignore footer stamped > out
+expect_line 'Campaigns: 0'
+"$PROGRAM" --ignore banner --ignore near_miss stamped > out
+expect_line 'Campaigns: 1'
+
 printf 'Caf\351.\n' > latin1.txt
 expect_refusal latin1.txt --ignore latin1.txt inbox
 expect_refusal missing.txt --ignore missing.txt inbox
