@@ -1,11 +1,7 @@
 # Notes
 
 ## Open questions
-- Some campaign sites send every letter from one address of their own, with the writer in Reply-To.
-  SPEC.md counts by address, so we go by From. Such mail is one sender's, and reaches the queue
-  whole unless others sent the letter too. Should Reply-To count instead?
-- A signature differs from the common letter, so nearly every signed message reaches the queue.
-  We keep those, as SPEC.md asks, and put them last. May they be left out?
+None.
 
 ## Rules that must always hold
 1. Every sentence that differs from the common letter reaches the reading queue, even if only one
@@ -15,6 +11,10 @@
 4. Repeat messages from one address count as one sender.
 5. A message that's in no campaign, or that couldn't be read in full, reaches the reading queue.
 6. The mailbox is never changed.
+7. Messages are grouped exactly as they would be if the sentences that `--ignore` names weren't in
+   them.
+8. Naming a sentence never hides it: whatever differs from the common letter still reaches the
+   reading queue.
 
 ## Other rules
 - Addresses are compared without case. All messages that have no address count as one sender.
@@ -28,9 +28,12 @@
   fits several, it joins the best fit. Mail that's shuffled from a pool of sentences has no one
   letter, and comes out as many small campaigns.
 - Shared text of under 20 phrases is a campaign only if it's the bulk of a third of its messages,
-  so that courtesies and footers aren't. Text of under 3 phrases never is.
+  so that courtesies seldom are. Text of under 3 phrases never is.
 - A line that writers fill in is shown with `___`, and each writer's version of it is queued.
+  If they only reword it, a wording that several senders share may be shown with no blank, and is
+  queued too.
 - A message that leaves out a line of the letter is queued. One that only reorders them isn't.
+- A named sentence counts in the queue's order like any other.
 - One sender's repeats share a queue entry if there's the same to read in each.
 - The queue is ordered by the number of the writer's own words. Words that several people added are
   divided among them, an unread part counts as 25, and a signature with the writer's name as none.
