@@ -6,9 +6,38 @@ import ./words
 
 pub const blank = "___"
 
+// Each try reads every version of a line, so trying all of its forms could take quadratic time.
+const max_forms_tried = 10
+
+// The sentence is the line, with anything or nothing in place of each blank and its spaces.
+pub spec fn fits(line: [u8], sentence: [u8]) -> Bool {
+  decreases line.size
+
+  if line == sentence { return true }
+  at = line.find_bytes(blank) else return false
+  start = line[..at].trim_end()
+  sentence.starts_with(start) and any next in start.size..sentence.size + 1 {
+    fits(line[at + blank.size..].trim_start(), sentence[next..])
+  }
+}
+
+// Two different people wrote sentences that fit the line.
+pub spec fn fits_two_writers(tally: Tally, line: Text) -> Bool {
+  any first: Sender {
+    any second: Sender {
+      first != second and fits_writer(tally, line, first) and fits_writer(tally, line, second)
+    }
+  }
+}
+
+pub spec fn fits_writer(tally: Tally, line: Text, writer: Sender) -> Bool {
+  any sentence: Text { tally.has(writer, sentence) and fits(line, sentence) }
+}
+
 // Maps each sentence that fills in such a line to that line. `tally` has one campaign's sentences.
 pub fn find(tally: Tally, sender_count: Size) -> Map<Text, Text> {
   claim every _, line in result { line.contains(blank) or tally.count(line) >= 2 }
+  claim every _, line in result { fits_two_writers(tally, line) }
 
   var by_phrase = Map<Phrase, List<Str>>()
   for sentence, writers in tally.writers {
@@ -33,6 +62,7 @@ pub fn find(tally: Tally, sender_count: Size) -> Map<Text, Text> {
 // their sentence, they only shared a turn of phrase, and there's no line.
 fn shared_line(versions: [Str], tally: Tally, sender_count: Size) -> Text? {
   claim if result is some(line) { line.contains(blank) or tally.count(line) >= 2 }
+  claim if result is some(line) { fits_two_writers(tally, line) }
 
   var usage = Tally.new()
   for version in versions {
@@ -50,10 +80,54 @@ fn shared_line(versions: [Str], tally: Tally, sender_count: Size) -> Text? {
     votes.get_or_insert(with_blanks(version, common), 0) += tally.count(version)
   }
 
-  // A version that needs no blank reads as the campaign's own words, so it can't be one person's.
-  votes.keys()
+  // All but the blanks reads as the campaign's own text, so it can't be one person's.
+  forms = votes.keys()
     .filter(line => line.contains(blank) or tally.count(line) >= 2)
-    .max_by(line => votes[line])
+    .sorted_by(line => -votes[line])
+  forms.first_items(max_forms_tried).first_where(line => is_shared(line, versions, tally))
+}
+
+fn is_shared(line: Text, versions: [Str], tally: Tally) -> Bool {
+  claim if result { fits_two_writers(tally, line) }
+
+  var first: Sender? = none
+  for version in versions {
+    invariant if first is some(known) { fits_writer(tally, line, known) }
+
+    if not fills_in(line, version) { continue }
+    for writer in tally.writers[version] {
+      invariant if first is some(known) { fits_writer(tally, line, known) }
+
+      prove tally.has(writer, version)
+      prove fits_writer(tally, line, writer)
+      if first is some(other) and other != writer { return true }
+      first = writer
+    }
+  }
+
+  false
+}
+
+fn fills_in(line: [u8], sentence: [u8]) -> Bool {
+  claim if result { fits(line, sentence) }
+
+  var pattern = line, rest = sentence
+  loop {
+    invariant if fits(pattern, rest) { fits(line, sentence) }
+
+    at = pattern.find_bytes(blank) else return pattern == rest
+    start = pattern[..at].trim_end()
+    if not rest.starts_with(start) { return false }
+    pattern = pattern[at + blank.size..].trim_start()
+    filling = filling_size(pattern, rest[start.size..]) else return false
+    rest = rest[start.size + filling..]
+  }
+}
+
+// Returns how much of the text a blank stands for, given what follows that blank in its line.
+fn filling_size(after: [u8], text: [u8]) -> Size? {
+  next_blank = after.find_bytes(blank) else return Size.of(text.size - after.size)
+  text.find_bytes(after[..next_blank].trim_end())
 }
 
 fn is_mostly(sentence: Str, common: Set<Text>) -> Bool {

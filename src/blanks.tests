@@ -28,3 +28,15 @@ test "a sentence that most people left alone has no blank" {
     "Please vote for the ban.",
   ).is_empty()
 }
+
+test fills_in {
+  "I live in ___.", "I live in Troy, New York."    => true
+  "Vote no ___.", "Vote no."                       => true
+  "___ of ___ votes.", "Ann of Isle of Man votes." => true
+  "I live in ___.", "I live in ___."               => true
+  "I live in ___ !!!", "I live in Troy."           => false
+  "I live in ___.", "We live in Troy."             => false
+  "___ of ___ votes.", "Ann votes."                => false
+  "no ___ no", "no"                                => false
+  "Vote no.", "Vote no. Please."                   => false
+}

@@ -1,7 +1,7 @@
 // Sorts messages into campaigns. The claims here hold however the grouping module labels them.
 import ./blanks { blank }
 import ./grouping { MinSenders }
-import ./letters { Letter, is_common }
+import ./letters { Letter, has_two_writers, has_version, is_common }
 import ./messages { Message, Sender }
 import ./senders { address_count, is_only_writer, writer_count }
 
@@ -13,14 +13,20 @@ pub type Campaign {
   claim @sender_count == address_count(@messages) and @sender_count >= 2
   claim every sentence: Text { @letter.has(sentence) == is_common(@messages, sentence) }
   claim every line in @letter.lines {
-    line.text.contains(blank) or writer_count(@messages, line.text) >= 2
+    writer_count(@messages, line.text) >= 2
+      or line.text.contains(blank) and has_two_writers(@messages, line.text)
   }
 
 // However often someone sends a plea, it's never passed off as the campaign's text.
 pub proof fn a_plea_stays_personal(campaign: Campaign, sender: Sender, plea: Text) {
   require is_only_writer(campaign.messages, sender, plea)
   claim not campaign.letter.has(plea)
-  claim every line in campaign.letter.lines { line.text != plea or line.text.contains(blank) }
+
+  // Typing a blank isn't enough. Someone else has to have written all the rest of it too.
+  claim if campaign.letter.lines.any(line => line.text == plea) {
+    plea.contains(blank)
+      and any other in campaign.messages { other.sender != sender and has_version(other, plea) }
+  }
 
   senders.lone_writer_counts_once(campaign.messages, sender, plea)
 }

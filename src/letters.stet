@@ -1,5 +1,5 @@
 // Reconstructs the letter that a campaign's writers started from.
-import ./blanks { blank }
+import ./blanks { blank, fits }
 import ./messages { Message }
 import ./senders { Tally, address_count, writer_count }
 
@@ -19,6 +19,19 @@ pub spec fn is_common(messages: [Message], sentence: Text) -> Bool {
   2 * writer_count(messages, sentence) > address_count(messages)
 }
 
+// Two different addresses wrote all that the line says around its blanks.
+pub spec fn has_two_writers(messages: [Message], line: Text) -> Bool {
+  any first in messages {
+    any second in messages {
+      first.sender != second.sender and has_version(first, line) and has_version(second, line)
+    }
+  }
+}
+
+pub spec fn has_version(message: Message, line: Text) -> Bool {
+  any sentence in message.sentences { fits(line, sentence) }
+}
+
 pub fn Letter.of(messages: [Message]) -> Letter {
   claim every sentence: Text { result.has(sentence) == is_common(messages, sentence) }
   claim every line in result.lines {
@@ -27,9 +40,14 @@ pub fn Letter.of(messages: [Message]) -> Letter {
     }
   }
 
+  claim every line in result.lines {
+    if line.has_blanks { has_two_writers(messages, line.text) }
+  }
+
   sender_count = senders.count(messages)
   tally = Tally.of_sentences(messages)
   filled_in = blanks.find(tally, sender_count)
+  prove every _, line in filled_in { has_two_writers(messages, line) }
   drafts = messages.map(message => draft_of(message.sentences, tally, sender_count, filled_in))
   Letter { subject: common_subject(messages, sender_count), lines: merge(drafts) }
 }
@@ -43,6 +61,10 @@ fn draft_of(
 ) -> List<Line> {
   claim every text: Text {
     result.has(Line { text }) == (sentences.has(text) and 2 * tally.count(text) > sender_count)
+  }
+
+  claim every line in result {
+    if line.has_blanks { filled_in.values().has(line.text) }
   }
 
   sentences.filter_map(text => {

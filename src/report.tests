@@ -131,6 +131,19 @@ test "one sender's wording isn't printed as the campaign's, even if most use eac
   expect not labeled(write(mail, 2), ["|"]).has(sentences.split(transit)[0])
 }
 
+test "a blank doesn't let one sender's wording or marks into the letter" {
+  expect common_ending([
+    "I want you to vote for the bill {each("___ !!!", "now 😡")}",
+    "I want you to vote for the bill today.",
+    "I do not want you to vote for the bill.",
+  ]).is_empty()
+}
+
+test "a line keeps its blank though one sender didn't fill it in" {
+  expect common_ending(["___", "Rome", "Utica"].map(town => "I live and vote in {town}."))
+    == ["I live and vote in ___."]
+}
+
 test "a wording that several senders share may stand for a line that has no majority" {
   expect common_ending([
     "Please vote for the bill.",

@@ -98,6 +98,11 @@ fn Tally.add_all(edit self, sender: Sender, texts: [Text]) {
 
 pub fn Tally.of_sentences(messages: [Message]) -> Tally {
   claim every sentence: Text { result.count(sentence) == writer_count(messages, sentence) }
+  claim every sender: Sender {
+    every sentence: Text {
+      result.has(sender, sentence) == wrote(messages, sender, sentence)
+    }
+  }
 
   var tally = Tally.new()
   for at, message in messages {
