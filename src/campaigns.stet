@@ -1,7 +1,7 @@
 // Sorts messages into campaigns. The claims here hold however the grouping module labels them.
 import ./blanks { blank }
 import ./grouping { MinSenders }
-import ./letters { Letter, has_two_writers, has_version, is_common }
+import ./letters { Letter, has_two_writers, has_version, is_common, is_shared_subject }
 import ./messages { Message, Sender }
 import ./senders { address_count, is_only_writer, writer_count }
 
@@ -16,6 +16,7 @@ pub type Campaign {
     writer_count(@messages, line.text) >= 2
       or line.text.contains(blank) and has_two_writers(@messages, line.text)
   }
+  claim if @letter.subject is some(subject) { is_shared_subject(@messages, subject) }
 
 // However often someone sends a plea, it's never passed off as the campaign's text.
 pub proof fn a_plea_stays_personal(campaign: Campaign, sender: Sender, plea: Text) {

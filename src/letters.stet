@@ -32,6 +32,14 @@ pub spec fn has_version(message: Message, line: Text) -> Bool {
   any sentence in message.sentences { fits(line, sentence) }
 }
 
+pub spec fn is_shared_subject(messages: [Message], subject: Text) -> Bool {
+  any first in messages {
+    any second in messages {
+      first.sender != second.sender and first.subject == subject and second.subject == subject
+    }
+  }
+}
+
 pub fn Letter.of(messages: [Message]) -> Letter {
   claim every sentence: Text { result.has(sentence) == is_common(messages, sentence) }
   claim every line in result.lines {
@@ -42,6 +50,10 @@ pub fn Letter.of(messages: [Message]) -> Letter {
 
   claim every line in result.lines {
     if line.has_blanks { has_two_writers(messages, line.text) }
+  }
+
+  claim if result.subject is some(subject) and address_count(messages) >= 2 {
+    is_shared_subject(messages, subject)
   }
 
   sender_count = senders.count(messages)
@@ -74,8 +86,23 @@ fn draft_of(
 }
 
 fn common_subject(messages: [Message], sender_count: Size) -> Text? {
+  claim if result is some(subject) and sender_count >= 2 { is_shared_subject(messages, subject) }
+
   var tally = Tally.new()
-  for message in messages { tally.add(message.sender, message.subject) }
+  for message in messages {
+    invariant every subject: Text {
+      tally.count(subject) == 0 or any other in messages {
+        other.subject == subject and tally.has(other.sender, subject)
+      }
+    }
+
+    invariant every subject: Text {
+      tally.count(subject) < 2 or is_shared_subject(messages, subject)
+    }
+
+    tally.add(message.sender, message.subject)
+  }
+
   messages.first_where(message => 2 * tally.count(message.subject) > sender_count)?.subject
 }
 
