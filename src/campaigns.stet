@@ -1,8 +1,11 @@
 // Sorts messages into campaigns. The claims here hold however the grouping module labels them.
+part proofs/ignoring
+
 import ./blanks { blank }
 import ./grouping { MinSenders }
 import ./letters { Letter, has_two_writers, has_version, is_common, is_shared_subject }
 import ./messages { Message, Sender }
+import ./phrases
 import ./senders { address_count, is_only_writer, writer_count }
 
 pub type Campaign {
@@ -50,12 +53,26 @@ pub fn sort(
 
   claim every campaign in result.campaigns { campaign.sender_count >= min_senders }
 
-  labels = grouping.labels(messages, min_senders, ignored)
+  // Nothing but the labels and the count of senders decides which messages belong together.
+  claim phrases.profiles(messages, ignored) returns _
+  claim grouping.labels(phrases.profiles(messages, ignored), min_senders) returns _
+  claim follows_labels(
+    result.campaigns,
+    messages,
+    grouping.labels(phrases.profiles(messages, ignored), min_senders),
+    min_senders,
+  )
+
+  labels = grouping.labels(phrases.profiles(messages, ignored), min_senders)
   var groups = Map<Size, List<Message>>(), individual = List<Message>()
   for at, message in messages {
     invariant every other: Message {
       groups.values().sum(group => copies(group, other)) + copies(individual, other)
         == copies(messages[..at], other)
+    }
+
+    invariant every label: Size {
+      (groups.get(label) else []) == labeled(messages[..at], labels, label)
     }
 
     match labels[at] {
@@ -66,7 +83,20 @@ pub fn sort(
 
   var campaigns = List<Campaign>()
   candidates = groups.values()
+  prove every group in candidates {
+    any label: Size { group == labeled(messages, labels, label) }
+  }
+
+  prove every label: Size {
+    labeled(messages, labels, label).is_empty() or candidates.has(labeled(messages, labels, label))
+  }
+
   for at, group in candidates {
+    invariant every campaign in campaigns { candidates.has(campaign.messages) }
+    invariant every done in candidates[..at] {
+      address_count(done) < min_senders or campaigns.any(campaign => campaign.messages == done)
+    }
+
     invariant every other: Message {
       copies_in(campaigns, other)
           + copies(individual, other)
@@ -92,4 +122,31 @@ pub spec fn copies(messages: [Message], message: Message) -> Int {
 
 pub spec fn copies_in(campaigns: [Campaign], message: Message) -> Int {
   campaigns.sum(campaign => copies(campaign.messages, message))
+}
+
+// The campaigns are exactly the sets of messages that share a label and have enough senders.
+pub spec fn follows_labels(
+  campaigns: [Campaign],
+  messages: [Message],
+  labels: [Size?],
+  min_senders: MinSenders,
+) -> Bool {
+  (every campaign in campaigns {
+    campaign.sender_count >= min_senders
+      and any label: Size { campaign.messages == labeled(messages, labels, label) }
+  })
+    and every label: Size {
+      address_count(labeled(messages, labels, label)) < min_senders
+        or campaigns.any(campaign => campaign.messages == labeled(messages, labels, label))
+    }
+}
+
+pub spec fn labeled(messages: [Message], labels: [Size?], label: Size) -> [Message] {
+  last = messages.last() else return []
+  earlier = labeled(messages[..messages.size - 1], labels, label)
+  if labels.get(messages.size - 1) is some(own) and own == label {
+    earlier + [last]
+  } else {
+    earlier
+  }
 }

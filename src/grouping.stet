@@ -2,7 +2,6 @@
 // messages that are closest to the original, and then matches every message against those. So a
 // long personal story doesn't keep a message out of its campaign, and one that has two letters in
 // it doesn't merge their campaigns.
-import ./messages { Message }
 import ./phrases { Phrase, Profile }
 
 // The fewest senders that make a campaign. One person's mail is never a form letter.
@@ -17,14 +16,10 @@ const min_template_phrases = 3
 // Greetings and stock sentences don't add up to this many phrases by chance.
 const form_letter_phrases = 20
 
-// Returns a label for each message's campaign, or none if it's in none. The answer is the same as
-// if the ignored sentences weren't in the messages.
-pub fn labels(
-  messages: [Message],
-  min_senders: MinSenders,
-  ignored: Set<Text> = Set(),
-) -> List<Size?> {
-  profiles = phrases.profiles(messages, min_senders, ignored)
+// Returns a label for each message's campaign, or none if it's in none. It's given only their
+// profiles, so that it can't see an ignored sentence.
+pub fn labels(take whole_profiles: List<Profile>, min_senders: MinSenders) -> List<Size?> {
+  profiles = phrases.keep_shared(whole_profiles, min_senders)
   templates = find_templates(profiles, min_senders)
   index = index_by_phrase(templates)
   profiles.map(profile => best_template(profile, templates, index))

@@ -3,11 +3,8 @@ import ./samples { footer, mailbox, transit, wetlands }
 // Each text is from a different sender. Returns a letter for each campaign, in the order that they
 // appear, and "-" for none.
 fn grouped(texts: [Text], ignored: [Text] = []) -> Text {
-  found = labels(
-    mailbox(List.filled_by(texts.size, at => ("writer {at}", texts[at]))),
-    3,
-    Set.of(ignored),
-  )
+  mail = mailbox(List.filled_by(texts.size, at => ("writer {at}", texts[at])))
+  found = labels(phrases.profiles(mail, Set.of(ignored)), 3)
   order = Set.of(found.filter_map(label => label)).keys()
   found
     .map(label => match order.find_where(each => label == each) {
@@ -26,7 +23,8 @@ expect grouped([]) == ""
 test "a campaign needs enough senders" {
   expect grouped([wetlands, transit, wetlands, "Where is my passport?", transit, wetlands])
     == "A-A--A"
-  expect labels(mailbox(List.filled(9, ("ann", wetlands))), 2).all(label => label is none)
+  repeats = mailbox(List.filled(9, ("ann", wetlands)))
+  expect labels(phrases.profiles(repeats), 2).all(label => label is none)
 }
 
 test "edits and a long story keep a message in its campaign" {

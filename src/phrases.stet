@@ -17,19 +17,21 @@ pub data Profile {
   phrase_count: Size,    // of all that come before the signature, shared or not
 }
 
-pub fn profiles(
-  messages: [Message],
-  min_senders: Int,
-  ignored: Set<Text> = Set(),
-) -> List<Profile> {
-  var found = messages.map(message => {
-    sentences = message.sentences.filter(sentence => not ignored.has(sentence))
-    end = prose_end(sentences)
-    prose = phrases_of(sentences[..end])
-    phrases = sorted_set(prose + phrases_of(sentences[end..]))
-    Profile { sender: message.sender, phrase_count: prose.size, shared: phrases }
+// These have all of each message's phrases, until `keep_shared` has thinned them out.
+pub fn profiles(messages: [Message], ignored: Set<Text> = Set()) -> List<Profile> {
+  messages.map(message => {
+    Profile.of(message.sender, message.sentences.filter(sentence => not ignored.has(sentence)))
   })
+}
 
+fn Profile.of(sender: Sender, sentences: [Text]) -> Profile {
+  end = prose_end(sentences)
+  prose = phrases_of(sentences[..end])
+  phrases = sorted_set(prose + phrases_of(sentences[end..]))
+  Profile { sender, phrase_count: prose.size, shared: phrases }
+}
+
+pub fn keep_shared(take found: List<Profile>, min_senders: Int) -> List<Profile> {
   counts = sender_counts(found, List.filled_by(found.size, at => at))
   for edit profile in found {
     profile.shared.retain(phrase => counts[phrase] >= min_senders)
