@@ -5,7 +5,7 @@ import io
 import system
 import ./grouping { MinSenders }
 import ./mail_reader { MailReader }
-import ./messages { Message }
+import ./messages
 import ./report
 import ./sentences
 
@@ -39,10 +39,8 @@ fn main() -> u8 {
       return report_unreadable(options.mailbox, "Python didn't answer")
   }
 
-  var messages = List<Message>()
-  for at, each in take mail { messages.push(Message.of(at + 1, each)) }
-
-  io.write_stdout(report.write(messages, options.min_senders, ignored)) catch e {
+  text = report.write(messages.from_mailbox(mail), options.min_senders, ignored)
+  io.write_stdout(text) catch e {
     if e.reason is :closed { return 141 }  // The reader has seen enough, as with `| head`.
     return io.report(3, "sorter: the report is incomplete: {e}")
   }
