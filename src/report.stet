@@ -2,83 +2,149 @@
 import diff
 import printf
 import ./alignment { Passage }
-import ./campaigns { Campaign }
+import ./campaigns { Campaign, SortedMail }
 import ./grouping { MinSenders }
+import ./letters { Letter }
+import ./mail_reader { Unread }
 import ./messages { Message }
 import ./ranking { Entry }
-import ./reading_queue { Reading }
+import ./reading_queue { Reading, Source, is_complete }
 import ./senders
 
-pub fn write(messages: [Message], min_senders: MinSenders, ignored: Set<Text> = Set()) -> Text {
-  sorted = campaigns.sort(messages, min_senders, ignored)
-  queue = ranking.rank(reading_queue.build(sorted))
+// The lines of the summary, of a campaign or of a queue entry.
+pub type Block = List<Text>
 
-  var report = Report {}
-  report.line("Mailbox: {counts(messages.size, senders.count(messages))}")
-  report.line("Campaigns: {sorted.campaigns.size.with_commas()}")
-  report.line("In no campaign: {counts(sorted.individual.size, senders.count(sorted.individual))}")
-  report.line("Reading queue: {queue.size.with_noun("entry", "entries")}")
-  for at, campaign in sorted.campaigns { report.campaign(at + 1, campaign) }
-
-  if not queue.is_empty() { report.heading("READING QUEUE, most personal first") }
-  for at, entry in queue { report.entry(at + 1, entry) }
-  report.text
+// One entry has the message's sender and number, and all that it says beyond the letter.
+pub spec fn is_entry_for(block: [Text], message: Message, letter: Letter) -> Bool {
+  names(block, message)
+    and (message.subject == ""
+      or letter.subject == message.subject
+      or block.has("  Subject:  {message.subject}"))
+    and (every sentence in message.sentences { letter.has(sentence) or quotes(block, sentence) })
+    and every unread in message.unread { flags(block, unread) }
 }
 
-type Report { text: Text = "" }
+pub spec fn names(block: [Text], message: Message) -> Bool {
+  block.first() is some(heading)
+    and (message.sender == "" or heading.contains("<{message.sender}>"))
+    and any line in block { line.starts_with("  Message {message.number}, ") }
+}
+
+pub spec fn quotes(block: [Text], sentence: Text) -> Bool {
+  block.has("  Added:    {sentence}")
+    or block.has("  Changed:  {sentence}")
+    or block.has("  Wrote:    {sentence}")
+}
+
+pub spec fn flags(block: [Text], unread: Unread) -> Bool {
+  match unread {
+    :attachment(name) => block.has("  Attached: {name} (open the original)")
+    :damage(reason) => block.has("  Damaged:  {reason} (open the original)")
+  }
+}
+
+pub fn write(messages: [Message], min_senders: MinSenders, ignored: Set<Text> = Set()) -> Text {
+  text_of(compose(messages, campaigns.sort(messages, min_senders, ignored)))
+}
 
 // Anyone can send mail, so its control characters mustn't reach the terminal.
-fn Report.line(edit self, line: Str) { @text.add("{printf.replace_control_chars(line)}\n") }
+fn text_of(blocks: [Block]) -> Text {
+  var text = ""
+  for at, block in blocks {
+    if at > 0 { text.add("\n") }
+    for line in block { text.add("{printf.replace_control_chars(line)}\n") }
+  }
 
-fn Report.heading(edit self, heading: Str) {
-  @line("")
-  @line(heading)
+  text
 }
 
-fn Report.campaign(edit self, number: Int, campaign: Campaign) {
-  @heading("CAMPAIGN {number}: {counts(campaign.messages.size, campaign.sender_count)}")
+fn compose(messages: [Message], sorted: SortedMail) -> List<Block> {
+  queue = ranking.rank(reading_queue.build(sorted))
+  var blocks: List<Block> = [summary(messages, sorted, queue.size)]
+  for at, campaign in sorted.campaigns { blocks.push(campaign_block(at + 1, campaign)) }
+
+  if not queue.is_empty() { blocks.push(["READING QUEUE, most personal first"]) }
+  for at, entry in queue { blocks.push(entry_block(at + 1, entry)) }
+  blocks
+}
+
+fn summary(messages: [Message], sorted: SortedMail, entry_count: Size) -> Block {
+  [
+    "Mailbox: {counts(messages.size, senders.count(messages))}",
+    "Campaigns: {sorted.campaigns.size.with_commas()}",
+    "In no campaign: {counts(sorted.individual.size, senders.count(sorted.individual))}",
+    "Reading queue: {entry_count.with_noun("entry", "entries")}",
+  ]
+}
+
+fn campaign_block(number: Int, campaign: Campaign) -> Block {
+  var block: Block = ["CAMPAIGN {number}: {counts(campaign.messages.size, campaign.sender_count)}"]
   if campaign.letter.subject is some(subject) and not subject.is_empty() {
-    @line("  Subject: {subject}")
+    block.push("  Subject: {subject}")
   }
 
-  for line in campaign.letter.lines { @line("  | {line.text}") }
+  block + campaign.letter.lines.map(line => "  | {line.text}")
 }
 
-fn Report.entry(edit self, place: Int, entry: Entry) {
-  reading = entry.reading
-  campaign = if reading.campaign is some(number) { "campaign {number}" } else { "no campaign" }
-  @heading("{place}. {writer(reading)}, {campaign}")
-  for source in entry.sources {
-    @line(
-      "  Message {source.number}, {if source.date.is_empty() { "undated" } else { source.date }}"
-    )
-  }
-
-  if reading.subject is some(subject) { @field("Subject:", subject) }
-  for passage in reading.passages {
-    if reading.campaign is none { @field("Wrote:", passage.text) } else { @passage(passage) }
-  }
-
-  for line in reading.omitted { @field("Left out:", line) }
-  for unread in reading.unread {
-    match unread {
-      :attachment(name) => @field("Attached:", "{name} (open the original)")
-      :damage(reason) => @field("Damaged:", "{reason} (open the original)")
+fn entry_block(place: Int, entry: Entry) -> Block {
+  claim every message: Message {
+    every letter: Letter {
+      if entry.sources.any(source => source.number == message.number)
+          and is_complete(entry.reading, message, letter) {
+        is_entry_for(result, message, letter)
+      }
     }
   }
+
+  reading = entry.reading
+  var block: Block = [entry_heading(place, reading)]
+  block += entry.sources.map(source_line)
+  if reading.subject is some(subject) { block.push("  Subject:  {subject}") }
+  block += passage_lines(reading)
+  block += reading.omitted.map(line => "  Left out: {line}")
+  block + reading.unread.map(unread_line)
 }
 
-fn Report.passage(edit self, passage: Passage) {
-  original = passage.original else return @field("Added:", passage.text)
-  @field("Changed:", passage.text)
-  @field("", mark_changes(original, passage.text))
-}
+fn entry_heading(place: Int, reading: Reading) -> Text {
+  claim reading.sender == "" or result.contains("<{reading.sender}>")
 
-fn Report.field(edit self, label: Str, value: Str) { @line("  {label.pad_end(9)} {value}") }
-
-fn writer(reading: Reading) -> Text {
+  campaign = if reading.campaign is some(number) { "campaign {number}" } else { "no campaign" }
+  start = if reading.name.is_empty() { "{place}. " } else { "{place}. {reading.name} " }
   address = if reading.sender.is_empty() { "(no address)" } else { "<{reading.sender}>" }
-  if reading.name.is_empty() { address } else { "{reading.name} {address}" }
+  heading = "{start}{address}, {campaign}"
+  prove appears_at(heading, address, start.size)
+  heading
+}
+
+fn source_line(source: Source) -> Text {
+  claim result.starts_with("  Message {source.number}, ")
+
+  "  Message {source.number}, {if source.date.is_empty() { "undated" } else { source.date }}"
+}
+
+fn passage_lines(reading: Reading) -> List<Text> {
+  claim every passage in reading.passages { quotes(result, passage.text) }
+
+  var lines = List<Text>()
+  for passage in reading.passages {
+    if reading.campaign is none {
+      lines.push("  Wrote:    {passage.text}")
+    } else if passage.original is some(original) {
+      lines.push("  Changed:  {passage.text}")
+      lines.push("            {mark_changes(original, passage.text)}")
+    } else {
+      lines.push("  Added:    {passage.text}")
+    }
+  }
+
+  lines
+}
+
+fn unread_line(unread: Unread) -> Text {
+  match unread {
+    :attachment(name) => "  Attached: {name} (open the original)"
+    :damage(reason) => "  Damaged:  {reason} (open the original)"
+  }
 }
 
 fn mark_changes(original: Str, changed: Str) -> Text {

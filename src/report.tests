@@ -28,6 +28,17 @@ test "an entry shows its repeats and what wasn't read, without control character
     """)
 }
 
+test "an entry shows a line that was left out" {
+  cut = "Marshes shield our towns from floods and storms."
+  mail = mailbox([("ann", wetlands), ("bob", wetlands), ("cy", wetlands.replace(cut, ""))])
+  expect write(mail, 3).ends_with("""
+    1. <cy>, campaign 1
+      Message 3, undated
+      Left out: {cut}
+
+    """)
+}
+
 table Form | text: Str {
   wetlands | wetlands
   transit  | transit
