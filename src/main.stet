@@ -27,6 +27,19 @@ fn read_sentences(file: cli.File) -> List<Text> {
 }
 
 fn main() -> u8 {
+  // The report is on all of the mail, and a run that succeeds has printed it and nothing else.
+  claim before report.write(given, _, _) {
+    any MailReader.read(_) returned answer {
+      answer is :ok(found) and messages.are_made_from(given, found)
+    }
+  }
+
+  claim if result == 0 {
+    after cli.read<Options>(_, _, _, _, _) returned _ {
+      any report.write(_, _, _) returned written { io.printed() == written.bytes }
+    }
+  }
+
   options = cli.read<Options>("sorter") catch e { return cli.report(e) }
   ignored = Set.of(options.ignore.flat_map(file => read_sentences(file))) catch e {
     return io.report(2, "sorter: can't read {e}")

@@ -2,13 +2,13 @@
 import diff
 import printf
 import ./alignment { Passage }
-import ./campaigns { Campaign, SortedMail }
+import ./campaigns { Campaign, SortedMail, copies, copies_in }
 import ./grouping { MinSenders }
 import ./letters { Letter }
 import ./mail_reader { Unread }
 import ./messages { Message }
 import ./ranking { Entry }
-import ./reading_queue { Reading, Source, is_complete }
+import ./reading_queue { Queue, Reading, Source, adds_nothing, covers, is_complete }
 import ./senders
 
 // The lines of the summary, of a campaign or of a queue entry.
@@ -43,14 +43,56 @@ pub spec fn flags(block: [Text], unread: Unread) -> Bool {
   }
 }
 
+pub spec fn shows_letter(block: [Text], letter: Letter) -> Bool {
+  (every line in letter.lines { block.has("  | {line.text}") })
+    and if letter.subject is some(subject) { subject == "" or block.has("  Subject: {subject}") }
+}
+
+pub spec fn has_entry(blocks: [Block], message: Message, letter: Letter) -> Bool {
+  any block in blocks { is_entry_for(block, message, letter) }
+}
+
+// All that the message says is in its own entry, or in the letter of the campaign that it's in.
+pub spec fn accounts_for(blocks: [Block], sorted: SortedMail, message: Message) -> Bool {
+  has_entry(blocks, message, Letter.empty()) or any campaign in sorted.campaigns {
+    campaign.messages.has(message)
+      and (any block in blocks { shows_letter(block, campaign.letter) })
+      and (adds_nothing(message, campaign.letter) or has_entry(blocks, message, campaign.letter))
+  }
+}
+
+// Every line of every block, with an empty line between blocks.
+pub spec fn printout(blocks: [Block]) -> [u8] {
+  blocks
+    .map(block => block.flat_map(line => "{printf.replace_control_chars(line)}\n".bytes))
+    .join("\n")
+}
+
 pub fn write(messages: [Message], min_senders: MinSenders, ignored: Set<Text> = Set()) -> Text {
-  text_of(compose(messages, campaigns.sort(messages, min_senders, ignored)))
+  spec grouped = campaigns.sort(messages, min_senders, ignored)
+  spec blocks = compose(messages, grouped)
+  claim result == printout(blocks)
+  claim every message in messages { accounts_for(blocks, grouped, message) }
+
+  sorted = campaigns.sort(messages, min_senders, ignored)
+  prove every message in messages {
+    sorted.individual.has(message)
+      or any campaign in sorted.campaigns { campaign.messages.has(message) }
+  } by {
+    prove copies(messages, message) > 0
+  }
+
+  text_of(compose(messages, sorted))
 }
 
 // Anyone can send mail, so its control characters mustn't reach the terminal.
 fn text_of(blocks: [Block]) -> Text {
+  claim result == printout(blocks)
+
   var text = ""
   for at, block in blocks {
+    invariant text == printout(blocks[..at])
+
     if at > 0 { text.add("\n") }
     for line in block { text.add("{printf.replace_control_chars(line)}\n") }
   }
@@ -59,13 +101,36 @@ fn text_of(blocks: [Block]) -> Text {
 }
 
 fn compose(messages: [Message], sorted: SortedMail) -> List<Block> {
-  queue = ranking.rank(reading_queue.build(sorted))
+  claim every campaign in sorted.campaigns {
+    any block in result { shows_letter(block, campaign.letter) }
+  }
+
+  claim every campaign in sorted.campaigns {
+    every message in campaign.messages {
+      adds_nothing(message, campaign.letter) or has_entry(result, message, campaign.letter)
+    }
+  }
+
+  claim every message in sorted.individual { has_entry(result, message, Letter.empty()) }
+
+  queue = reading_queue.build(sorted)
   var blocks: List<Block> = [summary(messages, sorted, queue.size)]
   for at, campaign in sorted.campaigns { blocks.push(campaign_block(at + 1, campaign)) }
 
   if not queue.is_empty() { blocks.push(["READING QUEUE, most personal first"]) }
-  for at, entry in queue { blocks.push(entry_block(at + 1, entry)) }
-  blocks
+  blocks + entry_blocks(queue)
+}
+
+fn entry_blocks(queue: Queue) -> List<Block> {
+  claim result.size == queue.size
+  claim every message: Message {
+    every letter: Letter {
+      if covers(queue, message, letter) { has_entry(result, message, letter) }
+    }
+  }
+
+  entries = ranking.rank(queue)
+  List.filled_by(entries.size, at => entry_block(at + 1, entries[at]))
 }
 
 fn summary(messages: [Message], sorted: SortedMail, entry_count: Size) -> Block {
@@ -78,6 +143,8 @@ fn summary(messages: [Message], sorted: SortedMail, entry_count: Size) -> Block 
 }
 
 fn campaign_block(number: Int, campaign: Campaign) -> Block {
+  claim shows_letter(result, campaign.letter)
+
   var block: Block = ["CAMPAIGN {number}: {counts(campaign.messages.size, campaign.sender_count)}"]
   if campaign.letter.subject is some(subject) and not subject.is_empty() {
     block.push("  Subject: {subject}")
