@@ -1,7 +1,10 @@
 # Notes
 
 ## Open questions
-None.
+- Is this one exception to "line wrapping doesn't make a sentence differ" all right? A wrap that
+  leaves "As a voter," alone on a line, above "I object.", can't be told from a greeting, so that
+  sentence is cut in two and queued. Nothing is lost. The alternative is to run greetings and
+  closings into the sentence or the name that follows them.
 
 ## Rules that must always hold
 1. Every sentence that differs from the common letter reaches the reading queue, even if only one
@@ -22,6 +25,8 @@ None.
   subfolders are separate mailboxes.
 - Spacing, line wrapping, ">" quote marks, curly quotes and the encoding of accents don't make a
   sentence differ. Case and other punctuation do.
+- A greeting or a closing is a sentence of its own. That's up to five words that begin a sentence
+  and a line, and end a line with a comma or a colon, unless the next line begins in lower case.
 - Plain text, HTML and forwarded messages are read. Any other attachment is only named. Of a plain
   and an HTML version, one is skipped only if the other has all of its words in order.
 - A message joins a campaign if it has more than half of the campaign's four-word phrases. If it

@@ -50,11 +50,12 @@ fn paragraphs(text: Str) -> List<Text> {
   var found = List<Text>(), lines = List<Text>()
   for raw_line in text.lines() {
     line = normalize(without_quote_marks(raw_line))
-    if not line.is_empty() { lines.push(line) }
-    if not lines.is_empty() and (line.is_empty() or is_greeting_or_closing(line)) {
+    if not lines.is_empty() and ends_paragraph(lines, line) {
       found.push(lines.join(" "))
       lines.clear()
     }
+
+    if not line.is_empty() { lines.push(line) }
   }
 
   if not lines.is_empty() { found.push(lines.join(" ")) }
@@ -74,8 +75,21 @@ fn without_quote_marks(line: Str) -> Str {
   rest
 }
 
-fn is_greeting_or_closing(line: Str) -> Bool {
-  (line.ends_with(",") or line.ends_with(":")) and line.words().count() <= max_greeting_words
+// Wrapping leaves short lines too, so a greeting has to be all there is of its sentence so far, and
+// what follows it can't go on in lower case.
+fn ends_paragraph(lines: [Text], next_line: Str) -> Bool {
+  (next, _) = next_line.bytes.decode_char(0) else return true
+  last = lines[lines.size - 1]
+  if unicode.is_lower(next) or not (last.ends_with(",") or last.ends_with(":")) { return false }
+
+  var word_count = 0
+  for line in reverse lines {
+    if is_whole(line, ' ') { break }
+    word_count += line.words().count()
+    if word_count > max_greeting_words { return false }
+  }
+
+  true
 }
 
 // This includes initials, such as those in "H.R. 12", "9 a.m." or "John Q. Public".

@@ -48,3 +48,91 @@ test "nothing but spacing is lost" (pieces: List<Piece>) {
   expect found.join("").replace(" ", "") == text.replace(" ", "").replace("\n", "")
   expect found.all(sentence => not sentence.is_empty() and sentence == sentence.trim())
 }
+
+table Token | text: Str {
+  word      | "help"
+  name      | "Troy"
+  comma     | "towns,"
+  colon     | "this:"
+  title     | "Mr."
+  initials  | "(H.R."
+  number    | "12)"
+  percent   | ">50%"
+  accent    | "cafe\u{301}"
+  stop      | "now."
+  question  | `"Why?"`
+}
+
+table Gap   | text: Str {
+  space     | " "
+  wide      | " \u{a0}\t"
+  wrap      | "\n"
+  soft_wrap | " \r\n"
+  indent    | "\n  "
+  quoted    | "\n> > "
+}
+
+// "As a voter,\nI object." can't be told from "Dear Senator,\nI object.", so this joins both again.
+fn with_greetings_joined(found: [Text]) -> List<Text> {
+  var joined = List<Text>(), is_after_greeting = false
+  for sentence in found {
+    if is_after_greeting and sentence[0] is not 'a'..='z' {
+      joined[joined.size - 1].add(" {sentence}")
+    } else {
+      joined.push(sentence)
+    }
+
+    is_after_greeting = sentence.count(" ") < 5 and sentence[sentence.size - 1] is ',' | ':'
+  }
+
+  joined
+}
+
+test "a line break changes no sentence, unless it sets off a greeting" (
+  tokens: List<(Token, Gap)>,
+) {
+  flat = tokens.map(((token, _)) => token.text).join(" ")
+  wrapped = tokens.map(((token, gap)) => "{token.text}{gap.text}").join("")
+  expect with_greetings_joined(split(wrapped)) == split(flat)
+}
+
+fn wrap(text: Str, width: Int) -> Text {
+  var wrapped = ""
+  for line in text.lines() {
+    var column = 0
+    for word in line.words() {
+      if column > 0 and column + word.size > width {
+        wrapped.add("\n")
+        column = 0
+      }
+
+      wrapped.add("{word} ")
+      column += word.size + 1
+    }
+
+    wrapped.add("\n")
+  }
+
+  wrapped
+}
+
+test "a letter is the same at every width, and when it's wrapped twice" {
+  body: List<Text> = [
+    "The marshes that this bill would protect shield our towns, farms, roads, and wells.",
+    "However, time is short.",
+    "Those of us who live and vote in Troy, Rome, Utica, and Albany ask this: Vote yes.",
+  ]
+  letter = "Dear Senator Lee,\n{body.join(" ")}\nThank you for your time,\nAnn Lee"
+  for width in 1..=100 {
+    for wrapped in [wrap(letter, width), wrap(wrap(letter, 78), width)] {
+      expect split(wrapped)
+        == ["Dear Senator Lee,", body[0], body[1], body[2], "Thank you for your time,", "Ann Lee"]
+    }
+  }
+}
+
+test "a short line in the middle of a sentence isn't a greeting" {
+  expect split("We who live and vote in\nTroy,\nRome and Utica object.")
+    == ["We who live and vote in Troy, Rome and Utica object."]
+  expect split("However,\nwe object.") == ["However, we object."]
+}
