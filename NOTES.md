@@ -24,7 +24,8 @@
 - Messages are numbered from 1, in an mbox's order or by a Maildir's file names. A Maildir's
   subfolders are separate mailboxes.
 - Spacing, line wrapping, ">" quote marks, curly quotes and the encoding of accents don't make a
-  sentence differ. Case and other punctuation do.
+  sentence differ. Case and other punctuation do. A ">" that begins a line is a quote mark if a
+  space, a letter or another ">" follows. Spaces beside Chinese or Japanese characters are dropped.
 - A greeting or a closing is a sentence of its own. That's up to five words that begin a sentence
   and a line, and end a line with a comma or a colon, unless the next line begins in lower case.
 - Plain text, HTML and forwarded messages are read. Any other attachment is only named. Of a plain

@@ -40,9 +40,10 @@ pub fn split(text: Str) -> List<Text> {
 // Says whether the text is a whole sentence, given the character that follows it.
 fn is_whole(text: Str, next: Char) -> Bool {
   if ["。", "！", "？"].any(stop => text.ends_with(stop)) { return true }
-  if next != ' ' { return false }
-  word = (text.cut_last(' ').1 else text).trim_chars(brackets)
-  word.ends_with("?") or word.ends_with("!") or word.ends_with(".") and not is_abbreviation(word)
+  if next != ' ' and not is_unspaced(next) { return false }
+  bare = text.trim_chars(brackets)
+  if not bare.ends_with(".") { return bare.ends_with("?") or bare.ends_with("!") }
+  not is_abbreviation((bare.cut_last(' ').1 else bare).trim_chars(brackets))
 }
 
 // Joins wrapped lines. A greeting or a closing on a line of its own is a paragraph too.
@@ -51,24 +52,44 @@ fn paragraphs(text: Str) -> List<Text> {
   for raw_line in text.lines() {
     line = normalize(without_quote_marks(raw_line))
     if not lines.is_empty() and ends_paragraph(lines, line) {
-      found.push(lines.join(" "))
+      found.push(unwrap(lines))
       lines.clear()
     }
 
     if not line.is_empty() { lines.push(line) }
   }
 
-  if not lines.is_empty() { found.push(lines.join(" ")) }
+  if not lines.is_empty() { found.push(unwrap(lines)) }
   found
 }
 
-// Removes the marks before a forwarded line, and an mbox's before "From", but not the one in
-// ">50%".
+fn unwrap(lines: [Text]) -> Text {
+  joined = lines.join(" ")
+  if joined.is_ascii() { return joined }
+
+  var text = "", previous: Char = ' '
+  for c in joined.chars {
+    if c == ' ' and is_unspaced(previous) { continue }
+    if previous == ' ' and is_unspaced(c) { _ = text.pop() }
+    text.push_char(c)
+    previous = c
+  }
+
+  text
+}
+
+// Chinese and Japanese need no spaces, so they're wrapped anywhere, and a break isn't a space.
+pub fn is_unspaced(c: Char) -> Bool {
+  c is '\u{3000}'..='\u{30ff}' | '\u{3400}'..='\u{9fff}' | '\u{ff00}'..='\u{ff9f}'
+    | '\u{20000}'..='\u{3ffff}'
+}
+
+// Removes the marks before a forwarded line, but not the one in ">50%".
 fn without_quote_marks(line: Str) -> Str {
   var rest = line
   while rest.strip_prefix(">") is some(after) {
-    is_mark = after.is_empty() or [" ", ">", "From "].any(next => after.starts_with(next))
-    if not is_mark { break }
+    (next, _) = after.bytes.decode_char(0) else return ""
+    if next is not ' ' | '>' and not unicode.is_letter(next) { break }
     rest = after.trim_start()
   }
 
@@ -85,7 +106,7 @@ fn ends_paragraph(lines: [Text], next_line: Str) -> Bool {
   var word_count = 0
   for line in reverse lines {
     if is_whole(line, ' ') { break }
-    word_count += line.words().count()
+    word_count += line.words().count() + line.char_list().count(is_unspaced)
     if word_count > max_greeting_words { return false }
   }
 

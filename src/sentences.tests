@@ -136,3 +136,27 @@ test "a short line in the middle of a sentence isn't a greeting" {
     == ["We who live and vote in Troy, Rome and Utica object."]
   expect split("However,\nwe object.") == ["However, we object."]
 }
+
+test "Chinese and Japanese may be wrapped between any two characters, and Korean keeps its spaces" {
+  pieces = ["请", "对", "123", "号", "法案", "投", "反对票", "。", "Vote no.", "お願い", "します"]
+  at = each(0..pieces.size)
+  expect split("{pieces[..at].join("")}{each("\n", " ", "\r\n> ")}{pieces[at..].join("")}")
+    == ["请对123号法案投反对票。", "Vote no.", "お願いします"]
+  expect split("请对这个法案,\n投反对票") == ["请对这个法案,投反对票"]
+  expect split("도와\n주세요") == ["도와 주세요"]
+}
+
+test "a quote mark needs no space before a word" {
+  expect split(">Our café can't\n>>stay open.") == ["Our café can't stay open."]
+}
+
+test "no text loses anything but spacing and quote marks" (pieces: List<(Text, Piece)>) {
+  text = pieces.map(((own, piece)) => "{own}{piece.text}").join("")
+  expect visible(split(text).join(" ")) == visible(text.trim_prefix("\u{feff}"))
+}
+
+fn visible(text: Str) -> List<Char> {
+  unicode.nfd(text)
+    .char_list()
+    .filter(c => not c.is_space() and c is not '>' | '\'' | '"' | '‘' | '’' | '“' | '”')
+}
