@@ -23,6 +23,9 @@
 - Addresses are compared without case. All messages that have no address count as one sender.
 - Messages are numbered from 1, in an mbox's order or by a Maildir's file names. A Maildir's
   subfolders are separate mailboxes.
+- In an mbox, a "From " line begins a message if it ends in an mbox's date. Above headers that
+  include From, it's enough that it has one word, begins with an address or ends in a time. Any
+  other is the writer's text.
 - Spacing, line wrapping, ">" quote marks, curly quotes and the encoding of accents don't make a
   sentence differ. Case and other punctuation do. A ">" that begins a line is a quote mark if a
   space, a letter or another ">" follows. Spaces beside Chinese or Japanese characters are dropped.

@@ -11,8 +11,13 @@ from html_text import html_to_text
 from stet import Mail, Unread, Unreadable
 
 # The line that begins a message in an mbox, such as "From ann@example.org Thu Jan  7 09:30:00 2027".
-ENVELOPE = re.compile(rb"From .*[A-Z][a-z]{2} [A-Z][a-z]{2} +\d+ +\d+:\d\d")
+ENVELOPE = re.compile(rb"From .*[A-Z][a-z]{2} [A-Z][a-z]{2} +\d+ +\d+:\d\d(?=.* \d\d)[^a-z]*$")
+
+# Some programs write it with no date, or a date of their own. That's only trusted above headers.
+ODD_ENVELOPE = re.compile(rb"From (\S*\s*$|\S+@|.*\d:\d\d[^a-z]*(remote from |$))")
 HEADERS_WITH_SENDER = re.compile(rb"(?:[!-9;-~]+:.*\n(?:[ \t].*\n)*)*?From:", re.IGNORECASE)
+
+MAX_LINE_BYTES = 998  # RFC 5322's limit. The patterns above are slow on a far longer line.
 
 as_free_text = email.headerregistry.HeaderRegistry()["subject"]
 
@@ -42,22 +47,46 @@ def mbox_sources(path):
     The mailbox module starts a message at every line that begins with "From ", and drops that
     line. Some programs don't escape "From the bottom of my heart", so such pieces are joined again.
     """
-    with open(path, "rb") as file:
-        first_line = next((line for line in file if line.strip()), None)
-    if first_line is not None and not first_line.startswith(b"From "):
-        raise Unreadable("it isn't an mbox file")
+    source = None
+    for piece, gap in mbox_pieces(path):
+        from_line, _, rest = piece.partition(b"\n")
+        if source is None or begins_message(from_line, rest):
+            if source is not None:
+                yield unescaped(source)
+            source = bytearray(rest)
+        else:
+            source += gap + piece
+    if source is not None:
+        yield unescaped(source)
 
-    pieces = []
-    with closing(mailbox.mbox(path, create=False)) as box:
-        for key in box.keys():
-            piece = box.get_bytes(key, from_=True)
-            from_line, _, rest = piece.partition(b"\n")
-            if pieces and (ENVELOPE.match(from_line) or HEADERS_WITH_SENDER.match(rest)):
-                yield b"\n".join(pieces)
-                pieces = []
-            pieces.append(piece if pieces else rest)
-    if pieces:
-        yield b"\n".join(pieces)
+
+def mbox_pieces(path):
+    """Yields what the mailbox module takes for messages, each with any blank line above it."""
+    with open(path, "rb") as file:
+        first_line = next((line for line in file if line.strip()), b"")
+        if first_line and not first_line.startswith(b"From "):
+            raise Unreadable("it isn't an mbox file")
+
+        file.seek(-len(first_line), os.SEEK_CUR)
+        with closing(mailbox.mbox(path, create=False)) as box:
+            for key in box.keys():
+                piece = box.get_bytes(key, from_=True)
+                gap = file.read(1) if file.peek(1).startswith(b"\n") else b""
+                file.seek(len(piece), os.SEEK_CUR)
+                yield piece, gap
+
+
+def begins_message(from_line, rest):
+    if len(from_line) > MAX_LINE_BYTES:
+        return False
+    if ENVELOPE.match(from_line):
+        return True
+    return ODD_ENVELOPE.match(from_line) and HEADERS_WITH_SENDER.match(rest)
+
+
+def unescaped(source):
+    """Removes an mbox's mark before "From", which decoding could leave in the middle of a line."""
+    return bytes(source).replace(b"\n>From ", b"\nFrom ")
 
 
 def decode_mail(source):
@@ -138,6 +167,9 @@ def words_of(texts):
 
 
 def decode_body(part, unread):
+    # The email module leaves a body encoded if the encoding's name has a space after it.
+    if encoding := part["content-transfer-encoding"]:
+        part.replace_header("content-transfer-encoding", str(encoding).strip())
     body = part.get_payload(decode=True)
     charset = part.get_content_charset()
     # Mail with these labels is often really UTF-8 or Windows-1252.

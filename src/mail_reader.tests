@@ -16,6 +16,22 @@ test "a line that begins with From stays in its message" {
   expect bob.texts == ["Vote no.\n\nFrom the bottom of my heart, help my son.\nPhone: 555-0100\n"]
 }
 
+test "a sentence isn't taken for an envelope, even with a date in it or a From header below it" {
+  :ok([ann]) = MailReader.read(grants.readable("testdata/from_lines.mbox")) else panic("not one")
+  expect ann.texts == [
+    """
+      I heard
+      From Ann that it closed.
+      From Mon Jan 4 10:30 until now we had no heat.
+
+      From the bottom of my heart, thank you.
+      From: a worried mother.
+      It came From Troy.
+
+      """,
+  ]
+}
+
 test "a message with no address and an unknown character set is still read" {
   :ok([_, _, odd]) = MailReader.read(grants.readable("testdata/plain.mbox")) else panic("no mail")
   expect odd.address == "" and odd.name == "A constituent" and odd.texts == ["Hello."]

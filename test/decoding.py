@@ -1,0 +1,153 @@
+#!/usr/bin/env python3
+"""Draws messages, sends each in a drawn form, and expects the report to give back exactly what was
+written: every message, under its own sender and number, with its sentences in order.
+
+An argument sets the seed.
+"""
+import base64
+import os
+import quopri
+import random
+import re
+import subprocess
+import sys
+from dataclasses import dataclass, field
+
+MESSAGES = 3000
+rng = random.Random(int(sys.argv[1]) if len(sys.argv) > 1 else 1)
+
+SENTENCES = [
+    "I support the bill.",
+    "I do not support the bill.",
+    "I support the bill?",
+    "I support the bill 😢.",
+    "Help my son.",
+    "Please Help my son.",
+    "Our café on Peña Street owes £900.",
+    "It costs €40 — too much.",
+    "Помогите моему сыну.",
+    "Fish & game say 3 < 5, <b> is bold and &amp; is not.",
+    "We paid AT&T, so x=41 and =?utf-8?q?this?= stays.",
+    # Wrapping can put any of these words first on a line, where an mbox begins its messages.
+    "From the bottom of my heart, thank you.",
+    "I heard From Ann that it closed.",
+    "From Mon Jan 4 10:30 until now we had no heat.",
+    "From about Mon Jan 4 10:30 we had no water.",
+    "From: a worried mother.",
+    "Phone: 555-0100.",
+]
+
+CHARSETS = "us-ascii utf-8 utf-16 utf-7 iso-8859-1 iso-8859-15 windows-1252 koi8-r gb18030".split()
+
+# Wrong labels that mail programs really give.
+LABELS = {"utf-8": [None, "us-ascii"], "windows-1252": [None, "iso-8859-1"]}
+
+ENVELOPES = [
+    "From ann@example.org Thu Jan  7 09:30:00 2027",
+    "From 17@xxx Thu Jan 07 09:30:00 +0000 2027",
+    "From - Thu Jan 7 09:30 EST 2027",
+    "From MAILER-DAEMON Thu, 07 Jan 2027 09:30:00 -0500",
+    "From nobody",
+    "From ",
+]
+
+SENDERS = [
+    "{}",
+    "Ann Lee <{}>",
+    "Lee, Ann <{}>",
+    '"Lee, Ann"\n <{}>',
+    "{} (Ann Lee)",
+    "=?utf-8?q?Pe=C3=B1a=2C_Ann?= <{}>",
+    '"ann@old.example" <{}>',
+]
+
+
+@dataclass
+class Part:
+    source: bytes  # its headers and its body
+    sentences: list = field(default_factory=list)
+    attachments: list = field(default_factory=list)
+
+
+def wrapped(sentences):
+    text = ""
+    for sentence in sentences:
+        # A break after "Phone:" would make a greeting of it, as src/sentences.tests has it.
+        text += re.sub("(?<!:) ", lambda _: rng.choice("     \n"), sentence)
+        text += rng.choice([" ", "\n", "\n\n"])
+    return text
+
+
+def can_encode(text, charset):
+    return text.encode(charset, "replace").decode(charset) == text
+
+
+def encoded(kind, text):
+    charset = rng.choice([each for each in CHARSETS if can_encode(text, each)])
+    if label := rng.choice([charset, charset.upper(), *LABELS.get(charset, [])]):
+        kind += f';\n charset="{label}"'
+    name, encode = "base64", base64.encodebytes
+    if charset != "utf-16":
+        name, encode = rng.choice(
+            [("BASE64 ", encode), ("quoted-printable", quopri.encodestring), ("8bit", bytes)]
+        )
+    headers = f"Content-Type: {kind}\nContent-Transfer-Encoding: {name}\n\n"
+    return headers.encode() + encode(text.encode(charset))
+
+
+def plain(sentences):
+    return Part(encoded("text/plain", wrapped(sentences)), sentences)
+
+
+def draw_message(number):
+    part = plain(rng.sample(SENTENCES, rng.randint(0, 5)))
+    sender = rng.choice(SENDERS).format(f"{rng.choice('wW')}{number}@Example.org")
+    route = rng.choice(["", "Received: by relay\n\tfor senator\n"])
+    part.source = f"{route}{rng.choice(['From', 'FROM'])}: {sender}\n".encode() + part.source
+    return part
+
+
+def write_mbox(path, mail, is_escaped, line_end):
+    with open(path, "wb") as file:
+        for message in mail:
+            source = message.source
+            if is_escaped:
+                source = source.replace(b"\nFrom ", b"\n>From ")
+            whole = rng.choice(ENVELOPES).encode() + b"\n" + source + rng.choice([b"\n", b"\n\n"])
+            file.write(whole.replace(b"\n", line_end))
+
+
+def write_maildir(path, mail):
+    for folder in "cur", "new":
+        os.makedirs(f"{path}/{folder}")
+    for at, message in enumerate(mail):
+        with open(path + rng.choice([f"/new/{at:05}", f"/cur/{at:05}:2,S"]), "wb") as file:
+            file.write(message.source)
+
+
+def check(path, mail):
+    # With no campaigns, every message is printed in full.
+    command = [os.environ["PROGRAM"], "--min-senders", str(len(mail) + 1), path]
+    entries = {}
+    for block in subprocess.check_output(command, encoding="utf-8").split("\n\n"):
+        for number in re.findall(r"^  Message (\d+)", block, re.M):
+            entries[int(number)] = block.partition(". ")[2].splitlines()
+
+    for number, message in enumerate(mail, 1):
+        heading, _, *lines = entries[number]
+        expected = [f"  Wrote:    {sentence}" for sentence in message.sentences]
+        expected += [f"  Attached: {name} (open the original)" for name in message.attachments]
+        problem = f"{path}: {message.source}\ngave {entries[number]}\nnot {expected}"
+        assert heading.endswith(f"<w{number}@example.org>, no campaign"), problem
+        assert lines == expected, problem
+    assert len(entries) == len(mail)
+
+
+mail = [draw_message(number) for number in range(1, MESSAGES + 1)]
+write_maildir("maildir", mail)
+check("maildir", mail)
+for is_escaped in True, False:
+    for line_end in b"\n", b"\r\n":
+        path = f"{'escaped' if is_escaped else 'unescaped'}-{line_end.hex()}.mbox"
+        write_mbox(path, mail, is_escaped, line_end)
+        check(path, mail)
