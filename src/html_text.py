@@ -3,7 +3,11 @@ import re
 from html import unescape
 from html.parser import HTMLParser
 
-BLOCKS = set("blockquote div h1 h2 h3 h4 h5 h6 hr li ol p pre table td th tr ul".split())
+BLOCKS = set("""
+    address article aside blockquote caption center dd details div dl dt fieldset figcaption figure
+    footer form h1 h2 h3 h4 h5 h6 header hr legend li main nav ol p pre section summary table td th
+    title tr ul
+""".split())
 HIDDEN = {"script", "style"}
 
 

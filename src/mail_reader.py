@@ -52,12 +52,12 @@ def mbox_sources(path):
         from_line, _, rest = piece.partition(b"\n")
         if source is None or begins_message(from_line, rest):
             if source is not None:
-                yield unescaped(source)
+                yield bytes(source)
             source = bytearray(rest)
         else:
             source += gap + piece
     if source is not None:
-        yield unescaped(source)
+        yield bytes(source)
 
 
 def mbox_pieces(path):
@@ -84,9 +84,12 @@ def begins_message(from_line, rest):
     return ODD_ENVELOPE.match(from_line) and HEADERS_WITH_SENDER.match(rest)
 
 
-def unescaped(source):
-    """Removes an mbox's mark before "From", which decoding could leave in the middle of a line."""
-    return bytes(source).replace(b"\n>From ", b"\nFrom ")
+def unescaped(text):
+    """Removes an mbox's mark before "From", which decoding can leave in the middle of a line.
+
+    That has to wait until after decoding, since in the source it may be the end of an HTML tag.
+    """
+    return text.replace(" >From ", " From ")
 
 
 def decode_mail(source):
@@ -97,7 +100,7 @@ def decode_mail(source):
         message = email.message_from_bytes(source)
         date, subject = (decode_header(raw_header(message, key)) for key in ("date", "subject"))
         name, address = sender_of(message)
-        texts = texts_of(message, unread)
+        texts = [unescaped(text) for text in texts_of(message, unread)]
     except Exception as error:
         unread.append(Unread.damage(f"it couldn't be decoded ({type(error).__name__})"))
     return Mail(address, name, date, subject, texts, unread)
@@ -142,7 +145,9 @@ def texts_of(part, unread):
     if kind == "text/html":
         return [html_to_text(text)]
     if str(part.get_param("delsp")).lower() == "yes":
-        return [re.sub(r" \r?\n", "", text)]  # RFC 3676 lets such a break fall inside a word.
+        # RFC 3676 lets such a break fall inside a word. The next line may begin with quote marks,
+        # and then with a space that isn't the writer's.
+        return [re.sub(r" \r?\n>* ?", "", text)]
     return [text]
 
 

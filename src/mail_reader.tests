@@ -67,6 +67,15 @@ test "a forwarded message is read, and another attachment is named" {
 
 test "a soft line break inside a word is removed" {
   expect mime_samples()[5].texts == ["Wetlands.\n"]
+  expect mime_samples()[6].texts == ["> Wetlands.\n"]
+}
+
+test "the end of a tag isn't taken for an mbox's mark before From" {
+  expect mime_samples()[8].texts[0].trim() == "From my heart, thanks."
+}
+
+test "an HTML section doesn't run into what follows it" {
+  expect mime_samples()[7].texts[0].trim() == "Vote no.\n\nHelp my son."
 }
 
 test "damaged mail is flagged, and doesn't stop the rest" {

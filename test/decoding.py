@@ -5,6 +5,7 @@ written: every message, under its own sender and number, with its sentences in o
 An argument sets the seed.
 """
 import base64
+import html
 import os
 import quopri
 import random
@@ -61,6 +62,21 @@ SENDERS = [
     '"ann@old.example" <{}>',
 ]
 
+BLOCKS = "address article blockquote center dd DIV dt footer h2 header li p section td".split()
+
+# Ways to mark up a word that leave it as it reads.
+MARKUP = [
+    "{}",
+    "<b>{}</b>",
+    '<a href="https://example.org/?a=1&b=2" title="a > b">{}</a>',
+    "<!-- Not <p>shown. -->{}",
+    "<!--[if !mso]><!-->{}<!--<![endif]-->",
+    "<![if !vml]>{}<![endif]><o:p></o:p>",
+    "<style>p > b {{ color: red }}</style>{}",
+    '<SCRIPT>if (a < b) write("<p>Not shown.")</SCRIPT>{}',
+    "<style/>{}",
+]
+
 
 @dataclass
 class Part:
@@ -99,8 +115,41 @@ def plain(sentences):
     return Part(encoded("text/plain", wrapped(sentences)), sentences)
 
 
+def flowed(sentences):
+    """Breaks lines anywhere, even inside a word, as RFC 3676 allows."""
+    marks, text = rng.choice(["", "> ", ">> "]), ""
+    for sentence in sentences:
+        lines = re.findall(f".{{1,{rng.randint(5, 30)}}}", sentence)
+        stuffed = [(marks or " " * line.startswith((" ", ">", "From "))) + line for line in lines]
+        text += " \n".join(stuffed) + "\n"
+    return Part(encoded("text/plain; format=flowed; DelSp=Yes", text), sentences)
+
+
+def marked_up(sentences):
+    text = ""
+    for sentence in sentences:
+        escaped = html.escape(sentence)
+        if rng.random() < 0.5:
+            escaped = escaped.encode("ascii", "xmlcharrefreplace").decode()
+        body = ""
+        for word in escaped.split():
+            gaps = [" ", "\n", "\n\n", "&nbsp;"] + ["<br>", "<br/>\n"] * (not word.endswith(":"))
+            body += rng.choice(MARKUP).format(word) + (gap := rng.choice(gaps))
+        tag = rng.choice(BLOCKS)
+        text += f"<{tag}>{body.removesuffix(gap)}" + rng.choice([f"</{tag}>", ""])
+    return Part(encoded("text/html", text), sentences)
+
+
+def text_part(sentences):
+    return rng.choice([plain, flowed, marked_up])(sentences)
+
+
+def draw_sentences():
+    return rng.sample(SENTENCES, rng.randint(0, 5))
+
+
 def draw_message(number):
-    part = plain(rng.sample(SENTENCES, rng.randint(0, 5)))
+    part = text_part(draw_sentences())
     sender = rng.choice(SENDERS).format(f"{rng.choice('wW')}{number}@Example.org")
     route = rng.choice(["", "Received: by relay\n\tfor senator\n"])
     part.source = f"{route}{rng.choice(['From', 'FROM'])}: {sender}\n".encode() + part.source

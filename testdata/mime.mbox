@@ -74,3 +74,23 @@ Content-Type: text/plain; format=flowed; delsp=yes
 Wet 
 lands.
 
+From x Thu Jan  7 09:30:00 2027
+From: ann@example.org
+Content-Type: text/plain; format=flowed; delsp=yes
+
+> Wet 
+> lands.
+
+From x Thu Jan  7 09:30:00 2027
+From: ann@example.org
+Content-Type: text/html
+
+<section>Vote no.</section>Help my son.
+
+From x Thu Jan  7 09:30:00 2027
+From: ann@example.org
+Content-Type: text/html
+
+<b
+>From my heart</b>, thanks.
+
