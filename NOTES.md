@@ -31,8 +31,10 @@
   space, a letter or another ">" follows. Spaces beside Chinese or Japanese characters are dropped.
 - A greeting or a closing is a sentence of its own. That's up to five words that begin a sentence
   and a line, and end a line with a comma or a colon, unless the next line begins in lower case.
-- Plain text, HTML and forwarded messages are read. Any other attachment is only named. Of a plain
-  and an HTML version, one is skipped only if the other has all of its words in order.
+- Plain text, HTML and forwarded messages with their subjects are read, and so is text outside a
+  message's parts, apart from the stock notice about MIME. Any other attachment is only named.
+- Of a plain and an HTML version, one is skipped only if the other has all of its sentences, whole
+  and in order. Emphasis, bullets, quote marks and spelled-out links aren't a difference there.
 - A message joins a campaign if it has more than half of the campaign's four-word phrases. If it
   fits several, it joins the best fit. Mail that's shuffled from a pool of sentences has no one
   letter, and comes out as many small campaigns.

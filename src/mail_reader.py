@@ -19,6 +19,14 @@ HEADERS_WITH_SENDER = re.compile(rb"(?:[!-9;-~]+:.*\n(?:[ \t].*\n)*)*?From:", re
 
 MAX_LINE_BYTES = 998  # RFC 5322's limit. The patterns above are slow on a far longer line.
 
+# What mail programs put above a message's parts, such as "This is a multi-part message".
+MIME_NOTICE = re.compile(r"\A\s*This [^.\n]*(?:MIME|(?i:multi-?part)).*(?:\n.*\S.*)*\s*")
+
+# Plain text's ways to show a link, and emphasis, a quote or a list. HTML has tags for those.
+LINK = re.compile(r"[<\[(] ?(?:https?|mailto|tel):[^\s<>\[\]()]* ?[>\])]")
+DECORATION = re.compile(r"[*_]|^[ \t>•-]+", re.MULTILINE)
+STRAIGHT_QUOTES = str.maketrans("‘’“”", "''\"\"")
+
 as_free_text = email.headerregistry.HeaderRegistry()["subject"]
 
 
@@ -128,11 +136,18 @@ def sender_of(message):
 def texts_of(part, unread):
     """Returns the texts in a part, and adds to `unread` whatever else it holds."""
     kind = part.get_content_type()
-    if part.is_multipart():
+    if kind in ("message/rfc822", "message/global"):
+        [inner] = part.get_payload()
+        subject = decode_header(raw_header(inner, "subject"))
+        return ([subject] if subject else []) + texts_of(inner, unread)
+
+    if kind.startswith("multipart/") and part.is_multipart():
         children = [texts_of(child, unread) for child in part.get_payload()]
         if kind == "multipart/alternative":
             children = distinct_versions(children)
-        return [text for texts in children for text in texts]
+        inside = [text for texts in children for text in texts]
+        above = MIME_NOTICE.sub("", part.preamble or "")
+        return loose_texts(above) + inside + loose_texts(part.epilogue or "")
 
     # A multipart only gets here if its boundary is missing, and then it's read as it stands.
     if kind not in ("text/plain", "text/html") and not kind.startswith("multipart/"):
@@ -151,14 +166,19 @@ def texts_of(part, unread):
     return [text]
 
 
-def distinct_versions(versions):
-    """Drops each alternative whose words all appear, in order, in one that's kept.
+def loose_texts(text):
+    """Returns what's above a message's first part or below its last, unless that's blank."""
+    return [guess_text(text.encode("utf-8", "surrogateescape"))] if text.strip() else []
 
-    Alternatives should say the same, but a plain one may be a stub that lacks the writer's note.
+
+def distinct_versions(versions):
+    """Drops each alternative that's just a run of whole sentences from one that's kept.
+
+    Alternatives should say the same, but a site may put the writer's note or edit in only one.
     """
     def covers(whole, part):
-        words = iter(words_of(whole))
-        return all(word in words for word in words_of(part))
+        wanted, text = outline("\n".join(part)), "\n".join(whole)
+        return wanted in outline(text) or wanted in outline(LINK.sub("", text))
 
     kept = []
     for version in versions:
@@ -167,8 +187,10 @@ def distinct_versions(versions):
     return kept
 
 
-def words_of(texts):
-    return re.findall(r"\w+", " ".join(texts))
+def outline(text):
+    """Returns the text's words and marks, with a line break on each side of every sentence."""
+    marks = re.findall(r"\w+|[.?!]+|\S", DECORATION.sub("", text).translate(STRAIGHT_QUOTES))
+    return "\n" + re.sub(r"(?<=[.?!]) ", "\n", " ".join(marks)) + "\n"
 
 
 def decode_body(part, unread):

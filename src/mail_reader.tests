@@ -59,6 +59,19 @@ test "an alternative is dropped only if another has all of its words" {
   expect mail[3].texts == ["See the HTML.", "Help my son."]
 }
 
+test "an alternative is kept if it only lacks a word, or differs by its punctuation" {
+  expect mime_samples()[9].texts
+    == ["I support the bill.", "I support the bill?", "I do not support the bill."]
+}
+
+test "an alternative isn't kept for its quote marks, links and bullets alone" {
+  expect mime_samples()[10].texts.size == 1
+}
+
+test "text outside a message's parts is read, and so is a forwarded subject" {
+  expect mime_samples()[11].texts == ["Above.", "Help my son", "Inside.", "Below.\n"]
+}
+
 test "a forwarded message is read, and another attachment is named" {
   mail = mime_samples()
   expect mail[4].texts == ["See my letter.", "Forwarded."]

@@ -1,6 +1,6 @@
 #!/usr/bin/env python3
 """Draws messages, sends each in a drawn form, and expects the report to give back exactly what was
-written: every message, under its own sender and number, with its sentences in order.
+written: every message, under its own sender and number, with its sentences and attachments.
 
 An argument sets the seed.
 """
@@ -12,7 +12,7 @@ import random
 import re
 import subprocess
 import sys
-from dataclasses import dataclass, field
+from dataclasses import dataclass, field, replace
 
 MESSAGES = 3000
 rng = random.Random(int(sys.argv[1]) if len(sys.argv) > 1 else 1)
@@ -83,6 +83,7 @@ class Part:
     source: bytes  # its headers and its body
     sentences: list = field(default_factory=list)
     attachments: list = field(default_factory=list)
+    is_ordered: bool = True  # Which of two alternatives comes first is up to the program.
 
 
 def wrapped(sentences):
@@ -148,8 +149,67 @@ def draw_sentences():
     return rng.sample(SENTENCES, rng.randint(0, 5))
 
 
+def multipart(kind, parts):
+    boundary = f"=_{rng.getrandbits(64)}"
+    above, below = (rng.choice([[], [], [rng.choice(SENTENCES)]]) for _ in range(2))
+    notice = rng.choice(["", "This is a multi-part message in MIME format.\n\n"])
+    source = f'Content-Type: multipart/{kind}; boundary="{boundary}"\n\n'.encode()
+    source += (notice + wrapped(above)).encode()
+    for part in parts:
+        source += f"\n--{boundary}\n".encode() + part.source
+    source += f"\n--{boundary}--\n{wrapped(below)}".encode()
+
+    sentences = above + [sentence for part in parts for sentence in part.sentences] + below
+    attachments = [name for part in parts for name in part.attachments]
+    is_ordered = kind != "alternative" and all(part.is_ordered for part in parts)
+    return Part(source, sentences, attachments, is_ordered)
+
+
+def alternatives():
+    sentences = draw_sentences()
+    edited = list(sentences)
+    at = rng.randint(0, len(edited))
+    edited[at : at + rng.randint(0, 1)] = rng.sample(SENTENCES, rng.randint(0, 1))
+    versions = [text_part(sentences), text_part(distinct(edited))]
+    return multipart("alternative", rng.sample(versions, 2))
+
+
+def forwarded(part):
+    subject = rng.sample(SENTENCES, rng.randint(0, 1))
+    headers = "Content-Type: message/rfc822\n\nFrom: other@example.org\n"
+    for text in subject:
+        headers += f"Subject: =?utf-8?b?{base64.b64encode(text.encode()).decode()}?=\n"
+    return replace(part, source=headers.encode() + part.source, sentences=subject + part.sentences)
+
+
+def attachment():
+    kind = rng.choice(["application/pdf", "image/png", "text/rtf", "message/delivery-status"])
+    name = rng.choice(["", "plea.doc"])
+    parameter = f"; name={name}" if name else ""
+    source = f"Content-Type: {kind}{parameter}\n\nStatus: Not read.\n"
+    return Part(source.encode(), attachments=[name or kind])
+
+
+def draw_part(depth):
+    match rng.randrange(6) if depth > 0 else None:
+        case 0:
+            return alternatives()
+        case 1:
+            parts = [draw_part(depth - 1) for _ in range(rng.randint(1, 3))]
+            return multipart(rng.choice(["mixed", "related"]), parts)
+        case 2:
+            return forwarded(draw_part(depth - 1))
+        case 3:
+            return attachment()
+    return text_part(draw_sentences())
+
+
+def distinct(sentences):
+    return list(dict.fromkeys(sentences))
+
+
 def draw_message(number):
-    part = text_part(draw_sentences())
+    part = draw_part(depth=3)
     sender = rng.choice(SENDERS).format(f"{rng.choice('wW')}{number}@Example.org")
     route = rng.choice(["", "Received: by relay\n\tfor senator\n"])
     part.source = f"{route}{rng.choice(['From', 'FROM'])}: {sender}\n".encode() + part.source
@@ -184,11 +244,12 @@ def check(path, mail):
 
     for number, message in enumerate(mail, 1):
         heading, _, *lines = entries[number]
-        expected = [f"  Wrote:    {sentence}" for sentence in message.sentences]
+        expected = [f"  Wrote:    {sentence}" for sentence in distinct(message.sentences)]
         expected += [f"  Attached: {name} (open the original)" for name in message.attachments]
         problem = f"{path}: {message.source}\ngave {entries[number]}\nnot {expected}"
         assert heading.endswith(f"<w{number}@example.org>, no campaign"), problem
-        assert lines == expected, problem
+        order = list if message.is_ordered else sorted
+        assert order(lines) == order(expected), problem
     assert len(entries) == len(mail)
 
 

@@ -94,3 +94,55 @@ Content-Type: text/html
 <b
 >From my heart</b>, thanks.
 
+From x Thu Jan  7 09:30:00 2027
+From: ann@example.org
+Content-Type: multipart/alternative; boundary=b
+
+--b
+Content-Type: text/plain
+
+I support the bill.
+--b
+Content-Type: text/plain
+
+I support the bill?
+--b
+Content-Type: text/html
+
+I do not support the bill.
+--b--
+
+From x Thu Jan  7 09:30:00 2027
+From: ann@example.org
+Content-Type: multipart/alternative; boundary=b
+
+--b
+Content-Type: text/plain
+
+> Read the bill <https://example.org/s123>.
+
+   - It's short
+   - It's fair
+--b
+Content-Type: text/html
+
+<blockquote>Read <a href="https://example.org/s123">the bill</a>.</blockquote>
+<ul><li>It&rsquo;s short<li>It's fair</ul>
+--b--
+
+From x Thu Jan  7 09:30:00 2027
+From: ann@example.org
+Content-Type: multipart/mixed; boundary=b
+
+This is a multi-part message in MIME format.
+
+Above.
+--b
+Content-Type: message/rfc822
+
+Subject: Help my son
+
+Inside.
+--b--
+Below.
+
