@@ -5,7 +5,9 @@ import email.utils
 import mailbox
 import os
 import re
+from collections import defaultdict
 from contextlib import closing
+from pathlib import Path
 
 from html_text import html_to_text
 from stet import Mail, Unread, Unreadable
@@ -41,11 +43,20 @@ def read(path):
 def maildir_sources(path):
     if not all(os.path.isdir(os.path.join(path, name)) for name in ("cur", "new")):
         raise Unreadable("it's a folder, but not a Maildir with cur and new")
+    # The mailbox module shows only one of the files whose names are the same up to a colon.
+    files = defaultdict(list)
+    for file in [*Path(path, "cur").iterdir(), *Path(path, "new").iterdir()]:
+        if not file.is_dir():
+            files[file.name.partition(":")[0]].append(file)
+
     box = mailbox.Maildir(path, create=False)
     for key in sorted(box.keys()):
         try:
-            yield box.get_bytes(key)
-        except KeyError:
+            if len(files[key]) > 1:
+                yield from (file.read_bytes() for file in sorted(files[key]))
+            else:
+                yield box.get_bytes(key)
+        except (KeyError, FileNotFoundError):
             raise Unreadable("a message was removed meanwhile, so try again")
 
 
@@ -135,6 +146,13 @@ def sender_of(message):
 
 def texts_of(part, unread):
     """Returns the texts in a part, and adds to `unread` whatever else it holds."""
+    texts = contents_of(part, unread)
+    if part.defects:  # Decoding the contents can add to these.
+        unread.append(Unread.damage("a part of it is malformed"))
+    return texts
+
+
+def contents_of(part, unread):
     kind = part.get_content_type()
     if kind in ("message/rfc822", "message/global"):
         [inner] = part.get_payload()
@@ -155,8 +173,6 @@ def texts_of(part, unread):
         return []
 
     text = without_surrogates(decode_body(part, unread))
-    if part.defects:
-        unread.append(Unread.damage("a part of it is malformed"))
     if kind == "text/html":
         return [html_to_text(text)]
     if str(part.get_param("delsp")).lower() == "yes":

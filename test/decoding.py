@@ -1,6 +1,7 @@
 #!/usr/bin/env python3
 """Draws messages, sends each in a drawn form, and expects the report to give back exactly what was
 written: every message, under its own sender and number, with its sentences and attachments.
+One that was damaged on the way has to be flagged.
 
 An argument sets the seed.
 """
@@ -84,6 +85,7 @@ class Part:
     sentences: list = field(default_factory=list)
     attachments: list = field(default_factory=list)
     is_ordered: bool = True  # Which of two alternatives comes first is up to the program.
+    is_damaged: bool = False
 
 
 def wrapped(sentences):
@@ -208,8 +210,28 @@ def distinct(sentences):
     return list(dict.fromkeys(sentences))
 
 
+def damaged():
+    """Returns a part that can't be read in full, alone or inside a sound one."""
+    whole = multipart("mixed", [plain(draw_sentences()), draw_part(depth=1)]).source
+    body_start, last_boundary = whole.index(b"\n\n") + 2, whole.rindex(b"\n--=_")
+    in_base64 = b"Content-Transfer-Encoding: base64\n\n"
+    source = rng.choice([
+        whole[: rng.randint(body_start, last_boundary)],
+        whole[: rng.randint(body_start, last_boundary)],
+        whole.replace(b'boundary="', b'boundary="wrong', 1),
+        b"not a header\n" + whole,
+        in_base64 + base64.encodebytes(b"Vote no.") + base64.encodebytes(b"Help my son."),
+        in_base64 + base64.b64encode(b"Help my son.")[: -rng.randint(1, 3)],
+        b"Content-Type: text/plain; charset=utf-8\n\nOur caf\xe9 closed.",
+        b"Content-Type: text/plain; charset=martian\n\nHelp my son.",
+    ])
+    part = Part(source)
+    outer = rng.choice([part, forwarded(part), multipart("mixed", [draw_part(depth=1), part])])
+    return replace(outer, is_damaged=True)
+
+
 def draw_message(number):
-    part = draw_part(depth=3)
+    part = damaged() if rng.random() < 0.1 else draw_part(depth=3)
     sender = rng.choice(SENDERS).format(f"{rng.choice('wW')}{number}@Example.org")
     route = rng.choice(["", "Received: by relay\n\tfor senator\n"])
     part.source = f"{route}{rng.choice(['From', 'FROM'])}: {sender}\n".encode() + part.source
@@ -248,6 +270,9 @@ def check(path, mail):
         expected += [f"  Attached: {name} (open the original)" for name in message.attachments]
         problem = f"{path}: {message.source}\ngave {entries[number]}\nnot {expected}"
         assert heading.endswith(f"<w{number}@example.org>, no campaign"), problem
+        if message.is_damaged:
+            assert any(line.startswith("  Damaged:") for line in lines), f"{problem} or a flag"
+            continue
         order = list if message.is_ordered else sorted
         assert order(lines) == order(expected), problem
     assert len(entries) == len(mail)

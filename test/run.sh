@@ -29,6 +29,12 @@ tail -n +2 inbox > maildir/new/1
 "$PROGRAM" maildir | cmp - out
 test -f maildir/new/1
 
+# Two files are two messages, even if their names differ only by their folders and flags.
+printf 'From: bob@example.org\n\nHelp me too.\n' > maildir/cur/1:2,S
+"$PROGRAM" maildir > out
+expect_line '  Wrote:    Please help.'
+expect_line '  Wrote:    Help me too.'
+
 # Unclosed tags neither stall the run nor hide what follows them.
 {
   printf 'From x Thu Jan  7 09:30:00 2027\nContent-Type: text/html\n\n'

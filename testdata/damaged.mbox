@@ -22,3 +22,11 @@ Content-Type: text/plain
 
 Fine.
 
+From x Thu Jan  7 09:30:00 2027
+From: ann@example.org
+Content-Type: multipart/mixed; boundary=b
+
+--b
+
+Vote no.
+
