@@ -193,7 +193,10 @@ def distinct_versions(versions):
     Alternatives should say the same, but a site may put the writer's note or edit in only one.
     """
     def covers(whole, part):
-        wanted, text = outline("\n".join(part)), "\n".join(whole)
+        text, part_text = "\n".join(whole), "\n".join(part)
+        if text.split() == part_text.split():  # This is the usual case, and far quicker to test.
+            return True
+        wanted = outline(part_text)
         return wanted in outline(text) or wanted in outline(LINK.sub("", text))
 
     kept = []
