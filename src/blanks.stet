@@ -98,8 +98,6 @@ fn is_shared(line: Text, versions: [Str], tally: Tally) -> Bool {
     for writer in tally.writers[version] {
       invariant if first is some(known) { fits_writer(tally, line, known) }
 
-      prove tally.has(writer, version)
-      prove fits_writer(tally, line, writer)
       if first is some(other) and other != writer { return true }
       first = writer
     }

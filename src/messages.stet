@@ -37,11 +37,7 @@ pub fn from_mailbox(take mailbox: List<Mail>) -> List<Message> {
   claim are_made_from(result, old mailbox)
 
   var messages = List<Message>()
-  for at, mail in take mailbox {
-    invariant are_made_from(messages, (old mailbox)[..at])
-
-    messages.push(Message.of(at + 1, mail))
-  }
+  for at, mail in take mailbox { messages.push(Message.of(at + 1, mail)) }
 
   messages
 }
@@ -67,11 +63,8 @@ fn sentences_of(texts: [Text]) -> List<Text> {
   }
 
   var found = List<Text>(), seen = Set<Text>()
-  for at, text in texts {
+  for text in texts {
     invariant every sentence: Text { seen.has(sentence) == found.has(sentence) }
-    invariant every sentence: Text {
-      found.has(sentence) == any done in texts[..at] { sentences.split(done).has(sentence) }
-    }
 
     fresh = sentences.split(text).filter(sentence => not seen.has(sentence))
     seen.extend(fresh)

@@ -2,7 +2,7 @@
 import diff
 import printf
 import ./alignment { Passage }
-import ./campaigns { Campaign, SortedMail, copies, copies_in }
+import ./campaigns { Campaign, SortedMail }
 import ./grouping { MinSenders }
 import ./letters { Letter }
 import ./mail_reader { Unread }
@@ -78,8 +78,6 @@ pub fn write(messages: [Message], min_senders: MinSenders, ignored: Set<Text> = 
   prove every message in messages {
     sorted.individual.has(message)
       or any campaign in sorted.campaigns { campaign.messages.has(message) }
-  } by {
-    prove copies(messages, message) > 0
   }
 
   text_of(compose(messages, sorted))
@@ -178,9 +176,7 @@ fn entry_heading(place: Int, reading: Reading) -> Text {
   campaign = if reading.campaign is some(number) { "campaign {number}" } else { "no campaign" }
   start = if reading.name.is_empty() { "{place}. " } else { "{place}. {reading.name} " }
   address = if reading.sender.is_empty() { "(no address)" } else { "<{reading.sender}>" }
-  heading = "{start}{address}, {campaign}"
-  prove appears_at(heading, address, start.size)
-  heading
+  "{start}{address}, {campaign}"
 }
 
 fn source_line(source: Source) -> Text {

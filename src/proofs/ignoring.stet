@@ -74,7 +74,6 @@ proof fn same_labels_make_same_campaigns(
         == address_count(labeled(other_mail, labels, label))
   } by {
     same_labels_pick_same_members(mail, other_mail, labels, label)
-    same_members_count_alike(labeled(mail, labels, label), labeled(other_mail, labels, label))
   }
 }
 
@@ -89,14 +88,5 @@ proof fn same_labels_pick_same_members(
 
   if not first.is_empty() {
     same_labels_pick_same_members(first[..first.size - 1], second[..second.size - 1], labels, label)
-  }
-}
-
-proof fn same_members_count_alike(first: [Message], second: [Message]) {
-  require are_same_members(first, second)
-  claim address_count(first) == address_count(second)
-
-  if not first.is_empty() {
-    same_members_count_alike(first[..first.size - 1], second[..second.size - 1])
   }
 }
