@@ -68,21 +68,36 @@ if it has each writer's name in it, or runs on from a signature with no full sto
 between them. The report shows how the mail was split, with one sentence on each line.
 
 ## What's proved
-Once the mail has been decoded and split into sentences, these hold however it's grouped, and
-whatever `--ignore` names:
-- Every sentence that isn't word for word in the common letter is in the reading queue, under its
-  message's number and sender. So is a subject that isn't the campaign's. Ranking drops nothing.
-- Apart from lines that writers fill in or reword, the common letter has exactly the sentences that
-  more than half of the campaign's senders wrote. Each of its lines shows a blank, or was written
-  word for word by at least two addresses.
+The proofs start from what Python has decoded, and take the splitting of text into sentences as
+given. They're about runs that finish, and don't rule out a crash. These hold however the mail is
+grouped, and whatever `--ignore` names.
+
+All the way to what's printed, on any run that sorts a mailbox and exits with 0:
+- Every sentence of every decoded part of a message is printed, either in its campaign's common
+  letter or in a queue entry that has the message's number and sender. So is its subject. Control
+  characters are replaced.
+- A message has an entry if it's in no campaign, or was flagged for an attachment or damage, and the
+  entry shows each flag.
+
+Of the campaigns that the report is written from:
 - Each message is in exactly one campaign, or in none.
-- A campaign's count of senders counts each address once, and is at least the minimum.
-- A message is queued if it's in no campaign, or was flagged for an attachment or damage.
+- A campaign's count of senders counts each address once, in lower case, and is at least the minimum.
+- Apart from lines that writers fill in or reword, the common letter has exactly the sentences that
+  more than half of the campaign's senders wrote. Only those are left out of the queue.
+- At least two addresses wrote each line of the letter: word for word, or else all of it that's
+  around its blanks, in order. At least two sent its subject.
+- The campaigns have the same messages as they would if the named sentences weren't in the mail.
 
 ## What's only tested
-Reading and decoding mail (the Python in src/), flagging what wasn't read, ignoring an address's
-case, splitting sentences, choosing which messages belong together, the letter's order, subject and
-blanks, telling a change from an addition or an omission, the queue's order, and the printed report.
-So are reading `--ignore`'s files, and that mail is grouped as if their sentences weren't in it.
+- Reading and decoding mail (the Python in src/), and flagging what wasn't read. test/decoding.py
+  draws 3,000 messages with HTML, alternatives, forwards, character sets and damage, and reads them
+  as a Maildir and as four kinds of mbox.
+- Splitting sentences and evening out their spelling, including that this loses no text, and that
+  line wrapping changes no sentence. NOTES.md has the exceptions for greetings and quote marks.
+- Choosing which messages belong together, and reading the options and `--ignore`'s files.
+- The letter's order, which subject it gets and where its blanks go, telling a change from an
+  addition or an omission, and the queue's order.
+- The rest of the report: its counts and campaign numbers as printed, and that it has nothing extra.
 
+## What's checked at run time
 The mailbox can't be changed, since Python runs in a sandbox that may only read it, with no network.
