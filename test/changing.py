@@ -1,24 +1,116 @@
 #!/usr/bin/env python3
-"""Sorts a mailbox while a mail program is changing it."""
+"""Sorts a mailbox while a mail program is changing it.
+
+The report has to have each message that stayed, once and whole. Only a run during which messages
+were removed may refuse to give one.
+
+An argument sets the seed.
+"""
 import os
+import random
+import re
 import subprocess
+import sys
 import time
+from pathlib import Path
 
 MESSAGES = 5000
+rng = random.Random(int(sys.argv[1]) if len(sys.argv) > 1 else 1)
 
-for folder in "cur", "new":
+
+def body(number):
+    return f"Help with case {number}{' please' * (number % 7)}."
+
+
+def source(number):
+    return f"From: w{number}@example.org\n\n{body(number)}\n"
+
+
+def mbox(numbers):
+    return "".join(f"From x Thu Jan  7 09:30:00 2027\n{source(n)}\n" for n in numbers).encode()
+
+
+def check(path, change, removed=()):
+    with open("report", "w") as report:
+        command = [os.environ["PROGRAM"], "--min-senders", "1000000", path]
+        run = subprocess.Popen(command, stdout=report, stderr=subprocess.PIPE, text=True)
+    change()
+    error, report = run.communicate()[1], Path("report").read_text()
+    if removed and run.returncode == 2:
+        assert "try again" in error and not report, error
+        return
+    assert run.returncode == 0, error
+
+    entries = report.rstrip("\n").split("\n\n")[2:]
+    numbers = set()
+    for entry in entries:
+        found = re.fullmatch(r"\d+\. <w(\d+)@example.org>.*\n  Message .*\n  Wrote: +(.*)", entry)
+        assert found and found[2] == body(int(found[1])), f"{change.__name__}: {entry}"
+        numbers.add(int(found[1]))
+    assert len(numbers) == len(entries), f"{change.__name__}: a message is there twice"
+    lost = set(range(MESSAGES)) - set(removed) - numbers
+    assert not lost, f"{change.__name__}: {len(lost)} messages were lost"
+
+
+def slowly(numbers):
+    for number in numbers:
+        yield number
+        time.sleep(0.0005)
+
+
+def mark_seen():
+    for number in slowly(chosen):
+        os.rename(f"maildir/new/{number:05}", f"maildir/cur/{number:05}:2,S")
+
+
+def mark_answered():
+    for number in slowly(chosen):
+        os.rename(f"maildir/cur/{number:05}:2,S", f"maildir/cur/{number:05}:2,RS")
+
+
+def deliver():
+    for number in slowly(range(MESSAGES, MESSAGES + 1000)):
+        Path("maildir/tmp/next").write_text(source(number))
+        os.rename("maildir/tmp/next", f"maildir/new/{number:05}")
+
+
+def remove():
+    for number in slowly(chosen):
+        os.remove(f"maildir/cur/{number:05}:2,RS")
+
+
+def append():
+    time.sleep(delay)
+    with open("inbox", "ab", buffering=0) as file:
+        file.write(mbox([MESSAGES]))
+
+
+def compact():
+    time.sleep(delay)
+    with open("inbox", "r+b", buffering=0) as file:
+        file.write(compacted)
+        file.truncate()
+
+
+def replace():
+    Path("next").write_bytes(compacted)
+    time.sleep(delay)
+    os.rename("next", "inbox")
+
+
+chosen = rng.sample(range(MESSAGES), 1000)
+for folder in "cur", "new", "tmp":
     os.makedirs(f"maildir/{folder}")
 for number in range(MESSAGES):
-    with open(f"maildir/new/{number:05}", "w") as file:
-        file.write(f"From: w{number}@example.org\n\nHelp.\n")
+    Path(f"maildir/new/{number:05}").write_text(source(number))
 
-with open("report", "w") as report:
-    run = subprocess.Popen([os.environ["PROGRAM"], "maildir"], stdout=report)
-for number in range(1000):
-    os.rename(f"maildir/new/{number:05}", f"maildir/cur/{number:05}:2,S")
-    time.sleep(0.0005)
+compacted = mbox(sorted(set(range(MESSAGES)) - set(chosen)))
+for change, removed in (append, ()), (compact, chosen), (replace, chosen):
+    for _ in range(4):
+        delay = rng.uniform(0, 0.3)
+        Path("inbox").write_bytes(mbox(range(MESSAGES)))
+        check("inbox", change, removed)
 
-assert run.wait() == 0
-with open("report") as report:
-    summary = report.readline()
-assert summary == "Mailbox: 5,000 messages from 5,000 senders\n", summary
+for change in mark_seen, mark_answered, deliver:
+    check("maildir", change)
+check("maildir", remove, chosen)
