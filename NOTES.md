@@ -22,7 +22,9 @@
 ## Other rules
 - Addresses are compared without case. All messages that have no address count as one sender.
 - Messages are numbered from 1, in an mbox's order or by a Maildir's file names. A Maildir's
-  subfolders are separate mailboxes.
+  subfolders are separate mailboxes, and a file whose name begins with a dot isn't a message.
+- Mail may arrive or be marked during a run. If a change could spoil the report, as when an mbox is
+  rewritten or a message is removed before it's read, there's none, and the exit code is 2.
 - In an mbox, a "From " line begins a message if it ends in an mbox's date. Above headers that
   include From, it's enough that it has one word, begins with an address or ends in a time. Any
   other is the writer's text.

@@ -5,6 +5,7 @@ import email.utils
 import mailbox
 import os
 import re
+import zlib
 from collections import defaultdict
 from contextlib import closing
 from pathlib import Path
@@ -20,6 +21,8 @@ ODD_ENVELOPE = re.compile(rb"From (\S*\s*$|\S+@|.*\d:\d\d[^a-z]*(remote from |$)
 HEADERS_WITH_SENDER = re.compile(rb"(?:[!-9;-~]+:.*\n(?:[ \t].*\n)*)*?From:", re.IGNORECASE)
 
 MAX_LINE_BYTES = 998  # RFC 5322's limit. The patterns above are slow on a far longer line.
+
+CHUNK_BYTES = 1 << 20
 
 # What mail programs put above a message's parts, such as "This is a multi-part message".
 MIME_NOTICE = re.compile(r"\A\s*This [^.\n]*(?:MIME|(?i:multi-?part)).*(?:\n.*\S.*)*\s*")
@@ -43,21 +46,44 @@ def read(path):
 def maildir_sources(path):
     if not all(os.path.isdir(os.path.join(path, name)) for name in ("cur", "new")):
         raise Unreadable("it's a folder, but not a Maildir with cur and new")
-    # The mailbox module shows only one of the files whose names are the same up to a colon.
-    files = defaultdict(list)
-    for file in [*Path(path, "cur").iterdir(), *Path(path, "new").iterdir()]:
-        if not file.is_dir():
-            files[file.name.partition(":")[0]].append(file)
-
     box = mailbox.Maildir(path, create=False)
-    for key in sorted(box.keys()):
+    for key, files in sorted(maildir_files(path).items()):
         try:
-            if len(files[key]) > 1:
-                yield from (file.read_bytes() for file in sorted(files[key]))
+            # The mailbox module shows only one of the files whose names are the same up to a colon.
+            if len(files) > 1:
+                yield from (Path(file).read_bytes() for file in sorted(files))
             else:
-                yield box.get_bytes(key)
+                yield maildir_source(box, key)
         except (KeyError, FileNotFoundError):
             raise Unreadable("a message was removed meanwhile, so try again")
+
+
+def maildir_files(path):
+    """Returns the files that have each name, up to its colon.
+
+    A listing can miss a file that's renamed meanwhile, as it is when a mail program marks it as
+    seen. So this lists the folders again until that finds nothing new.
+    """
+    found = list_maildir(path)
+    while (again := list_maildir(path)).keys() - found.keys():
+        found |= again
+    return found | again
+
+
+def list_maildir(path):
+    files = defaultdict(list)
+    for folder in "cur", "new":
+        for file in os.scandir(os.path.join(path, folder)):
+            if not file.is_dir() and not file.name.startswith("."):
+                files[file.name.partition(":")[0]].append(file.path)
+    return files
+
+
+def maildir_source(box, key):
+    try:
+        return box.get_bytes(key)
+    except (KeyError, FileNotFoundError):  # It may have been renamed just as it was looked up.
+        return box.get_bytes(key)
 
 
 def mbox_sources(path):
@@ -82,6 +108,8 @@ def mbox_sources(path):
 def mbox_pieces(path):
     """Yields what the mailbox module takes for messages, each with any blank line above it."""
     with open(path, "rb") as file:
+        size = os.fstat(file.fileno()).st_size
+        before = checksum(file, size)
         first_line = next((line for line in file if line.strip()), b"")
         if first_line and not first_line.startswith(b"From "):
             raise Unreadable("it isn't an mbox file")
@@ -93,6 +121,18 @@ def mbox_pieces(path):
                 gap = file.read(1) if file.peek(1).startswith(b"\n") else b""
                 file.seek(len(piece), os.SEEK_CUR)
                 yield piece, gap
+
+        # New mail may be added at the end, but any other change moves what was being read.
+        if checksum(file, size) != before:
+            raise Unreadable("it was rewritten meanwhile, so try again")
+
+
+def checksum(file, size):
+    """Returns the checksum of the file's first `size` bytes, as they are on disk now."""
+    total = 0
+    for at in range(0, size, CHUNK_BYTES):
+        total = zlib.crc32(os.pread(file.fileno(), min(size - at, CHUNK_BYTES), at), total)
+    return total
 
 
 def begins_message(from_line, rest):

@@ -37,7 +37,7 @@ def check(path, change, removed=()):
     change()
     error, report = run.communicate()[1], Path("report").read_text()
     if removed and run.returncode == 2:
-        assert "try again" in error and not report, error
+        assert f"can't read {path}" in error and not report, error
         return
     assert run.returncode == 0, error
 
