@@ -102,3 +102,9 @@ test "damaged mail is flagged, and doesn't stop the rest" {
   expect cut_short.texts == ["Vote no."]
   expect cut_short.unread == [:damage("a part of it is malformed")]
 }
+
+test "a writer's name isn't taken for their address, and doesn't hide it" {
+  :ok(mail) = MailReader.read(grants.readable("testdata/senders.mbox")) else panic("no mail")
+  expect mail.map(each => each.address) == List.filled(3, "ann@example.org")
+  expect mail.map(each => each.name) == ["Ann @ Home", "ann@old.example", "Ann :("]
+}
