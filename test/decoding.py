@@ -61,7 +61,13 @@ SENDERS = [
     "{} (Ann Lee)",
     "=?utf-8?q?Pe=C3=B1a=2C_Ann?= <{}>",
     '"ann@old.example" <{}>',
+    '"Ann <ann@old.example>" <{}>',
+    "{} (was <ann@old.example>)",
+    "Ann Lee {}",
 ]
+
+# A campaign site may paste any of these into a name, without quoting them.
+NAME_PIECES = ["Ann", "Peña", " ", " ", "ann@old.example", "<3", *"@,;:.()[]\\\"'"]
 
 BLOCKS = "address article blockquote center dd DIV dt footer h2 header li p section td".split()
 
@@ -180,7 +186,7 @@ def forwarded(part):
     subject = rng.sample(SENTENCES, rng.randint(0, 1))
     headers = "Content-Type: message/rfc822\n\nFrom: other@example.org\n"
     for text in subject:
-        headers += f"Subject: =?utf-8?b?{base64.b64encode(text.encode()).decode()}?=\n"
+        headers += f"Subject: {encoded_word(text)}\n"
     return replace(part, source=headers.encode() + part.source, sentences=subject + part.sentences)
 
 
@@ -230,9 +236,24 @@ def damaged():
     return replace(outer, is_damaged=True)
 
 
+def encoded_word(text):
+    return f"=?utf-8?b?{base64.b64encode(text.encode()).decode()}?="
+
+
+def draw_sender(address):
+    name = "".join(rng.choices(NAME_PIECES, k=rng.randint(1, 5)))
+    return rng.choice([
+        rng.choice(SENDERS).format(address),
+        rng.choice(SENDERS).format(address),
+        f"{name} <{address}>",
+        f"{encoded_word(name)} <{address}>",
+        encoded_word(f"{name} <{address}>"),
+    ])
+
+
 def draw_message(number):
     part = damaged() if rng.random() < 0.1 else draw_part(depth=3)
-    sender = rng.choice(SENDERS).format(f"{rng.choice('wW')}{number}@Example.org")
+    sender = draw_sender(f"{rng.choice('wW')}{number}@Example.org")
     route = rng.choice(["", "Received: by relay\n\tfor senator\n"])
     part.source = f"{route}{rng.choice(['From', 'FROM'])}: {sender}\n".encode() + part.source
     return part
