@@ -20,7 +20,8 @@
    reading queue.
 
 ## Other rules
-- Addresses are compared without case. All messages that have no address count as one sender.
+- A message's address is the one in angle brackets in From, if there's one, whatever the name beside
+  it says. Addresses are compared without case. All messages that have none count as one sender.
 - Messages are numbered from 1, in an mbox's order or by a Maildir's file names. A Maildir's
   subfolders are separate mailboxes, and a file whose name begins with a dot isn't a message.
 - Mail may arrive or be marked during a run. If a change could spoil the report, as when an mbox is

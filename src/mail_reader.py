@@ -1,7 +1,6 @@
 """The Python side of mail_reader.stet."""
 import email
 import email.headerregistry
-import email.utils
 import mailbox
 import os
 import re
@@ -23,6 +22,12 @@ HEADERS_WITH_SENDER = re.compile(rb"(?:[!-9;-~]+:.*\n(?:[ \t].*\n)*)*?From:", re
 MAX_LINE_BYTES = 998  # RFC 5322's limit. The patterns above are slow on a far longer line.
 
 CHUNK_BYTES = 1 << 20
+
+# Text in From that's in quotes, in parentheses or encoded, and so is a part of the writer's name.
+QUOTED = re.compile(r'(?<!\\)"(?:[^"\\]|\\.)*"|\([^()]*\)|=\?[^?\s]+\?[bBqQ]\?[^?]*\?=')
+ADDRESS = r'((?:"[^"<>]*"|[^ <>(),;:"@]+)@[^ <>(),;:"@]+)'
+BRACKETED_ADDRESS = re.compile(rf"< ?{ADDRESS} ?>")
+BARE_ADDRESS = re.compile(rf'(?<![^ <>(),;:"]){ADDRESS}')
 
 # What mail programs put above a message's parts, such as "This is a multi-part message".
 MIME_NOTICE = re.compile(r"\A\s*This [^.\n]*(?:MIME|(?i:multi-?part)).*(?:\n.*\S.*)*\s*")
@@ -175,13 +180,26 @@ def decode_header(value):
 
 
 def sender_of(message):
-    """Returns the name and the address in From. The address is empty if there's none."""
+    """Returns the name and the address in From. The address is empty if there's none.
+
+    Sites paste in whatever name the writer typed, which email.utils can take for the address.
+    """
     value = raw_header(message, "from")
-    # getaddresses takes the unquoted name in "Lee, Ann <ann@example.org>" for one more address.
-    for name, address in email.utils.getaddresses([value]):
-        if "@" in address:
-            return decode_header(name), address
-    return decode_header(value), ""
+    found = find_address(QUOTED.sub(lambda quoted: " " * len(quoted[0]), value))
+    if not found:  # Some programs quote or encode all of the header.
+        value = decode_header(value)
+        found = find_address(value)
+    if not found:
+        return value, ""
+
+    name = (value[: found.start()] or value[found.end() :]).strip()
+    if QUOTED.fullmatch(name) and name[0] in '"(':
+        name = re.sub(r"\\(.)", r"\1", name[1:-1])
+    return decode_header(name), found[1]
+
+
+def find_address(text):
+    return BRACKETED_ADDRESS.search(text) or BARE_ADDRESS.search(text)
 
 
 def texts_of(part, unread):

@@ -92,12 +92,12 @@ test "an HTML section doesn't run into what follows it" {
 }
 
 test "damaged mail is flagged, and doesn't stop the rest" {
-  :ok([no_boundary, half_pair, too_deep, fine, cut_short]) =
+  :ok([no_boundary, half_pair, odd_sender, fine, cut_short]) =
     MailReader.read(grants.readable("testdata/damaged.mbox")) else panic("no mail")
   expect no_boundary.texts == ["Help my son.\n"]
   expect no_boundary.unread == [:damage("a part of it is malformed")]
   expect half_pair.texts == ["Half ? a pair.\n"]
-  expect too_deep.unread == [:damage("it couldn't be decoded (RecursionError)")]
+  expect odd_sender.texts == ["Nested comments.\n"] and odd_sender.unread.is_empty()
   expect fine.texts == ["Fine.\n"] and fine.unread.is_empty()
   expect cut_short.texts == ["Vote no."]
   expect cut_short.unread == [:damage("a part of it is malformed")]

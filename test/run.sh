@@ -44,6 +44,16 @@ expect_line '  Wrote:    Help me too.'
 timeout 60 "$PROGRAM" unclosed > out
 expect_line '  Wrote:    Please help.'
 
+# A message that breaks Python's parser is flagged, and doesn't stop the rest.
+{
+  printf 'From x Thu Jan  7 09:30:00 2027\n'
+  yes 'Content-Type: message/rfc822' | head -n 2000 | sed G
+  cat inbox
+} > too_deep
+"$PROGRAM" too_deep > out
+expect_line "  Damaged:  it couldn't be decoded (RecursionError) (open the original)"
+expect_line '  Wrote:    Please help.'
+
 : > empty
 "$PROGRAM" empty > out
 expect_line 'Mailbox: 0 messages from 0 senders'
