@@ -83,6 +83,12 @@ test "quoting one sentence doesn't join a campaign" {
   expect grouped([wetlands, wetlands, wetlands, quote]) == "AAA-"
 }
 
+test "a short version of a letter is a campaign, whichever version more people sent" {
+  long = "{wetlands} {story("farm")}"
+  expect grouped([long, long, long, wetlands, wetlands, wetlands, wetlands]) == "AAABBBB"
+  expect grouped([long, long, long, long, wetlands, wetlands, wetlands]) == "AAAABBB"
+}
+
 type FewPhrases = u64 where it < 9
 
 test "the index finds all that comparing every pair does" (lists: List<List<FewPhrases>>) {
