@@ -66,3 +66,40 @@ test "mail is grouped as if the named sentences weren't in it" (
     expect campaign.messages.all(message => message.sentences.any(own => not ignored.has(own)))
   }
 }
+
+// Each of these paragraphs has over 20 phrases, and shares none with another.
+type Topic = Int where 0 <= it < 6
+
+fn paragraph(topic: Topic) -> Text { "{List.filled_by(25, at => "w{topic}x{at}").join(" ")}." }
+
+type Topics = List<Topic> where 1 <= it.size <= 6
+type SenderCount = Int where 1 <= it <= 5
+
+// Everyone who sends a version has an address of their own.
+fn versions_mailbox(versions: [(Topics, SenderCount)]) -> List<Message> {
+  texts =
+    versions.flat_map(((topics, count)) => { List.filled(count, topics.map(paragraph).join(" ")) })
+
+  mailbox(List.filled_by(texts.size, at => ("writer {at}", texts[at])))
+}
+
+test "a letter that enough people sent word for word is never in no campaign" (
+  versions: List<(Topics, SenderCount)>,
+) {
+  min_senders = each(2, 3)
+  individual = sort(versions_mailbox(versions), min_senders).individual
+  for _, same in individual.group_by(message => message.sentences) {
+    expect same.size < min_senders
+  }
+}
+
+test "a message that has all of a campaign's letter is never in no campaign" (
+  versions: List<(Topics, SenderCount)>,
+) {
+  sorted = sort(versions_mailbox(versions), each(2, 3))
+  for message in sorted.individual {
+    for campaign in sorted.campaigns {
+      expect not campaign.letter.lines.all(line => message.sentences.has(line.text))
+    }
+  }
+}
