@@ -43,6 +43,8 @@
   letter, and comes out as many small campaigns.
 - Shared text of under 20 phrases is a campaign only if it's the bulk of a third of its messages,
   so that courtesies seldom are. Text of under 3 phrases never is.
+- A part of a bigger campaign's letter that's too short to join it is a campaign of its own if it has
+  20 phrases and is the bulk of a third of its messages. Otherwise it's taken for a footer.
 - A line that writers fill in is shown with `___`, and each writer's version of it is queued.
   If they only reword it, a wording that several senders share may be shown with no blank, and is
   queued too.

@@ -103,3 +103,13 @@ test "a message that has all of a campaign's letter is never in no campaign" (
     }
   }
 }
+
+test "a version that's half of what its neighbors share is a campaign" {
+  mail = versions_mailbox([([0, 1], 2), ([3, 0], 2), ([1, 3, 0], 2), ([0, 2, 1], 2)])
+  expect members(sort(mail, 2)) == [[1, 2, 5, 6, 7, 8], [3, 4]]
+}
+
+test "a message whose best fit has too few senders joins the next best" {
+  mail = versions_mailbox([([0, 1], 1), ([0, 2, 1], 1), ([0, 2], 1), ([0], 2)])
+  expect sort(mail, 2).individual.is_empty()
+}

@@ -21,31 +21,64 @@ const form_letter_phrases = 20
 pub fn labels(take whole_profiles: List<Profile>, min_senders: MinSenders) -> List<Size?> {
   profiles = phrases.keep_shared(whole_profiles, min_senders)
   templates = find_templates(profiles, min_senders)
-  index = index_by_phrase(templates)
-  profiles.map(profile => best_template(profile, templates, index))
+
+  // A template can lose senders to a better fit. If it's left with too few, they try the others.
+  var members = List.filled(templates.size, List<Size>())
+  for at, best in best_templates(profiles, templates) { members[best else continue].push(at) }
+
+  var kept = List<Template>()
+  for at, template in templates {
+    if sender_count(profiles, members[at]) >= min_senders { kept.push(template) }
+  }
+
+  best_templates(profiles, kept)
 }
 
 fn find_templates(profiles: [Profile], min_senders: MinSenders) -> List<Template> {
   index = index_by_phrase(profiles.map(profile => profile.shared))
   var templates = List<Template>(), is_grouped = List.filled(profiles.size, false)
   for seed in seeds(profiles) {
-    if is_grouped[seed] { continue }
-    members = similar_to(profiles[seed].shared, profiles, index, is_grouped)
-    senders = sender_count(profiles, members)
-    if senders < min_senders { continue }
+    while not is_grouped[seed] {
+      members = similar_to(profiles[seed].shared, profiles, index, is_grouped)
+      senders = sender_count(profiles, members)
+      if senders < min_senders { break }
 
-    for member in members { is_grouped[member] = true }
-    template = phrases.sender_counts(profiles, members)
-      .filter((_, count) => 2 * count > senders)
-      .keys()
-      .sorted()
-    if is_letter(template, members.map(at => profiles[at].phrase_count))
-        and not templates.any(known => is_excerpt(template, known)) {
-      templates.push(template)
+      template = phrases.sender_counts(profiles, members)
+        .filter((_, count) => 2 * count > senders)
+        .keys()
+        .sorted()
+      home = adopt(edit templates, template, members.map(at => profiles[at].phrase_count))
+
+      // Those who are too far from what most of the members wrote may share a letter of their own.
+      fitting = members.filter(at => fits(profiles[at].shared, home))
+      for member in if fitting.is_empty() { members } else { fitting } { is_grouped[member] = true }
     }
   }
 
   templates
+}
+
+// Adds the template if it's a new letter. Returns the known one that stands for it, or else itself.
+fn adopt(edit known: List<Template>, template: Template, message_sizes: [Size]) -> Template {
+  if template.size < min_template_phrases { return template }
+
+  // People who cut the same paragraphs from a letter haven't started another campaign, so long as
+  // they still fit it.
+  wholes = known.filter(whole => 4 * phrases.overlap(template, whole) >= 3 * template.size)
+  if wholes.first_where(whole => fits(template, whole)) is some(whole) { return whole }
+
+  // A short template could be just the courtesies around personal letters, and an excerpt could be
+  // just a footer. So each has to be the bulk of a third of its messages.
+  is_long = template.size >= form_letter_phrases
+  is_bulk = 3 * message_sizes.count(size => 2 * template.size >= size) >= message_sizes.size
+  is_letter = if wholes.is_empty() { is_long or is_bulk } else { is_long and is_bulk }
+  if is_letter { known.push(template) }
+  template
+}
+
+// Text fits a template if it has more of its phrases than it lacks.
+fn fits(text: [Phrase], template: [Phrase]) -> Bool {
+  2 * phrases.overlap(text, template) > template.size
 }
 
 // Returns one profile for each distinct set of phrases. Those with the most senders come first, as
@@ -80,28 +113,20 @@ fn similar_to(
   })
 }
 
-// A short template could be just the courtesies around personal letters. It's a letter if a third
-// of its messages are at least half template.
-fn is_letter(template: [Phrase], message_sizes: [Size]) -> Bool {
-  if template.size < min_template_phrases { return false }
-  template.size >= form_letter_phrases
-    or 3 * message_sizes.count(size => 2 * template.size >= size) >= message_sizes.size
+fn best_templates(profiles: [Profile], templates: [Template]) -> List<Size?> {
+  index = index_by_phrase(templates)
+  profiles.map(profile => best_template(profile, templates, index))
 }
 
-// People who cut the same paragraphs from a letter haven't started another campaign.
-fn is_excerpt(template: [Phrase], whole: [Phrase]) -> Bool {
-  4 * phrases.overlap(template, whole) >= 3 * template.size
-}
-
-// A message fits a template if it has more of its phrases than it lacks. The widest margin wins.
+// Of the templates that a message fits, the one with the widest margin wins.
 fn best_template(profile: Profile, templates: [Template], index: Map<Phrase, List<Size>>) -> Size? {
   var overlaps = Map<Size, Int>()
   for phrase in profile.shared {
     for at in index.get(phrase) else continue { overlaps.increment(at) }
   }
 
-  fits = overlaps.map((at, overlap) => (at, 2 * overlap - templates[at].size))
-  (best, best_margin) = try fits.min_by(((at, margin)) => (-margin, at))
+  margins = overlaps.map((at, overlap) => (at, 2 * overlap - templates[at].size))
+  (best, best_margin) = try margins.min_by(((at, margin)) => (-margin, at))
   if best_margin > 0 { best } else { none }
 }
 

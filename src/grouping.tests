@@ -89,6 +89,16 @@ test "a short version of a letter is a campaign, whichever version more people s
   expect grouped([long, long, long, long, wetlands, wetlands, wetlands]) == "AAAABBB"
 }
 
+test "a long footer that's in a campaign's letter doesn't make another of personal letters" {
+  long_footer = "{footer} {transit}"
+  letter = "{wetlands} {story("farm")} {long_footer}"
+  pleas = ["roof", "debt", "leg"].map(topic => {
+    "{List.filled_by(50, n => "{topic}{n}").join(" ")}. {long_footer}"
+  })
+
+  expect grouped(List.filled(4, letter) + pleas) == "AAAA---"
+}
+
 type FewPhrases = u64 where it < 9
 
 test "the index finds all that comparing every pair does" (lists: List<List<FewPhrases>>) {
