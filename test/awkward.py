@@ -36,3 +36,25 @@ limit = 10 + 8 * seconds_to_sort("plain", [f"\n{letter}"] * MESSAGES)
 wordings = [sentences(6) for _ in range(10)]
 rotated = ["\n" + " ".join(map(rng.choice, wordings)) for _ in range(MESSAGES)]
 seconds_to_sort("rotated", rotated, limit)
+
+pool = sentences(40)
+seconds_to_sort("shuffled", ["\n" + " ".join(rng.sample(pool, 8)) for _ in range(MESSAGES)], limit)
+
+personal = [f"\n{words(100)}. Thank you for your time and help." for _ in range(MESSAGES)]
+seconds_to_sort("personal", personal, limit)
+
+run_on = words(400)
+seconds_to_sort("run-on", [f"\n{run_on} {words(450)}" for _ in range(1000)], limit)
+
+# Anyone can send mail, so one message mustn't stall a run by having very many of something.
+parts = "".join(f"--b\n\nPart {number}.\n" for number in range(5000)) + "--b--"
+for kind in "mixed", "alternative":
+    seconds_to_sort(kind, [f"Content-Type: multipart/{kind}; boundary=b\n\n{parts}"], limit)
+
+PIECES = [*"(\"'.,>\\@请。", "a ", "A. ", "a,\n", "> "]
+runs = [f"\n{piece * 300_000}{' a' * 300_000}" for piece in PIECES]
+for at, source in enumerate(runs):
+    seconds_to_sort(f"run-{at}", [source], limit)
+
+for at, piece in enumerate(["(", '\\"', "<a", "a", "a@", "=?a?q?"]):
+    seconds_to_sort(f"name-{at}", [f" {piece * 300_000}\n\nHelp."], limit)
