@@ -45,7 +45,9 @@ pub fn find(tally: Tally, sender_count: Size) -> Map<Text, Text> {
     for phrase in phrases_of([sentence]) { by_phrase.get_or_insert(phrase, []).push(sentence) }
   }
 
-  var families = by_phrase.values().filter(family => 2 * writers_of(family, tally) > sender_count)
+  // A long sentence has many phrases, which mostly give the same family.
+  var families =
+    Set.of(by_phrase.values()).keys().filter(family => 2 * writers_of(family, tally) > sender_count)
   families.sort_by(family => -family.size)
 
   var lines = Map<Text, Text>()

@@ -110,9 +110,9 @@ test "the index finds all that comparing every pair does" (lists: List<List<FewP
     }
   })
 
-  index = index_by_phrase(profiles.map(profile => profile.shared))
+  var index = Index.of(profiles.map(profile => profile.shared))
   for seed in profiles {
-    found = similar_to(seed.shared, profiles, index, List.filled(profiles.size, false))
+    found = similar_to(seed.shared, profiles, edit index, List.filled(profiles.size, false))
     for at, other in profiles {
       both = seed.shared.count(phrase => other.shared.has(phrase))
       expect found.has(at)

@@ -21,6 +21,7 @@ HEADERS_WITH_SENDER = re.compile(rb"(?:[!-9;-~]+:.*\n(?:[ \t].*\n)*)*?From:", re
 
 MAX_LINE_BYTES = 998  # RFC 5322's limit. The patterns above are slow on a far longer line.
 
+MAX_ALTERNATIVES = 10  # Comparing each pair of many more would be slow, so they're all read.
 CHUNK_BYTES = 1 << 20
 
 # Text in From that's in quotes, in parentheses or encoded, and so is a part of the writer's name.
@@ -256,6 +257,9 @@ def distinct_versions(versions):
             return True
         wanted = outline(part_text)
         return wanted in outline(text) or wanted in outline(LINK.sub("", text))
+
+    if len(versions) > MAX_ALTERNATIVES:
+        return versions
 
     kept = []
     for version in versions:

@@ -41,7 +41,7 @@ pub fn split(text: Str) -> List<Text> {
 fn is_whole(text: Str, next: Char) -> Bool {
   if ["。", "！", "？"].any(stop => text.ends_with(stop)) { return true }
   if next != ' ' and not is_unspaced(next) { return false }
-  bare = text.trim_chars(brackets)
+  bare = text.trim_end_chars(brackets)
   if not bare.ends_with(".") { return bare.ends_with("?") or bare.ends_with("!") }
   not is_abbreviation((bare.cut_last(' ').1 else bare).trim_chars(brackets))
 }
