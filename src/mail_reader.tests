@@ -108,3 +108,12 @@ test "a writer's name isn't taken for their address, and doesn't hide it" {
   expect mail.map(each => each.address) == List.filled(3, "ann@example.org")
   expect mail.map(each => each.name) == ["Ann @ Home", "ann@old.example", "Ann :("]
 }
+
+test "a writer's text isn't dropped for looking like an envelope, a notice or a repeat" {
+  :ok(mail) = MailReader.read(grants.readable("testdata/lookalikes.mbox")) else panic("no mail")
+  expect mail.map(each => each.texts) == [
+    ["We had no heat.\nFrom Mon Jan 4 10:30 - 11:30\nHelp us.\n"],
+    ["Help my son.", "Vote no."],
+    ["Smith must go.", "I doubt that Sen. Smith must go."],
+  ]
+}
