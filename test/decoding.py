@@ -35,8 +35,21 @@ SENTENCES = [
     "I heard From Ann that it closed.",
     "From Mon Jan 4 10:30 until now we had no heat.",
     "From about Mon Jan 4 10:30 we had no water.",
+    "From Mon Jan 4 10:30 - 11:30 2027 we froze.",
     "From: a worried mother.",
     "Phone: 555-0100.",
+    "This multipart bill closes our clinic.",
+    "This MIME class is all that my son has.",
+]
+
+# A writer may put any of these before a sentence, in just one of a message's alternatives.
+PREFIXES = ["3.", "-", ">", "$", "Not ", "Ask Sen. ", "Per H.R. ", "At 9 a.m. ", "It's 4 vs. "]
+
+NOTICES = [
+    "This is a multi-part message in MIME format.",
+    "This is a multipart message in MIME format",
+    "This message is in MIME format. Since your mail reader does not understand\n"
+    "this format, some or all of this message may not be legible.",
 ]
 
 CHARSETS = "us-ascii utf-8 utf-16 utf-7 iso-8859-1 iso-8859-15 windows-1252 koi8-r gb18030".split()
@@ -160,7 +173,7 @@ def draw_sentences():
 def multipart(kind, parts):
     boundary = f"=_{rng.getrandbits(64)}"
     above, below = (rng.choice([[], [], [rng.choice(SENTENCES)]]) for _ in range(2))
-    notice = rng.choice(["", "This is a multi-part message in MIME format.\n\n"])
+    notice = rng.choice(["", rng.choice(NOTICES) + rng.choice(["\n", "\n\n"])])
     source = f'Content-Type: multipart/{kind}; boundary="{boundary}"\n\n'.encode()
     source += (notice + wrapped(above)).encode()
     for part in parts:
@@ -178,6 +191,9 @@ def alternatives():
     edited = list(sentences)
     at = rng.randint(0, len(edited))
     edited[at : at + rng.randint(0, 1)] = rng.sample(SENTENCES, rng.randint(0, 1))
+    if rng.random() < 0.3:
+        first = "5 percent is enough."
+        sentences, edited = [first, *sentences], [rng.choice(PREFIXES) + first, *sentences]
     versions = [text_part(sentences), text_part(distinct(edited))]
     return multipart("alternative", rng.sample(versions, 2))
 
