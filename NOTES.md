@@ -35,7 +35,7 @@
 - A greeting or a closing is a sentence of its own. That's up to five words that begin a sentence
   and a line, and end a line with a comma or a colon, unless the next line begins in lower case.
 - Plain text, HTML and forwarded messages with their subjects are read, and so is text outside a
-  message's parts, apart from the stock notice about MIME. Any other attachment is only named.
+  message's parts, apart from well-known notices about MIME. Any other attachment is only named.
 - Of a plain and an HTML version, one is skipped only if the other has all of its sentences, whole
   and in order. Emphasis, bullets, quote marks and spelled-out links aren't a difference there.
 - A message joins a campaign if it has more than half of the campaign's four-word phrases. If it

@@ -13,7 +13,10 @@ from html_text import html_to_text
 from stet import Mail, Unread, Unreadable
 
 # The line that begins a message in an mbox, such as "From ann@example.org Thu Jan  7 09:30:00 2027".
-ENVELOPE = re.compile(rb"From .*[A-Z][a-z]{2} [A-Z][a-z]{2} +\d+ +\d+:\d\d(?=.* \d\d)[^a-z]*$")
+ENVELOPE = re.compile(
+    rb"From .* (Mon|Tue|Wed|Thu|Fri|Sat|Sun) [A-Z][a-z]{2} +\d+ +\d+:\d\d(:\d\d)?"
+    rb"( +[A-Z]+| +[+-]\d+)* +\d{4}( +[A-Z]+| +[+-]\d+)*\s*$"
+)
 
 # Some programs write it with no date, or a date of their own. That's only trusted above headers.
 ODD_ENVELOPE = re.compile(rb"From (\S*\s*$|\S+@|.*\d:\d\d[^a-z]*(remote from |$))")
@@ -30,13 +33,29 @@ ADDRESS = r'((?:"[^"<>]*"|[^ <>(),;:"@]+)@[^ <>(),;:"@]+)'
 BRACKETED_ADDRESS = re.compile(rf"< ?{ADDRESS} ?>")
 BARE_ADDRESS = re.compile(rf'(?<![^ <>(),;:"]){ADDRESS}')
 
-# What mail programs put above a message's parts, such as "This is a multi-part message".
-MIME_NOTICE = re.compile(r"\A\s*This [^.\n]*(?:MIME|(?i:multi-?part)).*(?:\n.*\S.*)*\s*")
+# The sentences that mail programs put above a message's parts.
+NOTICES = [
+    "This is a (multi-?part|cryptographically signed) message in MIME format",
+    "This (message is|is a message) in MIME format",
+    "This is a MIME(-| )(formatted|encapsulated|encoded) message",
+    r"This is an OpenPGP/MIME signed message \(RFC \d+ and \d+\)",
+    "Since your mail reader does not understand this format, some or all of this message may not be"
+    " legible",
+    "The first part should be readable text, while the remaining parts are likely unreadable"
+    " without MIME-aware tools",
+    "If you see this text it means that your E-mail software does not support MIME-formatted"
+    " messages",
+]
+ANY_NOTICE = "|".join(NOTICES).replace(" ", r"\s+")
+MIME_NOTICE = re.compile(rf"\A(\s*({ANY_NOTICE})(\.|\s*$))+\s*", re.IGNORECASE | re.MULTILINE)
 
 # Plain text's ways to show a link, and emphasis, a quote or a list. HTML has tags for those.
 LINK = re.compile(r"[<\[(] ?(?:https?|mailto|tel):[^\s<>\[\]()]* ?[>\])]")
-DECORATION = re.compile(r"[*_]|^[ \t>•-]+", re.MULTILINE)
+DECORATION = re.compile(r"[*_]|^[ \t>•-]+(?![\d$.])", re.MULTILINE)
 STRAIGHT_QUOTES = str.maketrans("‘’“”", "''\"\"")
+
+# A full stop after one of these may not end a sentence. That covers all in sentences.stet.
+ABBREVIATION = re.compile(r"[A-Z][a-z]{,3}|vs|(\w\.)*[^\W\d]")
 
 as_free_text = email.headerregistry.HeaderRegistry()["subject"]
 
@@ -270,8 +289,13 @@ def distinct_versions(versions):
 
 def outline(text):
     """Returns the text's words and marks, with a line break on each side of every sentence."""
-    marks = re.findall(r"\w+|[.?!]+|\S", DECORATION.sub("", text).translate(STRAIGHT_QUOTES))
-    return "\n" + re.sub(r"(?<=[.?!]) ", "\n", " ".join(marks)) + "\n"
+    bare = DECORATION.sub("", text).translate(STRAIGHT_QUOTES)
+    outlined, previous = ["\n"], ""
+    for mark in re.findall(r"\w+(?:\.\w+)*|[.?!]+|\S", bare):
+        is_end = mark[0] in ".?!" and not (mark == "." and ABBREVIATION.fullmatch(previous))
+        outlined.append(mark + ("\n" if is_end else " "))
+        previous = mark
+    return "".join(outlined).rstrip() + "\n"
 
 
 def decode_body(part, unread):
