@@ -117,3 +117,14 @@ test "a writer's text isn't dropped for looking like an envelope, a notice or a 
     ["Smith must go.", "I doubt that Sen. Smith must go."],
   ]
 }
+
+test "what a mail program shows of HTML is read, or else named" {
+  :ok(mail) = MailReader.read(grants.readable("testdata/html.mbox")) else panic("no mail")
+  expect mail.map(each => "{each.texts[0].trim()}") == [
+    "I do [struck out: not] want it.",
+    "See my letter.",
+    "Vote no. Help my son.",
+    "Dear Senator,\nVote no.",
+  ]
+  expect mail[1].unread == [:attachment("a picture in the text")]
+}
