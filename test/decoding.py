@@ -95,7 +95,23 @@ MARKUP = [
     "<style>p > b {{ color: red }}</style>{}",
     '<SCRIPT>if (a < b) write("<p>Not shown.")</SCRIPT>{}',
     "<style/>{}",
+    "<!-->{}",
+    "<!--->{}",
+    "<!-- Not -- > shown. --!>{}",
+    "<![unknown]>{}",
+    '<img src="https://example.org/pixel.gif">{}',
+    '<span style="text-decoration: none">{}</span>',
 ]
+
+# Ways to strike out a word, to paste in a picture and to keep a text's line breaks.
+STRIKES = [
+    "<s>{}</s>",
+    "<STRIKE><b>{}</b></STRIKE>",
+    "<del>{}</del>",
+    '<span style="color: red; text-decoration: line-through"><span></span>{}</span>',
+]
+PICTURES = ['<img alt src="data:image/png;base64,AAAA">', "<IMG SRC=DATA:,A>"]
+PREFORMATTED = ["<pre>{}</pre>", '<div style="WHITE-SPACE: pre-wrap"><div></div>{}</div>']
 
 
 @dataclass
@@ -162,6 +178,28 @@ def marked_up(sentences):
     return Part(encoded("text/html", text), sentences)
 
 
+def edited_by_hand(sentences):
+    """Returns HTML whose markup says something that its words don't."""
+    text, shown, attachments = "", [], []
+    for sentence in sentences:
+        words = sentence.split()
+        at = rng.randrange(len(words))
+        marked = [html.escape(word) for word in words]
+        match rng.randrange(3):
+            case 0:
+                marked[at] = rng.choice(STRIKES).format(marked[at])
+                words[at] = f"[struck out: {words[at]}]"
+            case 1:
+                marked[at] += rng.choice(PICTURES)
+                attachments.append("a picture in the text")
+            case 2:
+                marked = [rng.choice(PREFORMATTED).format("Dear Senator\n\n" + " ".join(marked))]
+                shown.append("Dear Senator")
+        text += f"<p>{' '.join(marked)}</p>"
+        shown.append(" ".join(words))
+    return Part(encoded("text/html", text), shown, attachments)
+
+
 def text_part(sentences):
     return rng.choice([plain, flowed, marked_up])(sentences)
 
@@ -215,7 +253,7 @@ def attachment():
 
 
 def draw_part(depth):
-    match rng.randrange(6) if depth > 0 else None:
+    match rng.randrange(7) if depth > 0 else None:
         case 0:
             return alternatives()
         case 1:
@@ -225,6 +263,8 @@ def draw_part(depth):
             return forwarded(draw_part(depth - 1))
         case 3:
             return attachment()
+        case 4:
+            return edited_by_hand(draw_sentences())
     return text_part(draw_sentences())
 
 
