@@ -9,7 +9,7 @@ from collections import defaultdict
 from contextlib import closing
 from pathlib import Path
 
-from html_text import html_to_text
+from html_text import read_html
 from stet import Mail, Unread, Unreadable
 
 # The line that begins a message in an mbox, such as "From ann@example.org Thu Jan  7 09:30:00 2027".
@@ -252,7 +252,9 @@ def contents_of(part, unread):
 
     text = without_surrogates(decode_body(part, unread))
     if kind == "text/html":
-        return [html_to_text(text)]
+        text, pictures = read_html(text)
+        unread.extend(Unread.attachment("a picture in the text") for _ in pictures)
+        return [text]
     if str(part.get_param("delsp")).lower() == "yes":
         # RFC 3676 lets such a break fall inside a word. The next line may begin with quote marks,
         # and then with a space that isn't the writer's.

@@ -193,8 +193,8 @@ def edited_by_hand(sentences):
                 marked[at] += rng.choice(PICTURES)
                 attachments.append("a picture in the text")
             case 2:
-                marked = [rng.choice(PREFORMATTED).format("Dear Senator\n\n" + " ".join(marked))]
-                shown.append("Dear Senator")
+                shown.append(f"Point {len(shown)}")
+                marked = [rng.choice(PREFORMATTED).format(f"{shown[-1]}\n\n{' '.join(marked)}")]
         text += f"<p>{' '.join(marked)}</p>"
         shown.append(" ".join(words))
     return Part(encoded("text/html", text), shown, attachments)
