@@ -128,3 +128,12 @@ test "what a mail program shows of HTML is read, or else named" {
   ]
   expect mail[1].unread == [:attachment("a picture in the text")]
 }
+
+test "a subject or a body is decoded as it was written, or else flagged" {
+  :ok([mislabeled, thai, broken, unknown]) =
+    MailReader.read(grants.readable("testdata/encodings.mbox")) else panic("no mail")
+  expect mislabeled.subject == "We can’t pay" and mislabeled.unread.is_empty()
+  expect thai.subject == "ช่วยด้วย" and thai.unread.is_empty()
+  expect broken.unread == [:damage("a part of it is malformed")]
+  expect unknown.unread == [:damage("its encoding is unusual")]
+}
