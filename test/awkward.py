@@ -58,3 +58,6 @@ for at, source in enumerate(runs):
 
 for at, piece in enumerate(["(", '\\"', "<a", "a", "a@", "=?a?q?"]):
     seconds_to_sort(f"name-{at}", [f" {piece * 300_000}\n\nHelp."], limit)
+
+for at, piece in enumerate(["=?utf-8?q?a?=\n ", "=?a?q?", "=?a"]):
+    seconds_to_sort(f"subject-{at}", [f"Subject: {piece * 100_000}.\n\nHelp."], limit)

@@ -55,7 +55,11 @@ NOTICES = [
 CHARSETS = "us-ascii utf-8 utf-16 utf-7 iso-8859-1 iso-8859-15 windows-1252 koi8-r gb18030".split()
 
 # Wrong labels that mail programs really give.
-LABELS = {"utf-8": [None, "us-ascii"], "windows-1252": [None, "iso-8859-1"]}
+LABELS = {
+    "utf-8": [None, "us-ascii", "ascii"],
+    "windows-1252": [None, "iso-8859-1", "latin1"],
+    "gb18030": ["gb2312"],
+}
 
 ENVELOPES = [
     "From ann@example.org Thu Jan  7 09:30:00 2027",
@@ -121,6 +125,7 @@ class Part:
     attachments: list = field(default_factory=list)
     is_ordered: bool = True  # Which of two alternatives comes first is up to the program.
     is_damaged: bool = False
+    subject: str = ""
 
 
 def wrapped(sentences):
@@ -136,9 +141,14 @@ def can_encode(text, charset):
     return text.encode(charset, "replace").decode(charset) == text
 
 
-def encoded(kind, text):
+def draw_charset(text):
     charset = rng.choice([each for each in CHARSETS if can_encode(text, each)])
-    if label := rng.choice([charset, charset.upper(), *LABELS.get(charset, [])]):
+    return charset, rng.choice([charset, charset.upper(), *LABELS.get(charset, [])])
+
+
+def encoded(kind, text):
+    charset, label = draw_charset(text)
+    if label:
         kind += f';\n charset="{label}"'
     name, encode = "base64", base64.encodebytes
     if charset != "utf-16":
@@ -286,6 +296,8 @@ def damaged():
         in_base64 + base64.b64encode(b"Help my son.")[: -rng.randint(1, 3)],
         b"Content-Type: text/plain; charset=utf-8\n\nOur caf\xe9 closed.",
         b"Content-Type: text/plain; charset=martian\n\nHelp my son.",
+        b"Content-Transfer-Encoding: x-gzip64\n\nH4sIAAAA",
+        b"Content-Type: message/global\nContent-Transfer-Encoding: quoted-printable\n\n\ncaf=C3=A9",
     ])
     part = Part(source)
     outer = rng.choice([part, forwarded(part), multipart("mixed", [draw_part(depth=1), part])])
@@ -307,8 +319,31 @@ def draw_sender(address):
     ])
 
 
+def encoded_subject(text):
+    """Cuts the subject into encoded words anywhere, even inside a character."""
+    charset, label = draw_charset(text)
+    data, words = text.encode(charset), []
+    while data:
+        size = rng.randint(1, 30)
+        piece, data = data[:size], data[size:]
+        in_q = "".join(f"={byte:02X}" for byte in piece).replace("=20", "_")
+        words.append(rng.choice([f"B?{base64.b64encode(piece).decode()}", f"q?{in_q}"]))
+    return "\n ".join(f"=?{label or charset}?{word}?=" for word in words)
+
+
+def with_subject(part):
+    if rng.random() < 0.05:
+        word = rng.choice(["utf-8?q?caf=E9", "martian?q?=E9", "utf-8?b?SGVscA==bXk=", "utf-8?b?S"])
+        source = f"Subject: =?{word}?=\n".encode() + part.source
+        return replace(part, source=source, is_damaged=True)
+    subject = rng.choice(SENTENCES)
+    source = f"Subject: {encoded_subject(subject)}\n".encode() + part.source
+    return replace(part, source=source, subject=subject)
+
+
 def draw_message(number):
     part = damaged() if rng.random() < 0.1 else draw_part(depth=3)
+    part = rng.choice([part, with_subject(part)])
     sender = draw_sender(f"{rng.choice('wW')}{number}@Example.org")
     route = rng.choice(["", "Received: by relay\n\tfor senator\n"])
     part.source = f"{route}{rng.choice(['From', 'FROM'])}: {sender}\n".encode() + part.source
@@ -343,7 +378,8 @@ def check(path, mail):
 
     for number, message in enumerate(mail, 1):
         heading, _, *lines = entries[number]
-        expected = [f"  Wrote:    {sentence}" for sentence in distinct(message.sentences)]
+        expected = [f"  Subject:  {message.subject}"] if message.subject else []
+        expected += [f"  Wrote:    {sentence}" for sentence in distinct(message.sentences)]
         expected += [f"  Attached: {name} (open the original)" for name in message.attachments]
         problem = f"{path}: {message.source}\ngave {entries[number]}\nnot {expected}"
         assert heading.endswith(f"<w{number}@example.org>, no campaign"), problem
