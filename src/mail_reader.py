@@ -1,12 +1,15 @@
 """The Python side of mail_reader.stet."""
+import base64
+import codecs
 import email
-import email.headerregistry
 import mailbox
 import os
+import quopri
 import re
 import zlib
 from collections import defaultdict
 from contextlib import closing
+from itertools import groupby
 from pathlib import Path
 
 from html_text import read_html
@@ -27,8 +30,12 @@ MAX_LINE_BYTES = 998  # RFC 5322's limit. The patterns above are slow on a far l
 MAX_ALTERNATIVES = 10  # Comparing each pair of many more would be slow, so they're all read.
 CHUNK_BYTES = 1 << 20
 
+# RFC 2047's form for a header's text, such as "=?utf-8?q?caf=C3=A9?=", and several in a row.
+ENCODED_WORD = re.compile(r"=\?([^?\s*]+)(?:\*[^?\s]*)?\?([bBqQ])\?([^?]*)\?=")
+ENCODED_RUN = re.compile(rf"{ENCODED_WORD.pattern}(?: ?{ENCODED_WORD.pattern})*")
+
 # Text in From that's in quotes, in parentheses or encoded, and so is a part of the writer's name.
-QUOTED = re.compile(r'(?<!\\)"(?:[^"\\]|\\.)*"|\([^()]*\)|=\?[^?\s]+\?[bBqQ]\?[^?]*\?=')
+QUOTED = re.compile(r'(?<!\\)"(?:[^"\\]|\\.)*"|\([^()]*\)|' + ENCODED_WORD.pattern)
 ADDRESS = r'((?:"[^"<>]*"|[^ <>(),;:"@]+)@[^ <>(),;:"@]+)'
 BRACKETED_ADDRESS = re.compile(rf"< ?{ADDRESS} ?>")
 BARE_ADDRESS = re.compile(rf'(?<![^ <>(),;:"]){ADDRESS}')
@@ -57,7 +64,16 @@ STRAIGHT_QUOTES = str.maketrans("‘’“”", "''\"\"")
 # A full stop after one of these may not end a sentence. That covers all in sentences.stet.
 ABBREVIATION = re.compile(r"[A-Z][a-z]{,3}|vs|(\w\.)*[^\W\d]")
 
-as_free_text = email.headerregistry.HeaderRegistry()["subject"]
+# The character sets that mail programs mean by these labels.
+CHARSETS = {
+    "gb2312": "gb18030",
+    "iso-8859-8-i": "iso-8859-8",
+    "ks_c_5601-1987": "cp949",
+    "windows-874": "cp874",
+}
+UNENCODED = ("", "7bit", "8bit", "binary")
+
+MALFORMED = Unread.damage("a part of it is malformed")
 
 
 def read(path):
@@ -182,8 +198,9 @@ def decode_mail(source):
     # Anyone can send mail, so a message that breaks a parser mustn't stop the rest from being read.
     try:
         message = email.message_from_bytes(source)
-        date, subject = (decode_header(raw_header(message, key)) for key in ("date", "subject"))
         name, address = sender_of(message)
+        date = decode_label(raw_header(message, "date"))
+        subject = decode_header(raw_header(message, "subject"), unread)
         texts = [unescaped(text) for text in texts_of(message, unread)]
     except Exception as error:
         unread.append(Unread.damage(f"it couldn't be decoded ({type(error).__name__})"))
@@ -195,8 +212,33 @@ def raw_header(message, wanted):
     return " ".join(guess_text(value.encode("utf-8", "surrogateescape")).split())
 
 
-def decode_header(value):
-    return without_surrogates(str(as_free_text("subject", value)) if "=?" in value else value)
+def decode_header(value, unread):
+    """Decodes a header as a body would be. The email module hides what it couldn't decode."""
+    def decode_run(run):
+        # A character may be split between two words.
+        by_charset = groupby(ENCODED_WORD.findall(run[0]), lambda word: word[0].lower())
+        try:
+            return "".join(
+                decode_text(b"".join(word_bytes(*word[1:]) for word in words), charset, unread)
+                for charset, words in by_charset
+            )
+        except ValueError:
+            unread.append(MALFORMED)
+            return run[0]
+
+    return without_surrogates(ENCODED_RUN.sub(decode_run, value))
+
+
+def word_bytes(encoding, text):
+    if encoding in "qQ":
+        return quopri.decodestring(text.encode(), header=True)
+    digits = text.replace(" ", "").rstrip("=")
+    return base64.b64decode(digits + "=" * (-len(digits) % 4), validate=True)
+
+
+def decode_label(value):
+    """Decodes a name or a date. A fault in one of those hides nothing that the writer said."""
+    return decode_header(value, unread=[])
 
 
 def sender_of(message):
@@ -207,7 +249,7 @@ def sender_of(message):
     value = raw_header(message, "from")
     found = find_address(QUOTED.sub(lambda quoted: " " * len(quoted[0]), value))
     if not found:  # Some programs quote or encode all of the header.
-        value = decode_header(value)
+        value = decode_label(value)
         found = find_address(value)
     if not found:
         return value, ""
@@ -215,7 +257,7 @@ def sender_of(message):
     name = (value[: found.start()] or value[found.end() :]).strip()
     if QUOTED.fullmatch(name) and name[0] in '"(':
         name = re.sub(r"\\(.)", r"\1", name[1:-1])
-    return decode_header(name), found[1]
+    return decode_label(name), found[1]
 
 
 def find_address(text):
@@ -226,7 +268,7 @@ def texts_of(part, unread):
     """Returns the texts in a part, and adds to `unread` whatever else it holds."""
     texts = contents_of(part, unread)
     if part.defects:  # Decoding the contents can add to these.
-        unread.append(Unread.damage("a part of it is malformed"))
+        unread.append(MALFORMED)
     return texts
 
 
@@ -234,7 +276,8 @@ def contents_of(part, unread):
     kind = part.get_content_type()
     if kind in ("message/rfc822", "message/global"):
         [inner] = part.get_payload()
-        subject = decode_header(raw_header(inner, "subject"))
+        check_encoding(part, UNENCODED, unread)
+        subject = decode_header(raw_header(inner, "subject"), unread)
         return ([subject] if subject else []) + texts_of(inner, unread)
 
     if kind.startswith("multipart/") and part.is_multipart():
@@ -247,10 +290,10 @@ def contents_of(part, unread):
 
     # A multipart only gets here if its boundary is missing, and then it's read as it stands.
     if kind not in ("text/plain", "text/html") and not kind.startswith("multipart/"):
-        unread.append(Unread.attachment(decode_header(part.get_filename() or kind)))
+        unread.append(Unread.attachment(decode_label(part.get_filename() or kind)))
         return []
 
-    text = without_surrogates(decode_body(part, unread))
+    text = decode_body(part, unread)
     if kind == "text/html":
         text, pictures = read_html(text)
         unread.extend(Unread.attachment("a picture in the text") for _ in pictures)
@@ -302,18 +345,36 @@ def outline(text):
 
 def decode_body(part, unread):
     # The email module leaves a body encoded if the encoding's name has a space after it.
-    if encoding := part["content-transfer-encoding"]:
-        part.replace_header("content-transfer-encoding", str(encoding).strip())
+    if "content-transfer-encoding" in part:
+        part.replace_header("content-transfer-encoding", encoding_of(part))
+    check_encoding(part, (*UNENCODED, "base64", "quoted-printable"), unread)
     body = part.get_payload(decode=True)
-    charset = part.get_content_charset()
-    # Mail with these labels is often really UTF-8 or Windows-1252.
-    if charset in (None, "us-ascii", "iso-8859-1"):
-        return guess_text(body)
+    return without_surrogates(decode_text(body, part.get_content_charset("us-ascii"), unread))
+
+
+def encoding_of(part):
+    return raw_header(part, "content-transfer-encoding").lower()
+
+
+def check_encoding(part, expected, unread):
+    if encoding_of(part) not in expected:
+        unread.append(Unread.damage("its encoding is unusual"))
+
+
+def decode_text(data, label, unread):
     try:
-        return body.decode(charset)
+        charset = codecs.lookup(CHARSETS.get(label, label)).name
+        # Mail with these labels is often really UTF-8 or Windows-1252.
+        if charset in ("ascii", "iso8859-1"):
+            return guess_text(data)
+        return data.decode(charset)
     except (LookupError, ValueError):
         unread.append(Unread.damage("its character set had to be guessed"))
-        return guess_text(body)
+
+    # Text that was cut inside its last character, or has a stray byte, is still mostly UTF-8.
+    text = data.decode("utf-8", "replace")
+    is_mostly_utf8 = 2 * text.count("\ufffd") < sum(not char.isascii() for char in text)
+    return text if is_mostly_utf8 else guess_text(data)
 
 
 def guess_text(data):
