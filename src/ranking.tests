@@ -24,6 +24,14 @@ test "a plea isn't taken for a signature" {
   ]) == "bob ann"
 }
 
+test "a plea below a signature isn't a part of it, even with a capital on every word" {
+  expect senders_in_order([
+    ("ann", "{wetlands} Thanks."),
+    ("bob", "{wetlands}\n\nBob Ruiz\n\nMy Son Is Dying And We Need Your Help."),
+    ("cy", wetlands),
+  ]) == "bob ann"
+}
+
 test "what several people added weighs less than what one did" {
   expect senders_in_order([
     ("ann", "{wetlands} Sent from my iPhone"),

@@ -54,6 +54,14 @@ expect_line '  Wrote:    Please help.'
 expect_line "  Damaged:  it couldn't be decoded (RecursionError) (open the original)"
 expect_line '  Wrote:    Please help.'
 
+# Different attachments aren't one shared text, even if they have the same name.
+for number in $(seq 30); do
+  printf 'From x Thu Jan  7 09:30:00 2027\nFrom: w%s@example.org\n' "$number"
+  printf 'Content-Type: application/pdf; name=letter.pdf\n\nPlea %s\n\n' "$number"
+done | cat inbox - > attached
+"$PROGRAM" attached > out
+expect_line '31. <ann@example.org>, no campaign'
+
 : > empty
 "$PROGRAM" empty > out
 expect_line 'Mailbox: 0 messages from 0 senders'
