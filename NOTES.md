@@ -53,5 +53,7 @@
 - A message that leaves out a line of the letter is queued. One that only reorders them isn't.
 - A named sentence counts in the queue's order like any other.
 - One sender's repeats share a queue entry if there's the same to read in each.
-- The queue is ordered by the number of the writer's own words. Words that several people added are
-  divided among them, an unread part counts as 25, and a signature with the writer's name as none.
+- The queue is ordered by the number of the writer's own words. An unread part counts as 25. Words
+  that several people added are divided among them, and so is the same file or the same kind of damage.
+- A signature counts as no words. It has a capital on every word, begins with the writer's name, and
+  stops at a word such as "my" or "help", or at a sentence that has no number in it.

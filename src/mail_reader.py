@@ -290,13 +290,15 @@ def contents_of(part, unread):
 
     # A multipart only gets here if its boundary is missing, and then it's read as it stands.
     if kind not in ("text/plain", "text/html") and not kind.startswith("multipart/"):
-        unread.append(Unread.attachment(decode_label(part.get_filename() or kind)))
+        name, contents = part.get_filename() or kind, part.get_payload(decode=True) or b""
+        unread.append(Unread.attachment(decode_label(name), zlib.crc32(contents)))
         return []
 
     text = decode_body(part, unread)
     if kind == "text/html":
         text, pictures = read_html(text)
-        unread.extend(Unread.attachment("a picture in the text") for _ in pictures)
+        for picture in pictures:
+            unread.append(Unread.attachment("a picture in the text", zlib.crc32(picture.encode())))
         return [text]
     if str(part.get_param("delsp")).lower() == "yes":
         # RFC 3676 lets such a break fall inside a word. The next line may begin with quote marks,

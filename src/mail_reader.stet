@@ -12,7 +12,9 @@ pub data Mail {
 }
 
 // Something in a message that a person has to open the original to see.
-pub type Unread = attachment(name: Text) | damage(reason: Text)
+pub type Unread =
+  | attachment(name: Text, checksum: u32)  // Many different files have the same name.
+  | damage(reason: Text)
 
 pub data Unreadable { reason: Text }
 

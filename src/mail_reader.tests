@@ -75,7 +75,7 @@ test "text outside a message's parts is read, and so is a forwarded subject" {
 test "a forwarded message is read, and another attachment is named" {
   mail = mime_samples()
   expect mail[4].texts == ["See my letter.", "Forwarded."]
-  expect mail[4].unread == [:attachment("plea.pdf")]
+  expect mail[4].unread is [:attachment("plea.pdf", _)]
 }
 
 test "a soft line break inside a word is removed" {
@@ -126,7 +126,7 @@ test "what a mail program shows of HTML is read, or else named" {
     "Vote no. Help my son.",
     "Dear Senator,\nVote no.",
   ]
-  expect mail[1].unread == [:attachment("a picture in the text")]
+  expect mail[1].unread is [:attachment("a picture in the text", _)]
 }
 
 test "a subject or a body is decoded as it was written, or else flagged" {

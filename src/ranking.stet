@@ -9,6 +9,9 @@ import ./words
 // Something that wasn't read may be a whole letter, so it counts as a short paragraph.
 const unread_words = 25
 
+const plea_words: Set<Text> =
+  Set.of(["i", "me", "my", "we", "our", "you", "your", "please", "help", "need"])
+
 pub data Entry { reading: Reading, sources: List<Source>, weight: F64 }
 
 pub fn rank(queue: Queue) -> List<Entry> {
@@ -40,8 +43,7 @@ fn weigh(reading: Reading, tally: Tally) -> F64 {
 fn contributions(reading: Reading) -> List<(Text, Int)> {
   var found = List<(Text, Int)>(), is_signature = false
   for passage in reading.passages {
-    is_signature =
-      is_name_or_address(passage.text) and (is_signature or names_writer(passage.text, reading))
+    is_signature = is_signature_line(passage.text, reading, follows_signature: is_signature)
     if not is_signature { found.push((passage.text, new_words(passage))) }
   }
 
@@ -58,6 +60,13 @@ fn contributions(reading: Reading) -> List<(Text, Int)> {
 fn new_words(passage: Passage) -> Int {
   original = words.distinct_in(passage.original else "")
   max(words.distinct_in(passage.text).count(word => not original.has(word)), 1)
+}
+
+// Some people put a capital on every word, so capitals alone don't make a signature.
+fn is_signature_line(text: Str, reading: Reading, follows_signature: Bool) -> Bool {
+  if not is_name_or_address(text) or words.distinct_in(text).has_any(plea_words) { return false }
+  is_sentence = text.bytes.last() is some('.' | '?' | '!') and not text.bytes.any(c => c.is_digit())
+  names_writer(text, reading) or follows_signature and not is_sentence
 }
 
 // Accepts "Ann Lee 12 Elm Road, Troy, NY", but neither "Help me" nor "HELP ME".

@@ -45,7 +45,7 @@ test "a plea in the subject is queued" {
 
 test "an unedited letter is queued if part of the message wasn't read" {
   var mail = form_letters()
-  mail[3].unread = [each(Unread.attachment("plea.pdf"), Unread.damage("it's malformed"))]
+  mail[3].unread = [each(Unread.attachment("plea.pdf", 0), Unread.damage("it's malformed"))]
   expect readings(mail) == [Reading { ..from_dee, unread: mail[3].unread }]
 }
 

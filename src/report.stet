@@ -38,7 +38,7 @@ pub spec fn quotes(block: [Text], sentence: Text) -> Bool {
 
 pub spec fn flags(block: [Text], unread: Unread) -> Bool {
   match unread {
-    :attachment(name) => block.has("  Attached: {name} (open the original)")
+    :attachment(name, _) => block.has("  Attached: {name} (open the original)")
     :damage(reason) => block.has("  Damaged:  {reason} (open the original)")
   }
 }
@@ -205,7 +205,7 @@ fn passage_lines(reading: Reading) -> List<Text> {
 
 fn unread_line(unread: Unread) -> Text {
   match unread {
-    :attachment(name) => "  Attached: {name} (open the original)"
+    :attachment(name, _) => "  Attached: {name} (open the original)"
     :damage(reason) => "  Damaged:  {reason} (open the original)"
   }
 }

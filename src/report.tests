@@ -14,7 +14,7 @@ test "an entry shows its repeats and what wasn't read, without control character
     number: 1,
     sender: "",
     sentences: ["Help\u{1b}[2J."],
-    unread: [:attachment("a\nb.pdf"), :damage("it's malformed")],
+    unread: [:attachment("a\nb.pdf", 0), :damage("it's malformed")],
   }
 
   expect write([message, Message { ..message, number: 2 }], 3).ends_with("""
