@@ -160,3 +160,8 @@ fn visible(text: Str) -> List<Char> {
     .char_list()
     .filter(c => not c.is_space() and c is not '>' | '\'' | '"' | '‘' | '’' | '“' | '”')
 }
+
+test "a sentence ends at its own script's full stop, with any marks that close it" {
+  expect split("कृपया मदद करें। बेटा बीमार है।") == ["कृपया मदद करें।", "बेटा बीमार है।"]
+  expect split("他说：“不行。”请帮助我！！") == [`他说："不行。"`, "请帮助我！！"]
+}
