@@ -165,3 +165,26 @@ test "a sentence ends at its own script's full stop, with any marks that close i
   expect split("कृपया मदद करें। बेटा बीमार है।") == ["कृपया मदद करें।", "बेटा बीमार है।"]
   expect split("他说：“不行。”请帮助我！！") == [`他说："不行。"`, "请帮助我！！"]
 }
+
+table Sentence | text: Str {
+  english      | "Help my son."
+  quoted       | `He said "Why?"`
+  arabic       | "هل ستساعد؟"
+  urdu         | "مدد کریں۔"
+  hindi        | "मदद करें।"
+  amharic      | "እባክዎ እርዱኝ።"
+  armenian     | "Օգնեք ինձ։"
+  burmese      | "ကူညီပါ။"
+  khmer        | "សូមជួយ។"
+  chinese      | "请帮助我。"
+  insistent    | "为什么？！"
+  ends_quoted  | `他说："不行。"`
+  opens_quoted | `"不行"是他的回答。`
+  japanese     | "「助けて！」"
+  bracketed    | "（请帮助我。）"
+}
+
+test "sentences in any scripts come apart where they were joined" (written: List<(Sentence, Gap)>) {
+  text = written.map(((sentence, gap)) => "{sentence.text}{gap.text}").join("")
+  expect split(text) == written.map(((sentence, _)) => "{sentence.text}")
+}
