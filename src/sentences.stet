@@ -6,6 +6,9 @@ const max_greeting_words = 5
 
 const brackets = ascii_set(`"'()[]`)
 
+// What ends a sentence, apart from ".", which may end an abbreviation.
+const stops: List<Text> = ["?", "!", "。", "！", "？", "؟", "۔", "।", "።", "։", "။", "។"]
+
 const abbreviations: List<Text> = [
   "Mr.", "Mrs.", "Ms.", "Dr.", "Prof.", "Rev.", "Hon.", "Sen.", "Rep.", "Gov.", "Sgt.", "St.",
   "Mt.", "Ft.", "Jr.", "Sr.", "Inc.", "vs.", "Jan.", "Feb.", "Aug.", "Sept.", "Oct.", "Nov.",
@@ -23,12 +26,18 @@ pub fn normalize(text: Str) -> Text {
 pub fn split(text: Str) -> List<Text> {
   var found = List<Text>()
   for paragraph in paragraphs(text) {
-    var start = 0
+    var start = 0, is_after_wide_stop = false, is_in_quotes = false
     for (at, next) in unicode.char_indices(paragraph) {
-      if is_whole(paragraph[start..at], next) {
+      // No space shows where such a sentence ends, so it takes any further stops and closing marks.
+      is_trailing = is_after_wide_stop
+        and (is_wide_stop(next) or next is '」' | '』' | '）' | ')' or next == '"' and is_in_quotes)
+      if not is_trailing and (is_after_wide_stop or is_whole(paragraph[start..at], next)) {
         found.push(paragraph[start..at].trim())
         start = at
       }
+
+      is_after_wide_stop = is_trailing or is_wide_stop(next)
+      if next == '"' { is_in_quotes = not is_in_quotes }
     }
 
     found.push(paragraph[start..].trim())
@@ -37,12 +46,13 @@ pub fn split(text: Str) -> List<Text> {
   found
 }
 
+fn is_wide_stop(c: Char) -> Bool { c is '。' | '！' | '？' }
+
 // Says whether the text is a whole sentence, given the character that follows it.
 fn is_whole(text: Str, next: Char) -> Bool {
-  if ["。", "！", "？"].any(stop => text.ends_with(stop)) { return true }
   if next != ' ' and not is_unspaced(next) { return false }
   bare = text.trim_end_chars(brackets)
-  if not bare.ends_with(".") { return bare.ends_with("?") or bare.ends_with("!") }
+  if not bare.ends_with(".") { return stops.any(stop => bare.ends_with(stop)) }
   not is_abbreviation((bare.cut_last(' ').1 else bare).trim_chars(brackets))
 }
 
