@@ -29,6 +29,14 @@ tail -n +2 inbox > maildir/new/1
 "$PROGRAM" maildir | cmp - out
 test -f maildir/new/1
 
+# A path means what it does to other commands.
+mkdir -p '~' elsewhere
+cp inbox '~/inbox'
+ln -s ../maildir elsewhere/link
+"$PROGRAM" '~/inbox' | cmp - out
+"$PROGRAM" elsewhere/link/../inbox | cmp - out
+"$PROGRAM" elsewhere/link/../maildir | cmp - out
+
 # Two files are two messages, even if their names differ only by their folders and flags.
 printf 'From: bob@example.org\n\nHelp me too.\n' > maildir/cur/1:2,S
 "$PROGRAM" maildir > out
