@@ -77,6 +77,7 @@ MALFORMED = Unread.damage("a part of it is malformed")
 
 
 def read(path):
+    path = os.path.realpath(path)  # The mailbox module would misread "~", or ".." after a link.
     try:
         sources = maildir_sources(path) if os.path.isdir(path) else mbox_sources(path)
         return [decode_mail(source) for source in sources]
