@@ -22,7 +22,8 @@ def seconds_to_sort(name, mail, limit=None):
     """Each piece of mail is any headers, a blank line and a body."""
     with open(name, "w") as file:
         for number, source in enumerate(mail):
-            file.write(f"From x Thu Jan  7 09:30:00 2027\nFrom: w{number}@example.org\n{source}\n\n")
+            file.write("From x Thu Jan  7 09:30:00 2027\n")
+            file.write(f"From: w{number}@example.org\n{source}\n\n")
     start = time.monotonic()
     report = subprocess.check_output([os.environ["PROGRAM"], name], text=True, timeout=limit)
     assert report.startswith(f"Mailbox: {len(mail):,} message"), name
