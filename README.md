@@ -41,12 +41,13 @@ READING QUEUE, most personal first
             I urge you to [-support-][+oppose+] the Wetlands Protection Act.
 ```
 
-The mailbox is an mbox file or a Maildir folder. A campaign needs three senders, or as many as
-`--min-senders N` says, from 2 up. Senders go by From, not Reply-To, so a site that sends everything
-from one address is one sender. Signatures stay in the reading queue.
+The mailbox is an mbox file or a Maildir folder, and can't be a pipe. A campaign needs three
+senders, or as many as `--min-senders N` says, from 2 up. Senders go by From, not Reply-To, so a
+site that sends everything from one address is one sender. Signatures stay in the reading queue.
 
 The exit code is 2 for a wrong option or a mailbox that can't be read, and 3 if the report can't be
-written. Ten thousand messages take about two seconds. NOTES.md has the finer rules.
+written. Ten thousand messages take two or three seconds. Mail that's shuffled from a pool of
+sentences slows down as it grows, to about 15 seconds for 30,000. NOTES.md has the finer rules.
 
 ## Banners and footers
 Mail gateways and campaign sites stamp the same text on unrelated messages, and the mail alone can't
@@ -81,7 +82,8 @@ All the way to what's printed, on any run that sorts a mailbox and exits with 0:
 
 Of the campaigns that the report is written from:
 - Each message is in exactly one campaign, or in none.
-- A campaign's count of senders counts each address once, in lower case, and is at least the minimum.
+- A campaign's count of senders counts each address once, in lower case, and is at least the
+  minimum.
 - Apart from lines that writers fill in or reword, the common letter has exactly the sentences that
   more than half of the campaign's senders wrote. Only those are left out of the queue.
 - At least two addresses wrote each line of the letter: word for word, or else all of it that's
@@ -89,14 +91,16 @@ Of the campaigns that the report is written from:
 - The campaigns have the same messages as they would if the named sentences weren't in the mail.
 
 ## What's only tested
-- Reading and decoding mail (the Python in src/), and flagging what wasn't read. test/decoding.py
-  draws 3,000 messages with HTML, alternatives, forwards, character sets and damage, and reads them
-  as a Maildir and as four kinds of mbox.
+- Finding every message, its sender's address and its text (the Python in src/), and flagging what
+  wasn't read. test/decoding.py draws 3,000 messages with HTML, alternatives, forwards, character
+  sets and damage, and reads them as a Maildir and as four kinds of mbox. test/changing.py changes a
+  mailbox during a run.
 - Splitting sentences and evening out their spelling, including that this loses no text, and that
   line wrapping changes no sentence. NOTES.md has the exceptions for greetings and quote marks.
-- Choosing which messages belong together, and reading the options and `--ignore`'s files.
+- Choosing which messages belong together. The proofs would hold even if no campaign were found.
+- Reading the options and `--ignore`'s files.
 - The letter's order, which subject it gets and where its blanks go, telling a change from an
-  addition or an omission, and the queue's order.
+  addition, queuing a message that only leaves out a line, and the queue's order.
 - The rest of the report: its counts and campaign numbers as printed, and that it has nothing extra.
 
 ## What's checked at run time
