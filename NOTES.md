@@ -1,29 +1,5 @@
 # Notes
 
-## Open questions
-- Is this one exception to "line wrapping doesn't make a sentence differ" all right? A wrap that
-  leaves "As a voter," alone on a line, above "I object.", can't be told from a greeting, so that
-  sentence is cut in two and queued. Nothing is lost. The alternative is to run greetings and
-  closings into the sentence or the name that follows them.
-- Should a ">" and a space at a line's start always be a quote mark? A writer who changes "at 30%"
-  to "at > 30%" isn't queued if the line wraps just before the ">". The alternative is to keep a
-  mark that only one line has, and to queue more unchanged mail.
-- Should a message that only reorders the letter be queued? It isn't, so nor is one that swaps the
-  bills under "Vote yes on:" and "Vote no on:", where each is a paragraph of its own.
-- Should people who reverse a letter count in its campaign? If 49 of 100 change "support" to
-  "oppose", all 49 are queued, but the count is 100, above the supporting letter. The alternative is
-  to print how many sent each change.
-- Is a note that three addresses add to a letter a campaign? If it's long, it's printed as another
-  campaign's letter and isn't queued, though it may be one family's plea, or come from ann+1@,
-  ann+2@ and ann+3@. Raising `--min-senders` prevents that. The alternative is to queue it as well.
-- Should very short mail be a campaign? A hundred copies of "Vote no on S. 123." are all queued and
-  not counted, and so are a letter's first lines sent alone, and all that a site sends from one
-  address. The alternatives are to count identical messages, and to go by Reply-To.
-- Should links and remote pictures be shown? A link's address, a picture that's fetched from the web
-  and text that HTML hides inside "<" and ">" are neither read nor flagged. Flagging every remote
-  picture would queue all mail that has a tracking pixel.
-- Should a Maildir's subfolders be read, or at least mentioned? They're left out with no warning.
-
 ## Rules that must always hold
 1. Every sentence that differs from the common letter reaches the reading queue, even if only one
    word changed.

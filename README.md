@@ -42,8 +42,8 @@ READING QUEUE, most personal first
 ```
 
 The mailbox is an mbox file or a Maildir folder, and can't be a pipe. A campaign needs three
-senders, or as many as `--min-senders N` says, from 2 up. Senders go by From, not Reply-To, so a
-site that sends everything from one address is one sender. Signatures stay in the reading queue.
+senders, or as many as `--min-senders N` says, from 2 up. Senders go by From, not Reply-To.
+Signatures stay in the reading queue.
 
 The exit code is 2 for a wrong option or a mailbox that can't be read, and 3 if the report can't be
 written. Ten thousand messages take two or three seconds. Mail that's shuffled from a pool of
@@ -67,6 +67,15 @@ several files. If one can't be read or isn't UTF-8, there's no report, and the e
 match.** Spacing and line wrapping don't matter, but case and punctuation do. So a stamp won't match
 if it has each writer's name in it, or runs on from a signature with no full stop or blank line
 between them. The report shows how the mail was split, with one sentence on each line.
+
+## Limits
+- A wrap that leaves "As a voter," alone on a line looks like a greeting, and may cut that sentence
+  in two.
+- Text from enough addresses can be a campaign, even if it's one family's plea. Read small
+  campaigns' letters, or raise `--min-senders`.
+- Very short mail, and mail from a site with one address, is queued and not counted as a campaign.
+- Link addresses, remote pictures, other text between "<" and ">" in HTML, a second Subject header
+  and a Maildir's subfolders aren't read or flagged.
 
 ## What's proved
 The proofs start from what Python has decoded, and take the splitting of text into sentences as
