@@ -16,21 +16,30 @@ const banner = "{caution} {no_links}"
 
 const names: List<Text> = ["Ann", "Bob", "Cy", "Dee", "Eve", "Fay", "Gus", "Hal", "Ida", "Jo"]
 
-// Returns the report on a message from each of the names in turn, when `stamps` is to be ignored.
-fn report_ignoring(stamps: Str, bodies: [Text]) -> Text {
-  MailReader.read.answer_next(:ok(List.filled_by(bodies.size, at => Mail {
-    address: "{names[at]}@example.org",
-    name: names[at],
+// Returns the report on a message with each name and body.
+fn report_on(mail: [(Text, Text)]) -> Text {
+  MailReader.read.answer_next(:ok(mail.map(((name, body)) => Mail {
+    address: "{name}@example.org",
+    name,
     date: "",
     subject: "",
-    texts: [bodies[at]],
+    texts: [body],
     unread: [],
   })))
 
-  Fs.write_file("stamps.txt", stamps)
-  Env.arguments = ["--ignore", "stamps.txt", "inbox"]
   expect main() == 0
   Stdout.out.utf8_lossy()
+}
+
+// Has each of the names in turn send one of the bodies.
+fn one_each(bodies: [Text]) -> List<(Text, Text)> {
+  List.filled_by(bodies.size, at => (names[at], bodies[at]))
+}
+
+fn report_ignoring(stamps: Str, bodies: [Text]) -> Text {
+  Fs.write_file("stamps.txt", stamps)
+  Env.arguments = ["--ignore", "stamps.txt", "inbox"]
+  report_on(one_each(bodies))
 }
 
 // The queue's entry for a message that's in no campaign.
@@ -186,4 +195,134 @@ test "a file with no sentences changes nothing" {
 
     {gun_campaign}
     """
+}
+
+const support = "I urge you to support the Wetlands Protection Act."
+const oppose = "I urge you to oppose the Wetlands Protection Act."
+const marshes = "Marshes shield our towns from floods and filter the water that we drink."
+const drained = "Half of our wetlands have already been drained or paved."
+const recess = "Please vote on the bill before the spring recess."
+
+const supporting = "{support} {marshes} {drained}"
+const opposing = "{oppose} {marshes} {drained}"
+const reversal = "I urge you to [-support-][+oppose+] the Wetlands Protection Act."
+
+// The start of the queue's entry for messages in the first campaign.
+fn heading(place: Int, name: Str, numbers: [Int]) -> Text {
+  "\n{place}. {name} <{name.lower_ascii()}@example.org>, campaign 1\n"
+    + numbers.map(number => "  Message {number}, undated\n").join("")
+}
+
+fn changed(text: Str, marked: Str) -> Text { "  Changed:  {text}\n            {marked}\n" }
+
+test "a change that enough senders made is counted below the letter" {
+  Env.arguments = ["inbox"]
+  bodies = List.filled(4, "{supporting}") + List.filled(3, "{opposing}")
+  entries = [heading(1, "Eve", [5, 8]), heading(2, "Fay", [6]), heading(3, "Gus", [7])].map(
+    start => start + changed(oppose, reversal)
+  )
+  expect report_on(one_each(bodies) + [("Eve", opposing)]) == """
+    Mailbox: 8 messages from 7 senders
+    Campaigns: 1
+    In no campaign: 0 messages from 0 senders
+    Reading queue: 3 entries
+
+    CAMPAIGN 1: 8 messages from 7 senders
+      | {support}
+      | {marshes}
+      | {drained}
+      Changed by 3 senders: {reversal}
+
+    READING QUEUE, most personal first
+    {entries.join("")}
+    """
+}
+
+test "sending a change again doesn't get it counted" {
+  Env.arguments = ["inbox"]
+  bodies = List.filled(4, "{supporting}") + List.filled(2, "{opposing}")
+  change = changed(oppose, reversal)
+  expect report_on(one_each(bodies) + [("Eve", opposing), ("Eve", opposing)]) == """
+    Mailbox: 8 messages from 6 senders
+    Campaigns: 1
+    In no campaign: 0 messages from 0 senders
+    Reading queue: 2 entries
+
+    CAMPAIGN 1: 8 messages from 6 senders
+      | {support}
+      | {marshes}
+      | {drained}
+
+    READING QUEUE, most personal first
+    {heading(1, "Eve", [5, 7, 8])}{change}{heading(2, "Fay", [6])}{change}
+    """
+}
+
+fn lived_in(town: Str) -> Text {
+  "I have lived in {town} for many years and I vote in every election."
+}
+
+test "each line gets its three commonest changes, and a tie goes to the earliest message" {
+  Env.arguments = ["--min-senders", "2", "inbox"]
+  towns = ["Utica", "Troy", "Rome", "Olean", "Rome", "Troy", "Olean", "Utica", "Rome"]
+  bodies = List.filled_by(9, at => {
+    "{if at < 2 { opposing } else { supporting }} {recess} {lived_in(towns[at])}"
+  })
+
+  var expected = """
+    Mailbox: 9 messages from 9 senders
+    Campaigns: 1
+    In no campaign: 0 messages from 0 senders
+    Reading queue: 9 entries
+
+    CAMPAIGN 1: 9 messages from 9 senders
+      | {support}
+      | {marshes}
+      | {drained}
+      | {recess}
+      | {lived_in("___")}
+      Changed by 2 senders: {reversal}
+      Changed by 3 senders: {lived_in("[-___-][+Rome+]")}
+      Changed by 2 senders: {lived_in("[-___-][+Utica+]")}
+      Changed by 2 senders: {lived_in("[-___-][+Troy+]")}
+
+    READING QUEUE, most personal first
+
+    """
+  for at, number in [1, 2, 4, 6, 7, 8, 3, 5, 9] {
+    town = towns[number - 1]
+    expected.add(heading(at + 1, names[number - 1], [number]))
+    if number <= 2 { expected.add(changed(oppose, reversal)) }
+    expected.add(changed(lived_in(town), lived_in("[-___-][+{town}+]")))
+  }
+
+  expect report_on(one_each(bodies)) == expected
+}
+
+test "an even split is counted on both sides" {
+  Env.arguments = ["inbox"]
+  marked = ["oppose", "support"].map(verb => support.replace("support", "[-___-][+{verb}+]"))
+  var expected = """
+    Mailbox: 6 messages from 6 senders
+    Campaigns: 1
+    In no campaign: 0 messages from 0 senders
+    Reading queue: 6 entries
+
+    CAMPAIGN 1: 6 messages from 6 senders
+      | I urge you to ___ the Wetlands Protection Act.
+      | {marshes}
+      | {drained}
+      Changed by 3 senders: {marked[0]}
+      Changed by 3 senders: {marked[1]}
+
+    READING QUEUE, most personal first
+
+    """
+  for at in 0..6 {
+    expected.add(heading(at + 1, names[at], [at + 1]))
+    expected.add(changed([oppose, support][at % 2], marked[at % 2]))
+  }
+
+  expect report_on(one_each(List.filled_by(6, at => "{[opposing, supporting][at % 2]}")))
+    == expected
 }
