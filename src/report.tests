@@ -178,3 +178,79 @@ test "a wording that only half of the senders share is queued, though the letter
   expect labeled(report, ["|"]).has(wording)
   expect labeled(report, ["Changed:"]).count(text => text == wording) == 2
 }
+
+table Stance | text: Str {
+  support    | "support"
+  oppose     | "oppose"
+  amend      | "amend"
+  delay      | "delay"
+  shout      | "SUPPORT"
+}
+
+// A copy of one of two letters that have a line in common. Its writer may reword that and another.
+data Variation { writer: Writer, is_transit: Bool, first: Stance, second: Stance, town: Stance? }
+
+fn Variation.text(self) -> Text {
+  form = if @is_transit { transit } else { wetlands }
+  ending = if @town is some(town) { "Towns like ours {town.text} it." } else { "" }
+  "We all {@first.text} this bill. {form} We all {@second.text} this bill. {ending}"
+}
+
+// Returns the line of the letter that a marked change started from.
+fn unmarked(marked: Str) -> Text {
+  kept = marked.split_text("[+").map(piece => "{piece.cut_text("+]").1 else piece}")
+  kept.join("").replace("[-", "").replace("-]", "")
+}
+
+// Counts by hand, as staff would: returns who made each change that a campaign's entries show, with
+// the change of the earliest message first.
+fn changers(blocks: [Str], campaign: Int, mail: [Message]) -> Map<Text, Set<Text>> {
+  var found = Map<Text, Set<Text>>()
+  for message in mail {
+    entry = blocks.first_where(block => block.contains("  Message {message.number},")) else continue
+    if not entry.lines()[0].ends_with(", campaign {campaign}") { continue }
+    for line in entry.lines() {
+      marked = line.strip_prefix(" ".repeat(12)) else continue
+      if unmarked(marked) != marked { found.get_or_insert(marked, Set()).add(message.sender) }
+    }
+  }
+
+  found
+}
+
+test "below each letter are the commonest changes in its entries, and nothing else" (
+  variations: List<Variation>,
+) {
+  // Unchanged copies keep the letters as they are. With few, the reworded lines get blanks.
+  copies = List.filled_by(each(0, 4, 12), at => {
+    plain = Variation {
+      writer: :ann,
+      is_transit: at % 2 == 0,
+      first: :support,
+      second: :support,
+      town: none,
+    }
+
+    ("writer {at}", plain.text())
+  })
+
+  mail = mailbox(variations.map(variation => ("{variation.writer}", variation.text())) + copies)
+  min_senders = each(2, 3)
+  report = write(mail, min_senders)
+  blocks = report.split_text("\n\n").list()
+  for at, block in blocks.filter(block => block.starts_with("CAMPAIGN")) {
+    letter = labeled(block, ["|"])
+    common = changers(blocks, at + 1, mail)
+      .map((marked, writers) => (marked, writers.size))
+      .filter(((_, count)) => count >= min_senders)
+      .sorted_by(((_, count)) => -count)
+    expected = Set.of(letter).keys().flat_map(line => {
+      common
+        .filter(((marked, _)) => unmarked(marked) == line)
+        .first_items(3)
+        .map(((marked, count)) => "  Changed by {count} senders: {marked}")
+    })
+
+    expect block.lines()[1 + letter.size..].join("\n") == expected.join("\n")
+  }
+}
