@@ -12,6 +12,9 @@
    them.
 8. Naming a sentence never hides it: whatever differs from the common letter still reaches the
    reading queue.
+9. A "Changed by" count is exactly the number of that campaign's senders whose entries show that
+   change, however often each wrote.
+10. What only one sender wrote is never shown under a campaign.
 
 ## Other rules
 - A message's address is the one in angle brackets in From, if there's one, whatever the name beside
@@ -43,7 +46,8 @@
   has 20 phrases and is the bulk of a third of its messages. Otherwise it's taken for a footer.
 - A line that writers fill in is shown with `___`, and each writer's version of it is queued.
   If they only reword it, a wording that several senders share may be shown with no blank, and is
-  queued too.
+  queued too. That wording gets no "Changed by" line, since it's the letter's own.
+- A line that the letter repeats has its "Changed by" lines once, in the order of its first place.
 - A message that leaves out a line of the letter is queued. One that only reorders them isn't.
 - A named sentence counts in the queue's order like any other.
 - One sender's repeats share a queue entry if there's the same to read in each.

@@ -49,6 +49,18 @@ The exit code is 2 for a wrong option or a mailbox that can't be read, and 3 if 
 written. Ten thousand messages take two or three seconds. Mail that's shuffled from a pool of
 sentences slows down as it grows, to about 15 seconds for 30,000. NOTES.md has the finer rules.
 
+## Changes that many senders made
+A campaign's count includes those who reworded its letter, even to say the opposite. So a change
+that at least the minimum number of its senders made, word for word, is counted below the letter:
+
+```text
+  Changed by 49 senders: I urge you to [-support-][+oppose+] the Wetlands Protection Act.
+```
+
+Filling in a blank is a change too. Each line of the letter gets at most three: most senders first,
+with ties going to the earliest message. Only what the queue shows as "Changed:" is counted, and a
+sentence that has under half of its words in common with the line is "Added:" there.
+
 ## Banners and footers
 Mail gateways and campaign sites stamp the same text on unrelated messages, and the mail alone can't
 tell that from a letter. Paste it from the mail into a UTF-8 file, and name the file:

@@ -3,6 +3,7 @@ import diff
 import printf
 import ./alignment { Passage }
 import ./campaigns { Campaign, SortedMail }
+import ./changes { SharedChange }
 import ./grouping { MinSenders }
 import ./letters { Letter }
 import ./mail_reader { Unread }
@@ -70,7 +71,7 @@ pub spec fn printout(blocks: [Block]) -> [u8] {
 
 pub fn write(messages: [Message], min_senders: MinSenders, ignored: Set<Text> = Set()) -> Text {
   spec grouped = campaigns.sort(messages, min_senders, ignored)
-  spec blocks = compose(messages, grouped)
+  spec blocks = compose(messages, grouped, min_senders)
   claim result == printout(blocks)
   claim every message in messages { accounts_for(blocks, grouped, message) }
 
@@ -80,7 +81,7 @@ pub fn write(messages: [Message], min_senders: MinSenders, ignored: Set<Text> = 
       or any campaign in sorted.campaigns { campaign.messages.has(message) }
   }
 
-  text_of(compose(messages, sorted))
+  text_of(compose(messages, sorted, min_senders))
 }
 
 // Anyone can send mail, so its control characters mustn't reach the terminal.
@@ -98,7 +99,7 @@ fn text_of(blocks: [Block]) -> Text {
   text
 }
 
-fn compose(messages: [Message], sorted: SortedMail) -> List<Block> {
+fn compose(messages: [Message], sorted: SortedMail, min_senders: MinSenders) -> List<Block> {
   claim every campaign in sorted.campaigns {
     any block in result { shows_letter(block, campaign.letter) }
   }
@@ -112,8 +113,11 @@ fn compose(messages: [Message], sorted: SortedMail) -> List<Block> {
   claim every message in sorted.individual { has_entry(result, message, Letter.empty()) }
 
   queue = reading_queue.build(sorted)
+  shared_changes = changes.find(queue, min_senders)
   var blocks: List<Block> = [summary(messages, sorted, queue.size)]
-  for at, campaign in sorted.campaigns { blocks.push(campaign_block(at + 1, campaign)) }
+  for at, campaign in sorted.campaigns {
+    blocks.push(campaign_block(at + 1, campaign, shared_changes))
+  }
 
   if not queue.is_empty() { blocks.push(["READING QUEUE, most personal first"]) }
   blocks + entry_blocks(queue)
@@ -140,7 +144,7 @@ fn summary(messages: [Message], sorted: SortedMail, entry_count: Size) -> Block 
   ]
 }
 
-fn campaign_block(number: Int, campaign: Campaign) -> Block {
+fn campaign_block(number: Int, campaign: Campaign, shared_changes: [SharedChange]) -> Block {
   claim shows_letter(result, campaign.letter)
 
   var block: Block = ["CAMPAIGN {number}: {counts(campaign.messages.size, campaign.sender_count)}"]
@@ -148,7 +152,13 @@ fn campaign_block(number: Int, campaign: Campaign) -> Block {
     block.push("  Subject: {subject}")
   }
 
-  block + campaign.letter.lines.map(line => "  | {line.text}")
+  block += campaign.letter.lines.map(line => "  | {line.text}")
+  block + changes.commonest(shared_changes, number, campaign.letter).map(change_line)
+}
+
+fn change_line(found: SharedChange) -> Text {
+  marked = mark_changes(found.change.original, found.change.text)
+  "  Changed by {found.senders.size.with_noun("sender")}: {marked}"
 }
 
 fn entry_block(place: Int, entry: Entry) -> Block {

@@ -177,6 +177,7 @@ test "a wording that only half of the senders share is queued, though the letter
   wording = sentences.split(transit)[0]
   expect labeled(report, ["|"]).has(wording)
   expect labeled(report, ["Changed:"]).count(text => text == wording) == 2
+  expect not report.contains("Changed by")
 }
 
 table Stance | text: Str {
