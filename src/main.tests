@@ -326,3 +326,64 @@ test "an even split is counted on both sides" {
   expect report_on(one_each(List.filled_by(6, at => "{[opposing, supporting][at % 2]}")))
     == expected
 }
+
+const order = "  Order:    differs from the letter (open the original)\n"
+
+test "a message that swaps two of the letter's lines is queued" {
+  Env.arguments = ["inbox"]
+  opening = "I am writing about the two water bills before you this week."
+  (rivers, drainage) = ("S. 12, the Clean Rivers Act.", "S. 34, the Drainage Permits Act.")
+  letter = "{opening}\n\nVote yes on:\n\n{rivers}\n\nVote no on:\n\n{drainage}"
+  swapped = "{opening}\n\nVote yes on:\n\n{drainage}\n\nVote no on:\n\n{rivers}"
+  expect report_on(one_each([letter, letter, letter, swapped])) == """
+    Mailbox: 4 messages from 4 senders
+    Campaigns: 1
+    In no campaign: 0 messages from 0 senders
+    Reading queue: 1 entry
+
+    CAMPAIGN 1: 4 messages from 4 senders
+      | {opening}
+      | Vote yes on:
+      | {rivers}
+      | Vote no on:
+      | {drainage}
+
+    READING QUEUE, most personal first
+    {heading(1, "Dee", [4])}{order}
+    """
+}
+
+test "another order counts as one shared word, and repeating a line isn't another order" {
+  Env.arguments = ["inbox"]
+  letter = "{supporting} {recess}"
+  bodies = [
+    letter,
+    letter,
+    "{letter}\n\nCy",
+    "{marshes} {support} {drained} {recess}",
+    "{letter} Thanks.",
+    "{support} {drained} {marshes}",
+    "{letter} {support}",
+  ]
+  entries = [
+    "{heading(1, "Fay", [6])}  Left out: {recess}\n{order}",
+    "{heading(2, "Eve", [5])}  Added:    Thanks.\n",
+    "{heading(3, "Dee", [4])}{order}",
+    "{heading(4, "Cy", [3])}  Added:    Cy\n",
+  ]
+  expect report_on(one_each(bodies)) == """
+    Mailbox: 7 messages from 7 senders
+    Campaigns: 1
+    In no campaign: 0 messages from 0 senders
+    Reading queue: 4 entries
+
+    CAMPAIGN 1: 7 messages from 7 senders
+      | {support}
+      | {marshes}
+      | {drained}
+      | {recess}
+
+    READING QUEUE, most personal first
+    {entries.join("")}
+    """
+}
