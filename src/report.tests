@@ -255,3 +255,45 @@ test "below each letter are the commonest changes in its entries, and nothing el
     expect block.lines()[1 + letter.size..].join("\n") == expected.join("\n")
   }
 }
+
+// Where to take a sentence from, and where to put it, among the first four.
+type Place = Int where 0 <= it < 4
+type Rearrangement = move(Place, Place) | repeat(Place, Place) | reword(Place)
+
+fn rearranged(steps: [Rearrangement]) -> Text {
+  var lines = sentences.split("{wetlands} {transit}")
+  for step in steps {
+    match step {
+      :move(from, to) => {
+        line = lines.remove(from)
+        lines.insert(to, line)
+      }
+      :repeat(from, to) => lines.insert(to, lines[from])
+      :reword(at) => lines[at] = lines[at].replace(".", "!")
+    }
+  }
+
+  lines.join(" ")
+}
+
+// Returns the lines that `other` has too, each where it first appears.
+fn in_both(lines: [Text], other: [Text]) -> List<Text> {
+  Set.of(lines).keys().filter(line => other.has(line))
+}
+
+test "exactly the messages that have the printed letter's lines in another order say so" (
+  written: List<(Writer, List<Rearrangement>)>,
+) {
+  mail = mailbox(written.map(((writer, steps)) => ("{writer}", rearranged(steps))))
+  report = write(mail, 2)
+  blocks = report.split_text("\n\n").list()
+  letters = blocks.filter(block => block.starts_with("CAMPAIGN"))
+  for at, campaign in campaigns.sort(mail, 2).campaigns {
+    letter = labeled(letters[at], ["|"])
+    for message in campaign.messages {
+      entry = blocks.first_where(block => block.contains("  Message {message.number},")) else ""
+      expect entry.trim_end().ends_with("\n  Order:    differs from the letter (open the original)")
+        == (in_both(message.sentences, letter) != in_both(letter, message.sentences))
+    }
+  }
+}
