@@ -2,7 +2,7 @@
 
 ## Rules that must always hold
 1. Every sentence that differs from the common letter reaches the reading queue, even if only one
-   word changed.
+   word changed, and so does every message that reorders the letter.
 2. What only one person wrote is never passed off as campaign text, however often they sent it.
 3. No message is lost or counted twice: each is in one campaign, or in none.
 4. Repeat messages from one address count as one sender.
@@ -48,7 +48,7 @@
   If they only reword it, a wording that several senders share may be shown with no blank, and is
   queued too. That wording gets no "Changed by" line, since it's the letter's own.
 - A line that the letter repeats has its "Changed by" lines once, in the order of its first place.
-- A message that leaves out a line of the letter is queued. One that only reorders them isn't.
+- A message that leaves out a line of the letter is queued.
 - A named sentence counts in the queue's order like any other.
 - One sender's repeats share a queue entry if there's the same to read in each.
 - The queue is ordered by the number of the writer's own words. An unread part counts as 25. Words

@@ -61,6 +61,18 @@ Filling in a blank is a change too. Each line of the letter gets at most three: 
 with ties going to the earliest message. Only what the queue shows as "Changed:" is counted, and a
 sentence that has under half of its words in common with the line is "Added:" there.
 
+## Lines in another order
+Swapping two lines can reverse a letter too, so a message that has the printed letter's lines in
+another order is queued, with this line:
+
+```text
+  Order:    differs from the letter (open the original)
+```
+
+Only the lines that the message has word for word are compared, each where it first appears, in the
+message and in the letter. If its plain and HTML versions both have a line, the first version counts.
+In the queue's order this is one word, divided among all senders whose entries have it.
+
 ## Banners and footers
 Mail gateways and campaign sites stamp the same text on unrelated messages, and the mail alone can't
 tell that from a letter. Paste it from the mail into a UTF-8 file, and name the file:

@@ -30,6 +30,20 @@ pub fn align(sentences: [Text], letter: Letter) -> Alignment {
   Alignment { passages, omitted }
 }
 
+// Compares the letter's lines that the message has word for word, each where it first appears.
+pub fn is_reordered(sentences: [Text], letter: Letter) -> Bool {
+  lines = letter.lines.map(line => line.text)
+  var latest = 0
+  for at, line in lines {
+    if lines[..at].has(line) { continue }
+    place = sentences.find(line) else continue
+    if place < latest { return true }
+    latest = place
+  }
+
+  false
+}
+
 // Finds the line that's most like the sentence, if they have at least half of their words in
 // common.
 fn closest(sentence: Str, lines: [Set<Text>]) -> Size? {

@@ -38,6 +38,26 @@ test "an addition, a change and an omission are told apart" {
   }
 }
 
+test "a refrain is compared where it first appears" {
+  letter = Letter {
+    subject: none,
+    lines: ["No.", "One.", "No.", "Two."].map(text => Line { text }),
+  }
+
+  expect not is_reordered(sentences.split(each("No. One. Two.", "No. One. Two. No. One.")), letter)
+  expect is_reordered(sentences.split("One. No. Two."), letter)
+}
+
+test "a line that has no majority is compared only if the message has it word for word" {
+  letter = Letter {
+    subject: none,
+    lines: [Line { text: "Vote no.", has_blanks: true }, Line { text: "Thank you." }],
+  }
+
+  expect is_reordered(["Thank you.", "Vote no."], letter)
+  expect not is_reordered(["Thank you.", "Vote no!"], letter)
+}
+
 test "a sentence with no words is an addition" {
   expect aligned("😢").passages == [Passage { text: "😢" }]
 }

@@ -9,6 +9,10 @@ import ./words
 // Something that wasn't read may be a whole letter, so it counts as a short paragraph.
 const unread_words = 25
 
+// What every reordering is tallied as. No sentence or subject has a line break, so none can match
+// it.
+const reordering = "\nreordered"
+
 const plea_words: Set<Text> =
   Set.of(["i", "me", "my", "we", "our", "you", "your", "please", "help", "need"])
 
@@ -52,6 +56,7 @@ fn contributions(reading: Reading) -> List<(Text, Int)> {
   }
 
   for line in reading.omitted { found.push((line, 1)) }
+  if reading.is_reordered { found.push((reordering, 1)) }
   for unread in reading.unread { found.push(("{unread}", unread_words)) }
   found
 }

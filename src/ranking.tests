@@ -1,6 +1,7 @@
 import ./campaigns
 import ./reading_queue
-import ./samples { mailbox, wetlands }
+import ./samples { mailbox, transit, wetlands }
+import ./sentences
 
 fn senders_in_order(mail: [(Text, Text)]) -> Text {
   queue = reading_queue.build(campaigns.sort(mailbox(mail), 3))
@@ -39,4 +40,20 @@ test "what several people added weighs less than what one did" {
     ("cy", "{wetlands} Please help me."),
     ("dee", wetlands),
   ]) == "cy ann bob"
+}
+
+fn backwards(letter: Str) -> Text { sentences.split(letter).reversed().join(" ") }
+
+test "another order is one word, divided among its senders in every campaign" {
+  mail: List<(Text, Text)> = [
+    ("ann", backwards(wetlands)),
+    ("ann", backwards(wetlands)),
+    ("bob", "{wetlands} Thanks."),
+    ("cy", "{wetlands} Sincerely."),
+    ("dee", "{transit} Sincerely."),
+    ("eve", transit),
+  ]
+  expect senders_in_order(mail + [("fay", transit), ("gus", wetlands)]) == "ann bob cy dee"
+  expect senders_in_order(mail + [("fay", backwards(transit)), ("gus", wetlands)])
+    == "bob ann cy dee fay"
 }

@@ -1,5 +1,5 @@
 // Decides what staff have to read.
-import ./alignment { Passage, align }
+import ./alignment { Passage, align, is_reordered }
 import ./campaigns { Campaign, SortedMail }
 import ./letters { Letter }
 import ./mail_reader { Unread }
@@ -13,6 +13,7 @@ pub data Reading {
   subject: Text?,   // none if it's empty or the campaign's
   passages: List<Passage>,
   omitted: List<Text>,
+  is_reordered: Bool,
   unread: List<Unread>,
 }
 
@@ -106,10 +107,15 @@ fn Reading.of(message: Message, letter: Letter, campaign: Size?) -> Reading {
     subject: if has_own_subject { message.subject } else { none },
     passages: aligned.passages,
     omitted: aligned.omitted,
+    is_reordered: is_reordered(message.sentences, letter),
     unread: message.unread,
   }
 }
 
 fn Reading.is_empty(self) -> Bool {
-  @subject is none and @passages.is_empty() and @omitted.is_empty() and @unread.is_empty()
+  @subject is none
+    and @passages.is_empty()
+    and @omitted.is_empty()
+    and not @is_reordered
+    and @unread.is_empty()
 }

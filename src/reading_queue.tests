@@ -14,6 +14,7 @@ const from_dee = Reading {
   subject: none,
   passages: [],
   omitted: [],
+  is_reordered: false,
   unread: [],
 }
 

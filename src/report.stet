@@ -177,6 +177,10 @@ fn entry_block(place: Int, entry: Entry) -> Block {
   if reading.subject is some(subject) { block.push("  Subject:  {subject}") }
   block += passage_lines(reading)
   block += reading.omitted.map(line => "  Left out: {line}")
+  if reading.is_reordered {
+    block.push("  Order:    differs from the letter (open the original)")
+  }
+
   block + reading.unread.map(unread_line)
 }
 

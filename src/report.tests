@@ -39,6 +39,19 @@ test "an entry shows a line that was left out" {
     """)
 }
 
+test "another order is shown between what was left out and what wasn't read" {
+  var mail = mailbox([("ann", wetlands), ("bob", wetlands), ("cy", wetlands)])
+  cut = mail[2].sentences.remove(3)
+  mail[2].sentences.swap(0, 1)
+  mail[2].unread = [:attachment("plea.pdf", 0)]
+  expect write(mail, 3).ends_with("""
+      Left out: {cut}
+      Order:    differs from the letter (open the original)
+      Attached: plea.pdf (open the original)
+
+    """)
+}
+
 table Form | text: Str {
   wetlands | wetlands
   transit  | transit
