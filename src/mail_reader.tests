@@ -1,3 +1,5 @@
+import ./sentences
+
 test "headers and bodies are decoded" {
   :ok([ann, ..]) = MailReader.read(grants.readable("testdata/plain.mbox")) else panic("no mail")
   expect ann == Mail {
@@ -136,4 +138,10 @@ test "a subject or a body is decoded as it was written, or else flagged" {
   expect thai.subject == "ช่วยด้วย" and thai.unread.is_empty()
   expect broken.unread == [:damage("a part of it is malformed")]
   expect unknown.unread == [:damage("its encoding is unusual")]
+}
+
+test "a writer's greater-than sign isn't lost with an alternative or a soft line break" {
+  :ok(mail) = MailReader.read(grants.readable("testdata/signs.mbox")) else panic("no mail")
+  expect mail.map(each => each.texts.flat_map(text => sentences.split(text)))
+    == [["Keep it at 30%.", "Keep it at > 30%."], ["Keep it at > 30%."], ["30% is enough."]]
 }

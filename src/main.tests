@@ -387,3 +387,24 @@ test "another order counts as one shared word, and repeating a line isn't anothe
     {entries.join("")}
     """
 }
+
+test "a writer's greater-than sign isn't lost to a wrap, and a quote mark isn't taken for one" {
+  Env.arguments = ["inbox"]
+  start = "Please keep the tax credit for small farms at"
+  (end, farms) = ("30% for another year.", "Family farms feed every county in our state.")
+  letter = "{start} {end} {farms}"
+  wrapped = "{start}\n> {end} {farms}"
+  expect report_on(one_each([letter, letter, letter, wrapped, "> {wrapped}"])) == """
+    Mailbox: 5 messages from 5 senders
+    Campaigns: 1
+    In no campaign: 0 messages from 0 senders
+    Reading queue: 1 entry
+
+    CAMPAIGN 1: 5 messages from 5 senders
+      | {start} {end}
+      | {farms}
+
+    READING QUEUE, most personal first
+    {heading(1, "Dee", [4])}{changed("{start} > {end}", "{start} [+> +]{end}")}
+    """
+}
