@@ -96,6 +96,28 @@ test "a line break changes no sentence, unless it sets off a greeting" (
   expect with_greetings_joined(split(wrapped)) == split(flat)
 }
 
+table Amount | text: Str {
+  percent    | "30%"
+  dollars    | "$5"
+  arabic     | "٣٠"
+}
+
+test "a sign before an amount is kept wherever the line wraps, and a quote's marks never are" (
+  amounts: List<(Amount, Bool)>,
+) {
+  line_end = each("\n", "\r\n")
+  var flat = "Keep it", wrapped = "Keep it", quoted = "> Keep it"
+  for (amount, has_sign) in amounts {
+    sign = if has_sign { "> " } else { "" }
+    flat.add(" {sign}{amount.text} or")
+    wrapped.add("{line_end}{sign}{amount.text}{line_end}or")
+    quoted.add(if has_sign { " > {amount.text} or" } else { "{line_end}> {amount.text} or" })
+  }
+
+  expect split(wrapped) == [flat]
+  expect split(quoted) == [flat]
+}
+
 fn wrap(text: Str, width: Int) -> Text {
   var wrapped = ""
   for line in text.lines() {

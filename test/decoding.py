@@ -246,6 +246,30 @@ def alternatives():
     return multipart("alternative", rng.sample(versions, 2))
 
 
+def wrapped_before_amount(sign, amount):
+    """Returns a part with a line that begins with the writer's sign, if any, and then the amount."""
+    in_flowed = "text/plain; format=flowed; delsp=yes"
+    indent = rng.choice(["", " "])
+    forms = [
+        ("text/plain", f"Keep it at\n{indent}{sign}{amount}.\n"),
+        ("text/html", f"Keep it at<br>{indent}{html.escape(sign)}{amount}."),
+        (in_flowed, f"Keep it at  \n{indent}{sign}{amount}.\n"),
+    ]
+    if not sign:
+        forms += [
+            ("text/plain", f"> Keep it at\n> {amount}.\n"),
+            (in_flowed, f"> Keep it at  \n> {amount}.\n"),
+            (in_flowed, f"Keep it at\n> {amount[0]} \n> {amount[1:]}.\n"),
+        ]
+    return Part(encoded(*rng.choice(forms)), [f"Keep it at {sign}{amount}."])
+
+
+def with_or_without_sign():
+    amount = rng.choice(["30%", "$5"])
+    versions = [wrapped_before_amount(rng.choice(["", "> "]), amount) for _ in range(2)]
+    return rng.choice([versions[0], multipart("alternative", versions)])
+
+
 def forwarded(part):
     subject = rng.sample(SENTENCES, rng.randint(0, 1))
     headers = "Content-Type: message/rfc822\n\nFrom: other@example.org\n"
@@ -263,7 +287,7 @@ def attachment():
 
 
 def draw_part(depth):
-    match rng.randrange(7) if depth > 0 else None:
+    match rng.randrange(8) if depth > 0 else None:
         case 0:
             return alternatives()
         case 1:
@@ -275,6 +299,8 @@ def draw_part(depth):
             return attachment()
         case 4:
             return edited_by_hand(draw_sentences())
+        case 5:
+            return with_or_without_sign()
     return text_part(draw_sentences())
 
 
