@@ -28,7 +28,8 @@
   other is the writer's text.
 - Spacing, line wrapping, ">" quote marks, curly quotes and the encoding of accents don't make a
   sentence differ. Case and other punctuation do. A ">" that begins a line is a quote mark if a
-  space, a letter or another ">" follows. Spaces beside Chinese or Japanese characters are dropped.
+  space, a letter or another ">" follows, apart from the sign before an amount that README.md
+  describes. Spaces beside Chinese or Japanese characters are dropped.
 - A greeting or a closing is a sentence of its own. That's up to five words that begin a sentence
   and a line, and end a line with a comma or a colon, unless the next line begins in lower case.
 - Plain text, HTML and forwarded messages with their subjects are read, and so is text outside a

@@ -95,6 +95,10 @@ between them. The report shows how the mail was split, with one sentence on each
 ## Limits
 - A wrap that leaves "As a voter," alone on a line looks like a greeting, and may cut that sentence
   in two.
+- A single ">" that begins a line, followed by a space and then a digit or "$", is the writer's
+  text, unless the line directly above or below also begins with ">". So a wrap still loses the sign
+  in "> half", or one that's in or next to a quote, or next to an mbox's ">From". And a one-line
+  quote that begins with an amount keeps its mark, so it differs from the letter.
 - Text from enough addresses can be a campaign, even if it's one family's plea. Read small
   campaigns' letters, or raise `--min-senders`.
 - Very short mail, and mail from a site with one address, is queued and not counted as a campaign.
@@ -129,7 +133,7 @@ Of the campaigns that the report is written from:
   sets and damage, and reads them as a Maildir and as four kinds of mbox. test/changing.py changes a
   mailbox during a run.
 - Splitting sentences and evening out their spelling, including that this loses no text, and that
-  line wrapping changes no sentence. NOTES.md has the exceptions for greetings and quote marks.
+  line wrapping changes no sentence. Limits, above, has the exceptions.
 - Choosing which messages belong together. The proofs would hold even if no campaign were found.
 - Reading the options and `--ignore`'s files.
 - The letter's order, which subject it gets and where its blanks go, telling a change from an

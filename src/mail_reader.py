@@ -58,8 +58,10 @@ MIME_NOTICE = re.compile(rf"\A(\s*({ANY_NOTICE})(\.|\s*$))+\s*", re.IGNORECASE |
 
 # Plain text's ways to show a link, and emphasis, a quote or a list. HTML has tags for those.
 LINK = re.compile(r"[<\[(] ?(?:https?|mailto|tel):[^\s<>\[\]()]* ?[>\])]")
-DECORATION = re.compile(r"[*_]|^[ \t>•-]+(?![\d$.])", re.MULTILINE)
+DECORATION = re.compile(r"[*_]|^(?![ \t]+> [\d$])[ \t>•-]+(?![\d$.])", re.MULTILINE)
 STRAIGHT_QUOTES = str.maketrans("‘’“”", "''\"\"")
+
+SIGN_OR_QUOTE_MARK = re.compile(r"> [\d$]")
 
 # A full stop after one of these may not end a sentence. That covers all in sentences.stet.
 ABBREVIATION = re.compile(r"[A-Z][a-z]{,3}|vs|(\w\.)*[^\W\d]")
@@ -304,8 +306,21 @@ def contents_of(part, unread):
     if str(part.get_param("delsp")).lower() == "yes":
         # RFC 3676 lets such a break fall inside a word. The next line may begin with quote marks,
         # and then with a space that isn't the writer's.
-        return [re.sub(r" \r?\n>* ?", "", text)]
+        return [re.sub(r" \r?\n>* ?", "", with_signs_settled(text))]
     return [text]
+
+
+def with_signs_settled(text):
+    """Indents each ">" before an amount that's the writer's, and doubles each that's a quote mark.
+
+    As in sentences.stet, that depends on the lines above and below. Afterwards it doesn't.
+    """
+    lines = text.split("\n")
+    is_marked = [False, *(line.startswith(">") for line in lines), False]
+    for at, line in enumerate(lines):
+        if SIGN_OR_QUOTE_MARK.match(line):
+            lines[at] = (">" if is_marked[at] or is_marked[at + 2] else " ") + line
+    return "\n".join(lines)
 
 
 def loose_texts(text):
@@ -337,7 +352,7 @@ def distinct_versions(versions):
 
 def outline(text):
     """Returns the text's words and marks, with a line break on each side of every sentence."""
-    bare = DECORATION.sub("", text).translate(STRAIGHT_QUOTES)
+    bare = DECORATION.sub("", with_signs_settled(text)).translate(STRAIGHT_QUOTES)
     outlined, previous = ["\n"], ""
     for mark in re.findall(r"\w+(?:\.\w+)*|[.?!]+|\S", bare):
         is_end = mark[0] in ".?!" and not (mark == "." and ABBREVIATION.fullmatch(previous))

@@ -59,8 +59,11 @@ fn is_whole(text: Str, next: Char) -> Bool {
 // Joins wrapped lines. A greeting or a closing on a line of its own is a paragraph too.
 fn paragraphs(text: Str) -> List<Text> {
   var found = List<Text>(), lines = List<Text>()
-  for raw_line in text.lines() {
-    line = normalize(without_quote_marks(raw_line))
+  raw_lines = text.lines()
+  for at, raw_line in raw_lines {
+    line = normalize(
+      if begins_with_sign(raw_lines, at) { raw_line } else { without_quote_marks(raw_line) }
+    )
     if not lines.is_empty() and ends_paragraph(lines, line) {
       found.push(unwrap(lines))
       lines.clear()
@@ -92,6 +95,15 @@ fn unwrap(lines: [Text]) -> Text {
 pub fn is_unspaced(c: Char) -> Bool {
   c is '\u{3000}'..='\u{30ff}' | '\u{3400}'..='\u{9fff}' | '\u{ff00}'..='\u{ff9f}'
     | '\u{20000}'..='\u{3ffff}'
+}
+
+// A wrap can put the ">" of "at > 30%" first on a line, while a quote seldom has only one line.
+// mail_reader.py has the same rule, for the lines that it joins or compares.
+fn begins_with_sign(lines: [Str], at: Size) -> Bool {
+  after = lines[at].strip_prefix("> ") else return false
+  (next, _) = after.bytes.decode_char(0) else return false
+  (next == '$' or unicode.is_digit(next))
+    and not [at - 1, at + 1].any(near => lines.get(near) is some(line) and line.starts_with(">"))
 }
 
 // Removes the marks before a forwarded line, but not the one in ">50%".

@@ -17,6 +17,14 @@ test "a greater-than sign that means something is kept" {
   expect split(">From May, rent takes\n>50% of my pay.") == ["From May, rent takes >50% of my pay."]
 }
 
+test "a mark is a quote's unless it's single, before a space and an amount, with none above or below" {
+  expect split("> 30% is enough.") == ["> 30% is enough."]
+  expect split("> Yes.\n\n> $5 is enough.\n\n> No.") == ["Yes.", "> $5 is enough.", "No."]
+  text = each(">> 30%", "> > 30%", ">  30%", ">\n> 30%", "> 30%\n>", ">\n30%")
+  expect split(text) == ["30%"]
+  expect split("at\n> half") == ["at half"]
+}
+
 test "titles and initials don't end a sentence" {
   expect split("Ask Sen. Lee of the U.S. Senate about it (H.R. 12). Ask John Q.")
     == ["Ask Sen. Lee of the U.S. Senate about it (H.R. 12).", "Ask John Q."]
@@ -162,8 +170,10 @@ test "a short line in the middle of a sentence isn't a greeting" {
 test "Chinese and Japanese may be wrapped between any two characters, and Korean keeps its spaces" {
   pieces = ["请", "对", "123", "号", "法案", "投", "反对票", "。", "Vote no.", "お願い", "します"]
   at = each(0..pieces.size)
-  expect split("{pieces[..at].join("")}{each("\n", " ", "\r\n> ")}{pieces[at..].join("")}")
-    == ["请对123号法案投反对票。", "Vote no.", "お願いします"]
+  gap = each("\n", " ", "\r\n> ")
+  sign = if gap.has('>') and pieces[at] == "123" { "> " } else { "" }
+  expect split("{pieces[..at].join("")}{gap}{pieces[at..].join("")}")
+    == ["请对{sign}123号法案投反对票。", "Vote no.", "お願いします"]
   expect split("请对这个法案,\n投反对票") == ["请对这个法案,投反对票"]
   expect split("도와\n주세요") == ["도와 주세요"]
 }

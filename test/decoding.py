@@ -170,6 +170,8 @@ def flowed(sentences):
         lines = re.findall(f".{{1,{rng.randint(5, 30)}}}", sentence)
         stuffed = [(marks or " " * line.startswith((" ", ">", "From "))) + line for line in lines]
         text += " \n".join(stuffed) + "\n"
+    if marks and re.fullmatch(r"> [\d$].*\n", text):  # On one line, this is the writer's sign.
+        text += ">\n"
     return Part(encoded("text/plain; format=flowed; DelSp=Yes", text), sentences)
 
 
