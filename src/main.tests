@@ -408,3 +408,27 @@ test "a writer's greater-than sign isn't lost to a wrap, and a quote mark isn't 
     {heading(1, "Dee", [4])}{changed("{start} > {end}", "{start} [+> +]{end}")}
     """
 }
+
+test "a plea that only looks like a tag is queued, and real markup stays hidden" {
+  Env.arguments = ["testdata/false_tags.mbox"]
+  expect main() == 0
+  expect Stdout.out.utf8_lossy() == """
+    Mailbox: 5 messages from 5 senders
+    Campaigns: 1
+    In no campaign: 0 messages from 0 senders
+    Reading queue: 1 entry
+
+    CAMPAIGN 1: 5 messages from 5 senders
+      | {support}
+      | {marshes}
+      | {drained}
+
+    READING QUEUE, most personal first
+
+    1. Dee <dee@example.org>, campaign 1
+      Message 4, undated
+      Added:    <a thousand dollars a month is all I have.
+      Added:    Please help.
+
+    """
+}
