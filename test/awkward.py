@@ -57,6 +57,10 @@ runs = [f"\n{piece * 300_000}{' a' * 300_000}" for piece in PIECES]
 for at, source in enumerate(runs):
     seconds_to_sort(f"run-{at}", [source], limit)
 
+for at, piece in enumerate(["<a ", "</a ", "<!", '<a b="', '<a b="<a " ', "<style ", "a = "]):
+    source = f"Content-Type: text/html\n\n<a {piece * 300_000}<p>Help."
+    seconds_to_sort(f"html-{at}", [source], limit)
+
 for at, piece in enumerate(["(", '\\"', "<a", "a", "a@", "=?a?q?"]):
     seconds_to_sort(f"name-{at}", [f" {piece * 300_000}\n\nHelp."], limit)
 

@@ -105,6 +105,21 @@ MARKUP = [
     "<![unknown]>{}",
     '<img src="https://example.org/pixel.gif">{}',
     '<span style="text-decoration: none">{}</span>',
+    """<a title="a <b" alt = 'it <i>"is"</i>'>{}</a title="<">""",
+    '<!-- a <b <c="-->{}',
+    "<style>a <b <c='</style>{}",
+    '<script type="a<b">a <b <c="</SCRIPT >{}',
+]
+
+# A site may paste these into its HTML without escaping them. Each start looks like a tag's.
+FALSE_STARTS = ["<a", "<B", "<p", "<script", "<style", "<Peña", "</3", "</p", "<?x", "<!x", "<![", "<"]
+FALSE_RESTS = [
+    " thousand dollars is all I have.",
+    " isn't what I'd call a wage.",
+    ' "raise" is all I ask.',
+    " month = $900 or x=y.",
+    ' limit="a > b" is wrong.',
+    " <b <c.",
 ]
 
 # Ways to strike out a word, to paste in a picture and to keep a text's line breaks.
@@ -212,6 +227,17 @@ def edited_by_hand(sentences):
     return Part(encoded("text/html", text), shown, attachments)
 
 
+def pasted_unescaped():
+    """Returns HTML in which a writer's "<" is never closed, and any markup may come next."""
+    text, shown = "", []
+    for start in rng.sample(FALSE_STARTS, rng.randint(1, 3)):
+        typed = start + rng.choice(FALSE_RESTS)
+        before = rng.choice(["", "Only "])
+        text += f"<p>{rng.choice(MARKUP).format(before)}{typed}{rng.choice(MARKUP).format('')}</p>"
+        shown.append(before + typed)
+    return Part(encoded("text/html", text), shown)
+
+
 def text_part(sentences):
     return rng.choice([plain, flowed, marked_up])(sentences)
 
@@ -289,7 +315,7 @@ def attachment():
 
 
 def draw_part(depth):
-    match rng.randrange(8) if depth > 0 else None:
+    match rng.randrange(9) if depth > 0 else None:
         case 0:
             return alternatives()
         case 1:
@@ -303,6 +329,8 @@ def draw_part(depth):
             return edited_by_hand(draw_sentences())
         case 5:
             return with_or_without_sign()
+        case 6:
+            return pasted_unescaped()
     return text_part(draw_sentences())
 
 
