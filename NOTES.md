@@ -35,7 +35,8 @@
 - Plain text, HTML and forwarded messages with their subjects are read, and so is text outside a
   message's parts, apart from well-known notices about MIME. Any other attachment is only named.
 - HTML is read as a mail program shows it, and what's struck out is shown as `[struck out: not]`. A
-  picture that's pasted in is named like an attachment.
+  picture that's pasted in is named like an attachment. What looks like a tag begins with "<" and a
+  letter, "/", "!" or "?". Only what begins with "<!--" is a comment.
 - Of a plain and an HTML version, one is skipped only if the other has all of its sentences, whole
   and in order. Emphasis, bullets, quote marks and spelled-out links aren't a difference there.
 - A message joins a campaign if it has more than half of the campaign's four-word phrases. If it

@@ -70,7 +70,7 @@ another order is queued, with this line:
 ```
 
 Only the lines that the message has word for word are compared, each where it first appears, in the
-message and in the letter. If its plain and HTML versions both have a line, the first version counts.
+message and in the letter. If its plain and HTML versions both have a line, the first one counts.
 In the queue's order this is one word, divided among all senders whose entries have it.
 
 ## Banners and footers
@@ -99,6 +99,9 @@ between them. The report shows how the mail was split, with one sentence on each
   text, unless the line directly above or below also begins with ">". So a wrap still loses the sign
   in "> half", or one that's in or next to a quote, or next to an mbox's ">From". And a one-line
   quote that begins with an amount keeps its mark, so it differs from the letter.
+- In HTML, what looks like a tag is the writer's text if another "<" comes before its ">". A "<"
+  inside a quoted attribute value doesn't count, and comments, scripts and styles stay hidden. So
+  `<a thousand a month :->` is still taken for a tag, and a real tag that lacks its ">" is shown.
 - Text from enough addresses can be a campaign, even if it's one family's plea. Read small
   campaigns' letters, or raise `--min-senders`.
 - Very short mail, and mail from a site with one address, is queued and not counted as a campaign.

@@ -12,6 +12,17 @@ HIDDEN = {"script", "style"}
 STRUCK = {"del", "s", "strike"}
 COMMENT = re.compile(r"<!--(?:-?>|.*?--!?>)", re.DOTALL)
 
+# What looks like a tag, up to the next "<" or ">" that isn't in a quoted attribute value.
+OPEN_TAG = r"""<[a-z/!?][^\s/<>]*+(?:[^<>=]++|=\s*+(?:"[^"]*+"|'[^']*+'|[^\s<>]*+))*+"""
+
+# Real markup is matched whole, even if it never ends, so that nothing inside it is looked at again.
+MARKUP = re.compile(
+    rf"{COMMENT.pattern}|<!--.*"
+    rf"|(?=<(?P<hidden>{'|'.join(HIDDEN)})[\s/>]){OPEN_TAG}(?<!/)>.*?(?:</\s*(?P=hidden)\s*>|\Z)"
+    rf"|{OPEN_TAG}(?P<unclosed>(?=<))?",
+    re.ASCII | re.DOTALL | re.IGNORECASE,
+)
+
 
 class Region:
     """Tracks whether the parser is inside an element of some kind."""
@@ -74,10 +85,18 @@ class TextCollector(HTMLParser):
         return self.parse_bogus_comment(start)
 
 
+def with_false_tags_escaped(html):
+    """What looks like a tag is the writer's text if another "<" comes before its ">"."""
+    def escaped(found):
+        return found[0] if found["unclosed"] is None else found[0].replace("<", "&lt;")
+
+    return MARKUP.sub(escaped, html)
+
+
 def read_html(html):
     """Returns the text, and the pictures that are written out in the HTML itself."""
     collector = TextCollector()
-    collector.feed(html)
+    collector.feed(with_false_tags_escaped(html))
     # All that follows an unclosed tag is kept as text. close() can take minutes to do the same.
     collector.pieces.append(unescape(collector.rawdata))
     return "".join(collector.pieces), collector.pictures

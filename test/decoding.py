@@ -112,7 +112,7 @@ MARKUP = [
 ]
 
 # A site may paste these into its HTML without escaping them. Each start looks like a tag's.
-FALSE_STARTS = ["<a", "<B", "<p", "<script", "<style", "<Peña", "</3", "</p", "<?x", "<!x", "<![", "<"]
+FALSE_STARTS = "<a <B <p <script <style <Peña </3 </p <?x <!x <![x <".split()
 FALSE_RESTS = [
     " thousand dollars is all I have.",
     " isn't what I'd call a wage.",
@@ -275,7 +275,7 @@ def alternatives():
 
 
 def wrapped_before_amount(sign, amount):
-    """Returns a part with a line that begins with the writer's sign, if any, and then the amount."""
+    """Returns a part with a line that begins with the writer's sign, if any, and the amount."""
     in_flowed = "text/plain; format=flowed; delsp=yes"
     indent = rng.choice(["", " "])
     forms = [
