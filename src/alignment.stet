@@ -30,11 +30,34 @@ pub fn align(sentences: [Text], letter: Letter) -> Alignment {
   Alignment { passages, omitted }
 }
 
-// Compares the letter's lines that the message has word for word, each where it first appears.
+// Two of the letter's lines first appear in one order there, and in the other in the message.
+pub spec fn reorders(sentences: [Text], letter: Letter) -> Bool {
+  lines = letter.lines.map(line => line.text)
+  any first in lines {
+    any second in lines {
+      precedes(lines, first, second) and precedes(sentences, second, first)
+    }
+  }
+}
+
+pub spec fn precedes(texts: [Text], first: Text, second: Text) -> Bool {
+  texts.find(first) is some(earlier) and texts.find(second) is some(later) and earlier < later
+}
+
 pub fn is_reordered(sentences: [Text], letter: Letter) -> Bool {
+  claim result == reorders(sentences, letter)
+
   lines = letter.lines.map(line => line.text)
   var latest = 0
   for at, line in lines {
+    invariant latest == 0 or any done in lines[..at] { sentences.find(done) == latest }
+    invariant every done in lines[..at] { (sentences.find(done) else 0) <= latest }
+    invariant every first in lines[..at] {
+      every second in lines[..at] {
+        not (precedes(lines, first, second) and precedes(sentences, second, first))
+      }
+    }
+
     if lines[..at].has(line) { continue }
     place = sentences.find(line) else continue
     if place < latest { return true }

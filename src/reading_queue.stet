@@ -1,5 +1,5 @@
 // Decides what staff have to read.
-import ./alignment { Passage, align, is_reordered }
+import ./alignment { Passage, align, is_reordered, reorders }
 import ./campaigns { Campaign, SortedMail }
 import ./letters { Letter }
 import ./mail_reader { Unread }
@@ -32,6 +32,7 @@ pub spec fn covers(queue: Queue, message: Message, letter: Letter) -> Bool {
 pub spec fn is_complete(reading: Reading, message: Message, letter: Letter) -> Bool {
   reading.sender == message.sender
     and reading.unread == message.unread
+    and (reading.is_reordered or not reorders(message.sentences, letter))
     and (message.subject == ""
       or letter.subject == message.subject
       or reading.subject == message.subject)
@@ -42,6 +43,7 @@ pub spec fn is_complete(reading: Reading, message: Message, letter: Letter) -> B
 
 pub spec fn adds_nothing(message: Message, letter: Letter) -> Bool {
   message.unread.is_empty()
+    and not reorders(message.sentences, letter)
     and (message.subject == "" or letter.subject == message.subject)
     and every sentence in message.sentences { letter.has(sentence) }
 }

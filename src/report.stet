@@ -1,7 +1,7 @@
 // Writes the report that staff read.
 import diff
 import printf
-import ./alignment { Passage }
+import ./alignment { Passage, reorders }
 import ./campaigns { Campaign, SortedMail }
 import ./changes { SharedChange }
 import ./grouping { MinSenders }
@@ -22,6 +22,8 @@ pub spec fn is_entry_for(block: [Text], message: Message, letter: Letter) -> Boo
       or letter.subject == message.subject
       or block.has("  Subject:  {message.subject}"))
     and (every sentence in message.sentences { letter.has(sentence) or quotes(block, sentence) })
+    and (not reorders(message.sentences, letter)
+      or block.has("  Order:    differs from the letter (open the original)"))
     and every unread in message.unread { flags(block, unread) }
 }
 
@@ -116,6 +118,10 @@ fn compose(messages: [Message], sorted: SortedMail, min_senders: MinSenders) -> 
   shared_changes = changes.find(queue, min_senders)
   var blocks: List<Block> = [summary(messages, sorted, queue.size)]
   for at, campaign in sorted.campaigns {
+    invariant every done in sorted.campaigns[..at] {
+      any block in blocks { shows_letter(block, done.letter) }
+    }
+
     blocks.push(campaign_block(at + 1, campaign, shared_changes))
   }
 
