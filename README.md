@@ -119,6 +119,7 @@ All the way to what's printed, on any run that sorts a mailbox and exits with 0:
   characters are replaced.
 - A message has an entry if it's in no campaign, or was flagged for an attachment or damage, and the
   entry shows each flag.
+- A message that has its campaign's letter's lines in another order has an entry that says so.
 
 Of the campaigns that the report is written from:
 - Each message is in exactly one campaign, or in none.
@@ -128,6 +129,8 @@ Of the campaigns that the report is written from:
   more than half of the campaign's senders wrote. Only those are left out of the queue.
 - At least two addresses wrote each line of the letter: word for word, or else all of it that's
   around its blanks, in order. At least two sent its subject.
+- A change that's chosen for a "Changed by" line has exactly the campaign's senders whose entries
+  have that change, and at least the minimum. It's never a sentence that only one of them wrote.
 - The campaigns have the same messages as they would if the named sentences weren't in the mail.
 
 ## What's only tested
@@ -141,6 +144,7 @@ Of the campaigns that the report is written from:
 - Reading the options and `--ignore`'s files.
 - The letter's order, which subject it gets and where its blanks go, telling a change from an
   addition, queuing a message that only leaves out a line, and the queue's order.
+- That no "Changed by" line is missing, which three are chosen, their order, and how they're printed.
 - The rest of the report: its counts and campaign numbers as printed, and that it has nothing extra.
 
 ## What's checked at run time

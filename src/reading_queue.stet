@@ -4,6 +4,7 @@ import ./campaigns { Campaign, SortedMail }
 import ./letters { Letter }
 import ./mail_reader { Unread }
 import ./messages { Message, Sender }
+import ./senders { wrote }
 
 // What there is to read in a message. Sending the message again gives an equal one.
 pub data Reading {
@@ -48,6 +49,11 @@ pub spec fn adds_nothing(message: Message, letter: Letter) -> Bool {
     and every sentence in message.sentences { letter.has(sentence) }
 }
 
+// The entry quotes only what its sender wrote in these messages.
+pub spec fn is_drawn_from(reading: Reading, messages: [Message]) -> Bool {
+  every passage in reading.passages { wrote(messages, reading.sender, passage.text) }
+}
+
 pub fn build(mail: SortedMail) -> Queue {
   claim every campaign in mail.campaigns {
     every message in campaign.messages {
@@ -56,6 +62,11 @@ pub fn build(mail: SortedMail) -> Queue {
   }
 
   claim every message in mail.individual { covers(result, message, Letter.empty()) }
+  claim every reading, _ in result {
+    every at, campaign in mail.campaigns {
+      if reading.campaign == at + 1 { is_drawn_from(reading, campaign.messages) }
+    }
+  }
 
   var queue: Queue = Map()
   for at, campaign in mail.campaigns {
@@ -72,6 +83,9 @@ fn add_all(edit queue: Queue, messages: [Message], letter: Letter, campaign: Siz
   }
 
   claim keeps(old queue, queue)
+  claim every reading, _ in queue {
+    (old queue).has(reading) or reading.campaign == campaign and is_drawn_from(reading, messages)
+  }
 
   for message in messages {
     reading = Reading.of(message, letter, campaign)
@@ -85,6 +99,7 @@ fn add(edit queue: Queue, message: Message, reading: Reading) {
   }
 
   claim keeps(old queue, queue)
+  claim every other, _ in queue { other == reading or (old queue).has(other) }
 
   queue.get_or_insert(reading, []).push(Source { number: message.number, date: message.date })
 }
@@ -98,7 +113,8 @@ spec fn keeps(before: Queue, after: Queue) -> Bool {
 }
 
 fn Reading.of(message: Message, letter: Letter, campaign: Size?) -> Reading {
-  claim is_complete(result, message, letter)
+  claim is_complete(result, message, letter) and result.campaign == campaign
+  claim every passage in result.passages { message.sentences.has(passage.text) }
 
   aligned = align(message.sentences, letter)
   has_own_subject = message.subject != "" and letter.subject != message.subject
