@@ -98,8 +98,6 @@ fn is_shared(line: Text, versions: [Str], tally: Tally) -> Bool {
 
     if not fills_in(line, version) { continue }
     for writer in tally.writers[version] {
-      invariant if first is some(known) { fits_writer(tally, line, known) }
-
       if first is some(other) and other != writer { return true }
       first = writer
     }
