@@ -117,6 +117,7 @@ test "a writer's text isn't dropped for looking like an envelope, a notice or a 
     ["We had no heat.\nFrom Mon Jan 4 10:30 - 11:30\nHelp us.\n"],
     ["Help my son.", "Vote no."],
     ["Smith must go.", "I doubt that Sen. Smith must go."],
+    ["From Mon Jan 4 10:30 -\n11:30 we froze.\nFrom: a worried mother.\n"],
   ]
 }
 

@@ -28,3 +28,9 @@ Content-Type: text/html
 
 I doubt that Sen. Smith must go.
 --b--
+
+From x Thu Jan  7 09:30:00 2027
+
+From Mon Jan 4 10:30 -
+11:30 we froze.
+From: a worried mother.
