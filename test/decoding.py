@@ -178,6 +178,15 @@ def plain(sentences):
     return Part(encoded("text/plain", wrapped(sentences)), sentences)
 
 
+def signed_like_a_header():
+    """Returns a sentence that begins like an envelope, wrapped anywhere, above a "From:" line."""
+    sentence = rng.choice([each for each in SENTENCES if each.startswith("From ")])
+    words, signature = sentence.split(), "From: a worried mother."
+    at = rng.randrange(1, len(words))
+    text = f"{' '.join(words[:at])}\n{' '.join(words[at:])}\n{signature}\n"
+    return Part(encoded("text/plain", text), [sentence, signature])
+
+
 def flowed(sentences):
     """Breaks lines anywhere, even inside a word, as RFC 3676 allows."""
     marks, text = rng.choice(["", "> ", ">> "]), ""
@@ -315,7 +324,7 @@ def attachment():
 
 
 def draw_part(depth):
-    match rng.randrange(9) if depth > 0 else None:
+    match rng.randrange(10) if depth > 0 else None:
         case 0:
             return alternatives()
         case 1:
@@ -331,6 +340,8 @@ def draw_part(depth):
             return with_or_without_sign()
         case 6:
             return pasted_unescaped()
+        case 7:
+            return signed_like_a_header()
     return text_part(draw_sentences())
 
 
