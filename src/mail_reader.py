@@ -22,7 +22,7 @@ ENVELOPE = re.compile(
 )
 
 # Some programs write it with no date, or a date of their own. That's only trusted above headers.
-ODD_ENVELOPE = re.compile(rb"From (\S*\s*$|\S+@|.*\d:\d\d[^a-z]*(remote from |$))")
+ODD_ENVELOPE = re.compile(rb"From (\S*\s*$|\S+@|.*\d:\d\d[^a-z]*(remote from |(?<=[\w)])\s*$))")
 HEADERS_WITH_SENDER = re.compile(rb"(?:[!-9;-~]+:.*\n(?:[ \t].*\n)*)*?From:", re.IGNORECASE)
 
 MAX_LINE_BYTES = 998  # RFC 5322's limit. The patterns above are slow on a far longer line.
