@@ -49,7 +49,7 @@
 - A line that writers fill in is shown with `___`, and each writer's version of it is queued.
   If they only reword it, a wording that several senders share may be shown with no blank, and is
   queued too. That wording gets no "Changed by" line, since it's the letter's own.
-- A line that the letter repeats has its "Changed by" lines once, in the order of its first place.
+- A line that the letter repeats gets its "Changed by" lines once, where it first appears.
 - A message that leaves out a line of the letter is queued.
 - A named sentence counts in the queue's order like any other.
 - One sender's repeats share a queue entry if there's the same to read in each.

@@ -144,7 +144,8 @@ Of the campaigns that the report is written from:
 - Reading the options and `--ignore`'s files.
 - The letter's order, which subject it gets and where its blanks go, telling a change from an
   addition, queuing a message that only leaves out a line, and the queue's order.
-- That no "Changed by" line is missing, which three are chosen, their order, and how they're printed.
+- That no "Changed by" line is missing, which three are chosen, and their order and printed form.
+- That a message's sentences are kept in the order written, which the proof about order relies on.
 - The rest of the report: its counts and campaign numbers as printed, and that it has nothing extra.
 
 ## What's checked at run time
