@@ -15,6 +15,11 @@
 9. A "Changed by" count is exactly the number of that campaign's senders whose entries show that
    change, however often each wrote.
 10. What only one sender wrote is never shown under a campaign.
+11. Every `--urgent` term that matches in a message is reported, on that message's entry or for its
+    campaign's letter.
+12. Every urgent entry comes before every other entry.
+13. The list of terms hides nothing: whatever they are, the campaigns, their counts, the entries and
+    all that they quote stay the same.
 
 ## Other rules
 - A message's address is the one in angle brackets in From, if there's one, whatever the name beside
@@ -51,10 +56,18 @@
   queued too. That wording gets no "Changed by" line, since it's the letter's own.
 - A line that the letter repeats gets its "Changed by" lines once, where it first appears.
 - A message that leaves out a line of the letter is queued.
-- A named sentence counts in the queue's order like any other.
+- A named sentence can't make an entry urgent, but its words count in the queue's order.
 - One sender's repeats share a queue entry if there's the same to read in each.
-- The queue is ordered by the number of the writer's own words. An unread part counts as 25. Words
-  that several people added are divided among them, and so is the same file or the same kind of
-  damage.
+- The urgent entries, and then the rest, are ordered by the number of the writer's own words. An
+  unread part counts as 25. Words that several people added are divided among them, and so is the
+  same file or the same kind of damage.
 - A signature counts as no words. It has a capital on every word, begins with the writer's name, and
   stops at a word such as "my" or "help", or at a sentence that has no number in it.
+- For urgent terms, an accent or a vowel sign is a part of its letter, and "ß" is "ss". Korean and
+  full-width Latin letters come in runs, like any others.
+- `--ignore` names sentences, so a subject or an attachment's name with the same text still matches.
+  So does a rewording of a named line, since the line that it replaces matches nothing.
+- A "___" that writers typed is punctuation, and a phrase matches across it. In a letter, it's a
+  blank only in a line that writers fill in or reword.
+- An attachment that has no name is searched by what's printed for it, such as "application/pdf".
+- Of several faulty terms, only the first is reported. Skipped lines count in its line number.
