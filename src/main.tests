@@ -432,3 +432,132 @@ test "a plea that only looks like a tag is queued, and real markup stays hidden"
 
     """
 }
+
+fn letter_from(name: Str, subject: Str, body: Str) -> Mail {
+  address = if name.is_empty() { "" } else { "{name}@example.org" }
+  Mail { address, name, date: "", subject, texts: [body], unread: [] }
+}
+
+// A copy of the wetlands letter, with what its writer added.
+fn wetlands_from(name: Str, added: Str = "") -> Mail {
+  letter_from(name, "Save our wetlands", "{supporting} {added}")
+}
+
+const wetlands_letter = "  Subject: Save our wetlands\n  | {support}\n  | {marshes}\n  | {drained}"
+
+fn urgent_report(list: Str, mail: [Mail], options: [Text] = []) -> Text {
+  Fs.write_file("terms.txt", list)
+  Env.arguments = ["--urgent", "terms.txt", "inbox"]
+  Env.arguments.extend(options)
+  MailReader.read.answer_next(:ok(mail))
+  expect main() == 0
+  Stdout.out.utf8_lossy()
+}
+
+test "urgent entries come first, and each kind keeps its order" {
+  fished = "I have fished these marshes with my father and my sons for forty years."
+  mail = [
+    wetlands_from("Ann"),
+    wetlands_from("Bob", fished),
+    wetlands_from("Cy", "I am being evicted on Friday."),
+    wetlands_from("Dee", "My VA benefits stopped. Now we face eviction."),
+    wetlands_from("Eve", "We moved here from Nevada."),
+    wetlands_from("Fay"),
+  ]
+  expect urgent_report("# Casework\nevict*\n\npassport\nVA\n", mail) == """
+    Mailbox: 6 messages from 6 senders
+    Campaigns: 1
+    In no campaign: 0 messages from 0 senders
+    Reading queue: 4 entries
+
+    CAMPAIGN 1: 6 messages from 6 senders
+    {wetlands_letter}
+
+    READING QUEUE, urgent first, then most personal
+    {heading(1, "Dee", [4])}  Urgent:   evict*, VA
+      Added:    My VA benefits stopped.
+      Added:    Now we face eviction.
+    {heading(2, "Cy", [3])}  Urgent:   evict*
+      Added:    I am being evicted on Friday.
+    {heading(3, "Bob", [2])}  Added:    {fished}
+    {heading(4, "Eve", [5])}  Added:    We moved here from Nevada.
+
+    """
+}
+
+// Returns each entry's writer, with its terms if it has any.
+fn urgent_terms(report: Str) -> List<Text> {
+  report.split_text("\n\n").filter(block => block[0].is_digit()).map(block => {
+    name = block.words().list()[1]
+    if block.cut_text("  Urgent:   ").1 is some(rest) {
+      "{name}: {rest.cut('\n').0}"
+    } else {
+      "{name}"
+    }
+  })
+}
+
+test "several lists are one, and a term matches whole words within a sentence" {
+  Fs.write_file("more.txt", "social-security\nva\nbenefit* stop*\ndeportaci\u{f3}n\n护照")
+  mail = [
+    letter_from("Ann", "One", "My SOCIAL-\nSECURITY check never came."),
+    letter_from("Bob", "Two", "This is social. Security is another matter."),
+    letter_from("Cy", "Three", "Nobody answers at the va's clinic."),
+    letter_from("Dee", "Four", "Their passports vanished in Nevada."),
+    letter_from("Eve", "Five", "Both 'benefits' stopped in May."),
+    letter_from("Fay", "Six", "Tengo una orden de DEPORTACIO\u{301}N."),
+    letter_from("Gus", "Seven", "我的护照丢了。"),
+  ]
+  report = urgent_report("\u{feff}VA\r\n  Social Security  \r\npassport\r\n", mail, [
+    "--urgent", "more.txt",
+  ])
+  expect urgent_terms(report) == [
+    "Ann: Social Security",
+    "Cy: VA",
+    "Gus: 护照",
+    "Eve: benefit* stop*",
+    "Fay: deportaci\u{f3}n",
+    "Bob",
+    "Dee",
+  ]
+}
+
+test "a change isn't urgent for a term of the line that it replaces, and nor is what's left out" {
+  doubled = "Evictions have doubled in our state since the pandemic ended."
+  rest = "Renters deserve a lawyer and a fair hearing in court. Every family needs a stable place "
+    + "to raise its children. Please vote yes on the Stable Homes Act before the recess."
+  written: List<(Text, Text, Text)> = [
+    ("Ann", "Troy", "{doubled} {rest}"),
+    ("Bob", "Albany", "{doubled.replace("doubled", "tripled")} {rest}"),
+    ("Cy", "a shelter", "{doubled} {rest}"),
+    ("Dee", "Rome", "{doubled} {rest} My landlord is evicting me."),
+    ("Eve", "Utica", rest),
+  ]
+  mail = written.map(((name, home, text)) => {
+    letter_from(
+      name,
+      "Housing now",
+      "I live in {home} and I see eviction notices on every street. {text}",
+    )
+  })
+
+  report = urgent_report("shelter\nevict*\nhousing\nin and\n", mail)
+  expect urgent_terms(report) == ["Dee: evict*", "Cy: shelter", "Bob", "Eve", "Ann"]
+}
+
+test "subjects and attachments' names are searched, but not senders or named sentences" {
+  desk = "If you need help with this message, call the service desk."
+  Fs.write_file("stamps.txt", desk)
+  mail = [
+    letter_from("Ann", "Save our wetlands", "{desk}\n\n{supporting}"),
+    letter_from("Bob", "Save our wetlands", "{desk}\n\n{supporting} I need help."),
+    letter_from("Cy", "Lost passport", supporting),
+    Mail { ..wetlands_from("Dee"), unread: [:attachment("eviction_notice.pdf", 0)] },
+    wetlands_from("Passport", "Herons nest behind our barn."),
+    wetlands_from("Fay"),
+  ]
+  report =
+    urgent_report("need help\npassport\nevict*\noriginal\n", mail, ["--ignore", "stamps.txt"])
+  expect urgent_terms(report)
+    == ["Dee: evict*", "Bob: need help", "Cy: passport", "Ann", "Passport"]
+}

@@ -16,7 +16,14 @@ const reordering = "\nreordered"
 const plea_words: Set<Text> =
   Set.of(["i", "me", "my", "we", "our", "you", "your", "please", "help", "need"])
 
-pub data Entry { reading: Reading, sources: List<Source>, weight: F64 }
+pub data Entry {
+  reading: Reading,
+  sources: List<Source>,
+  weight: F64,
+  terms: List<Text> = [],  // those that make it urgent, which the urgency module finds
+}
+
+pub fn Entry.is_urgent(self) -> Bool { not @terms.is_empty() }
 
 pub fn rank(queue: Queue) -> List<Entry> {
   claim result.size == queue.size

@@ -7,10 +7,12 @@ import ./changes { SharedChange }
 import ./grouping { MinSenders }
 import ./letters { Letter }
 import ./mail_reader { Unread }
+import ./matching { Matcher }
 import ./messages { Message }
 import ./ranking { Entry }
 import ./reading_queue { Queue, Reading, Source, adds_nothing, covers, is_complete }
 import ./senders
+import ./urgency { Search }
 
 // The lines of the summary, of a campaign or of a queue entry.
 pub type Block = List<Text>
@@ -71,9 +73,14 @@ pub spec fn printout(blocks: [Block]) -> [u8] {
     .join("\n")
 }
 
-pub fn write(messages: [Message], min_senders: MinSenders, ignored: Set<Text> = Set()) -> Text {
+pub fn write(
+  messages: [Message],
+  min_senders: MinSenders,
+  ignored: Set<Text> = Set(),
+  urgent: Matcher? = none,
+) -> Text {
   spec grouped = campaigns.sort(messages, min_senders, ignored)
-  spec blocks = compose(messages, grouped, min_senders)
+  spec blocks = compose(messages, grouped, min_senders, Search.of(urgent, ignored))
   claim result == printout(blocks)
   claim every message in messages { accounts_for(blocks, grouped, message) }
 
@@ -83,7 +90,7 @@ pub fn write(messages: [Message], min_senders: MinSenders, ignored: Set<Text> = 
       or any campaign in sorted.campaigns { campaign.messages.has(message) }
   }
 
-  text_of(compose(messages, sorted, min_senders))
+  text_of(compose(messages, sorted, min_senders, Search.of(urgent, ignored)))
 }
 
 // Anyone can send mail, so its control characters mustn't reach the terminal.
@@ -101,7 +108,12 @@ fn text_of(blocks: [Block]) -> Text {
   text
 }
 
-fn compose(messages: [Message], sorted: SortedMail, min_senders: MinSenders) -> List<Block> {
+fn compose(
+  messages: [Message],
+  sorted: SortedMail,
+  min_senders: MinSenders,
+  search: Search?,
+) -> List<Block> {
   claim every campaign in sorted.campaigns {
     any block in result { shows_letter(block, campaign.letter) }
   }
@@ -115,6 +127,7 @@ fn compose(messages: [Message], sorted: SortedMail, min_senders: MinSenders) -> 
   claim every message in sorted.individual { has_entry(result, message, Letter.empty()) }
 
   queue = reading_queue.build(sorted)
+  entries = in_order(queue, sorted, search)
   shared_changes = changes.find(queue, min_senders)
   var blocks: List<Block> = [summary(messages, sorted, queue.size)]
   for at, campaign in sorted.campaigns {
@@ -125,19 +138,43 @@ fn compose(messages: [Message], sorted: SortedMail, min_senders: MinSenders) -> 
     blocks.push(campaign_block(at + 1, campaign, shared_changes))
   }
 
-  if not queue.is_empty() { blocks.push(["READING QUEUE, most personal first"]) }
-  blocks + entry_blocks(queue)
+  if not queue.is_empty() { blocks.push([queue_heading(entries)]) }
+  blocks + entry_blocks(entries)
 }
 
-fn entry_blocks(queue: Queue) -> List<Block> {
+fn in_order(queue: Queue, sorted: SortedMail, search: Search?) -> List<Entry> {
   claim result.size == queue.size
+  claim every reading, sources in queue {
+    result.any(entry => entry.reading == reading and entry.sources == sources)
+  }
+
+  ranked = ranking.rank(queue)
+  if search is some(given) { given.promote(ranked, sorted.campaigns) } else { ranked }
+}
+
+fn queue_heading(entries: [Entry]) -> Text {
+  if entries.any(entry => entry.is_urgent()) {
+    "READING QUEUE, urgent first, then most personal"
+  } else {
+    "READING QUEUE, most personal first"
+  }
+}
+
+spec fn holds(entry: Entry, message: Message, letter: Letter) -> Bool {
+  entry.sources.any(source => source.number == message.number)
+    and is_complete(entry.reading, message, letter)
+}
+
+fn entry_blocks(entries: [Entry]) -> List<Block> {
+  claim result.size == entries.size
   claim every message: Message {
     every letter: Letter {
-      if covers(queue, message, letter) { has_entry(result, message, letter) }
+      if any entry in entries { holds(entry, message, letter) } {
+        has_entry(result, message, letter)
+      }
     }
   }
 
-  entries = ranking.rank(queue)
   List.filled_by(entries.size, at => entry_block(at + 1, entries[at]))
 }
 
@@ -170,16 +207,14 @@ fn change_line(found: SharedChange) -> Text {
 fn entry_block(place: Int, entry: Entry) -> Block {
   claim every message: Message {
     every letter: Letter {
-      if entry.sources.any(source => source.number == message.number)
-          and is_complete(entry.reading, message, letter) {
-        is_entry_for(result, message, letter)
-      }
+      if holds(entry, message, letter) { is_entry_for(result, message, letter) }
     }
   }
 
   reading = entry.reading
   var block: Block = [entry_heading(place, reading)]
   block += entry.sources.map(source_line)
+  if entry.is_urgent() { block.push("  Urgent:   {entry.terms.join(", ")}") }
   if reading.subject is some(subject) { block.push("  Subject:  {subject}") }
   block += passage_lines(reading)
   block += reading.omitted.map(line => "  Left out: {line}")

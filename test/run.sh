@@ -94,6 +94,13 @@ printf 'Caf\351.\n' > latin1.txt
 expect_refusal latin1.txt --ignore latin1.txt inbox
 expect_refusal missing.txt --ignore missing.txt inbox
 expect_refusal maildir --ignore maildir inbox
+expect_refusal latin1.txt --urgent latin1.txt inbox
+expect_refusal missing.txt --urgent missing.txt inbox
+expect_refusal maildir --urgent maildir inbox
+printf '# Casework\nVA\nev*ct\n' > terms.txt
+expect_refusal 'terms.txt:3: a * can only' --urgent terms.txt inbox
+printf '\r\n...\r\n' > 'elsewhere/más terms'
+expect_refusal 'elsewhere/más terms:2: a term needs' --urgent banner --urgent elsewhere/m* inbox
 expect_refusal 'no such file' missing
 expect_refusal "isn't an mbox file" maildir/new/1
 expect_refusal 'not a Maildir' maildir/new
