@@ -470,6 +470,10 @@ test "urgent entries come first, and each kind keeps its order" {
     In no campaign: 0 messages from 0 senders
     Reading queue: 4 entries
 
+    URGENT: 2 entries from 2 senders
+      evict*: 2 senders
+      VA: 1 sender
+
     CAMPAIGN 1: 6 messages from 6 senders
     {wetlands_letter}
 
@@ -496,6 +500,8 @@ fn urgent_terms(report: Str) -> List<Text> {
     }
   })
 }
+
+fn overview_of(report: Str) -> Text { report.split_text("\n\n")[1] }
 
 test "several lists are one, and a term matches whole words within a sentence" {
   Fs.write_file("more.txt", "social-security\nva\nbenefit* stop*\ndeportaci\u{f3}n\n护照")
@@ -543,6 +549,12 @@ test "a change isn't urgent for a term of the line that it replaces, and nor is 
 
   report = urgent_report("shelter\nevict*\nhousing\nin and\n", mail)
   expect urgent_terms(report) == ["Dee: evict*", "Cy: shelter", "Bob", "Eve", "Ann"]
+  expect overview_of(report) == """
+    URGENT: 2 entries from 2 senders
+      shelter: 1 sender
+      evict*: 1 sender
+      Letter of campaign 1: evict*, housing
+    """
 }
 
 test "subjects and attachments' names are searched, but not senders or named sentences" {
@@ -560,4 +572,31 @@ test "subjects and attachments' names are searched, but not senders or named sen
     urgent_report("need help\npassport\nevict*\noriginal\n", mail, ["--ignore", "stamps.txt"])
   expect urgent_terms(report)
     == ["Dee: evict*", "Bob: need help", "Cy: passport", "Ann", "Passport"]
+}
+
+test "a family's plea that became a campaign is in the overview, and queues no message" {
+  plea = "Our brother Luis has been held at the county jail since March without his insulin. "
+    + "He is getting weaker each week and nobody returns our calls."
+  mail = names[..4].map(name => wetlands_from(name))
+    + names[4..7].map(name => letter_from(name, "Luis", plea))
+  report = urgent_report("insulin\nevict*\njail\n", mail)
+  expect overview_of(report)
+    == "URGENT: 0 entries from 0 senders\n  Letter of campaign 2: insulin, jail"
+  expect not report.contains("READING QUEUE")
+}
+
+test "a list that has no terms still gives an overview" {
+  plea = "I am being evicted on Friday."
+  expect urgent_report(each("", "\u{feff}", "\n  # evict*\n"), [letter_from("Ann", "", plea)])
+    == """
+      Mailbox: 1 message from 1 sender
+      Campaigns: 0
+      In no campaign: 1 message from 1 sender
+      Reading queue: 1 entry
+
+      URGENT: 0 entries from 0 senders
+
+      READING QUEUE, most personal first
+      {entry(1, 1, [plea])}
+      """
 }

@@ -8,13 +8,13 @@ import ./grouping { MinSenders }
 import ./letters { Letter }
 import ./mail_reader { Unread }
 import ./matching { Matcher }
-import ./messages { Message }
+import ./messages { Message, Sender }
 import ./ranking { Entry }
 import ./reading_queue { Queue, Reading, Source, adds_nothing, covers, is_complete }
-import ./senders
+import ./senders { Tally }
 import ./urgency { Search }
 
-// The lines of the summary, of a campaign or of a queue entry.
+// The lines of the summary, the overview of what's urgent, a campaign or a queue entry.
 pub type Block = List<Text>
 
 // One entry has the message's sender and number, and all that it says beyond the letter.
@@ -130,6 +130,7 @@ fn compose(
   entries = in_order(queue, sorted, search)
   shared_changes = changes.find(queue, min_senders)
   var blocks: List<Block> = [summary(messages, sorted, queue.size)]
+  if search is some(given) { blocks.push(overview(given, entries, sorted.campaigns)) }
   for at, campaign in sorted.campaigns {
     invariant every done in sorted.campaigns[..at] {
       any block in blocks { shows_letter(block, done.letter) }
@@ -185,6 +186,35 @@ fn summary(messages: [Message], sorted: SortedMail, entry_count: Size) -> Block 
     "In no campaign: {counts(sorted.individual.size, senders.count(sorted.individual))}",
     "Reading queue: {entry_count.with_noun("entry", "entries")}",
   ]
+}
+
+fn overview(search: Search, entries: [Entry], found: [Campaign]) -> Block {
+  var block = urgent_counts(search.matcher, entries)
+  for at, campaign in found {
+    terms = search.in_letter(campaign.letter)
+    if not terms.is_empty() {
+      block.push("  Letter of campaign {at + 1}: {terms.join(", ")}")
+    }
+  }
+
+  block
+}
+
+fn urgent_counts(matcher: Matcher, entries: [Entry]) -> List<Text> {
+  var tally = Tally.new(), writers = Set<Sender>()
+  for entry in entries {
+    if entry.is_urgent() { writers.add(entry.reading.sender) }
+    for term in entry.terms { tally.add(entry.reading.sender, term) }
+  }
+
+  entry_count = entries.count(entry => entry.is_urgent()).with_noun("entry", "entries")
+  var lines: List<Text> = ["URGENT: {entry_count} from {writers.size.with_noun("sender")}"]
+  for term in matcher.terms {
+    count = tally.count(term.written)
+    if count > 0 { lines.push("  {term.written}: {count.with_noun("sender")}") }
+  }
+
+  lines
 }
 
 fn campaign_block(number: Int, campaign: Campaign, shared_changes: [SharedChange]) -> Block {

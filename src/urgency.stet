@@ -1,8 +1,8 @@
-// Decides which entries are urgent, by the terms that staff have listed.
+// Decides which entries and letters are urgent, by the terms that staff have listed.
 import ./alignment { Passage }
 import ./campaigns { Campaign }
 import ./blanks { blank }
-import ./letters { Line }
+import ./letters { Letter, Line }
 import ./matching { Matcher }
 import ./ranking { Entry }
 import ./reading_queue { Reading }
@@ -26,6 +26,13 @@ pub fn Search.promote(self, entries: [Entry], campaigns: [Campaign]) -> List<Ent
   })
 
   marked.filter(entry => entry.is_urgent()) + marked.filter(entry => not entry.is_urgent())
+}
+
+pub fn Search.in_letter(self, letter: Letter) -> List<Text> {
+  var found = Set<Size>()
+  if letter.subject is some(subject) { found.add_all(@matcher.find(subject)) }
+  for line in letter.lines { found.add_all(@in_line(line)) }
+  @matcher.written(found)
 }
 
 // `lines` is the letter that the reading was compared with.
