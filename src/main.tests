@@ -600,3 +600,73 @@ test "a list that has no terms still gives an overview" {
       {entry(1, 1, [plea])}
       """
 }
+
+test "an urgent entry points to its sender's other messages, and a sender counts once" {
+  plea = "I am being evicted on Friday."
+  mail = [
+    wetlands_from("Ann"),
+    wetlands_from("Ann", plea),
+    wetlands_from("Bob"),
+    Mail { ..wetlands_from("Ann", plea), address: "ANN@EXAMPLE.ORG" },
+    wetlands_from("Cy"),
+    wetlands_from("Ann"),
+    wetlands_from("Ann"),
+    letter_from("Ann", "Again", "The VA says that it cannot stop the eviction."),
+    letter_from("Ann", "Phone", "My number is 555-0100."),
+    wetlands_from("Bob", "My VA claim is stuck."),
+    letter_from("", "Rent", "They will evict us."),
+    letter_from("", "Roads", "Fix the roads."),
+  ]
+  expect urgent_report("evict*\nVA\n", mail) == """
+    Mailbox: 12 messages from 4 senders
+    Campaigns: 1
+    In no campaign: 4 messages from 2 senders
+    Reading queue: 6 entries
+
+    URGENT: 4 entries from 3 senders
+      evict*: 2 senders
+      VA: 2 senders
+
+    CAMPAIGN 1: 8 messages from 3 senders
+    {wetlands_letter}
+
+    READING QUEUE, urgent first, then most personal
+
+    1. Ann <ann@example.org>, no campaign
+      Message 8, undated
+      Urgent:   evict*, VA
+      See also: messages 1, 2, 4, 6, 7 and 1 more
+      Subject:  Again
+      Wrote:    The VA says that it cannot stop the eviction.
+    {heading(2, "Ann", [2, 4])}  Urgent:   evict*
+      See also: messages 1, 6, 7, 8, 9
+      Added:    {plea}
+    {heading(3, "Bob", [10])}  Urgent:   VA
+      See also: message 3
+      Added:    My VA claim is stuck.
+
+    4. (no address), no campaign
+      Message 11, undated
+      Urgent:   evict*
+      Subject:  Rent
+      Wrote:    They will evict us.
+
+    5. Ann <ann@example.org>, no campaign
+      Message 9, undated
+      Subject:  Phone
+      Wrote:    My number is 555-0100.
+
+    6. (no address), no campaign
+      Message 12, undated
+      Subject:  Roads
+      Wrote:    Fix the roads.
+
+    """
+}
+
+test "other messages are found past many repeats, and only their count has commas" {
+  mail = List.filled(1000, letter_from("Ann", "", "Help."))
+    + List.filled(1005, letter_from("Ann", "", "Thanks."))
+  expect urgent_report("help", mail)
+    .contains("  See also: messages 1001, 1002, 1003, 1004, 1005 and 1,000 more\n")
+}

@@ -11,8 +11,10 @@ import ./matching { Matcher }
 import ./messages { Message, Sender }
 import ./ranking { Entry }
 import ./reading_queue { Queue, Reading, Source, adds_nothing, covers, is_complete }
-import ./senders { Tally }
+import ./senders { Sent, Tally }
 import ./urgency { Search }
+
+const max_see_also = 5
 
 // The lines of the summary, the overview of what's urgent, a campaign or a queue entry.
 pub type Block = List<Text>
@@ -140,7 +142,7 @@ fn compose(
   }
 
   if not queue.is_empty() { blocks.push([queue_heading(entries)]) }
-  blocks + entry_blocks(entries)
+  blocks + entry_blocks(entries, senders.sent(messages))
 }
 
 fn in_order(queue: Queue, sorted: SortedMail, search: Search?) -> List<Entry> {
@@ -166,7 +168,7 @@ spec fn holds(entry: Entry, message: Message, letter: Letter) -> Bool {
     and is_complete(entry.reading, message, letter)
 }
 
-fn entry_blocks(entries: [Entry]) -> List<Block> {
+fn entry_blocks(entries: [Entry], sent: Sent) -> List<Block> {
   claim result.size == entries.size
   claim every message: Message {
     every letter: Letter {
@@ -176,7 +178,7 @@ fn entry_blocks(entries: [Entry]) -> List<Block> {
     }
   }
 
-  List.filled_by(entries.size, at => entry_block(at + 1, entries[at]))
+  List.filled_by(entries.size, at => entry_block(at + 1, entries[at], sent))
 }
 
 fn summary(messages: [Message], sorted: SortedMail, entry_count: Size) -> Block {
@@ -234,7 +236,7 @@ fn change_line(found: SharedChange) -> Text {
   "  Changed by {found.senders.size.with_noun("sender")}: {marked}"
 }
 
-fn entry_block(place: Int, entry: Entry) -> Block {
+fn entry_block(place: Int, entry: Entry, sent: Sent) -> Block {
   claim every message: Message {
     every letter: Letter {
       if holds(entry, message, letter) { is_entry_for(result, message, letter) }
@@ -244,7 +246,11 @@ fn entry_block(place: Int, entry: Entry) -> Block {
   reading = entry.reading
   var block: Block = [entry_heading(place, reading)]
   block += entry.sources.map(source_line)
-  if entry.is_urgent() { block.push("  Urgent:   {entry.terms.join(", ")}") }
+  if entry.is_urgent() {
+    block.push("  Urgent:   {entry.terms.join(", ")}")
+    if other_messages(entry, sent) is some(others) { block.push("  See also: {others}") }
+  }
+
   if reading.subject is some(subject) { block.push("  Subject:  {subject}") }
   block += passage_lines(reading)
   block += reading.omitted.map(line => "  Left out: {line}")
@@ -268,6 +274,20 @@ fn source_line(source: Source) -> Text {
   claim result.starts_with("  Message {source.number}, ")
 
   "  Message {source.number}, {if source.date.is_empty() { "undated" } else { source.date }}"
+}
+
+// Messages that have no address count as one sender's, but may be anyone's.
+fn other_messages(entry: Entry, sent: Sent) -> Text? {
+  numbers = sent[entry.reading.sender]
+  count = numbers.size - entry.sources.size
+  if count == 0 or entry.reading.sender.is_empty() { return none }
+
+  // A site may send all of its mail from one address, so this looks no further than it has to.
+  own = Set.of(entry.sources.map(source => source.number))
+  lowest = numbers.first_items(own.size + max_see_also).filter(number => not own.has(number))
+  listed = lowest.first_items(max_see_also).map(number => "{number}").join(", ")
+  more = if count > max_see_also { " and {(count - max_see_also).with_commas()} more" } else { "" }
+  "{if count == 1 { "message" } else { "messages" }} {listed}{more}"
 }
 
 fn passage_lines(reading: Reading) -> List<Text> {

@@ -54,6 +54,18 @@ pub fn count(messages: [Message]) -> Size {
   seen.size
 }
 
+// The numbers of each sender's messages, in the mailbox's order.
+pub type Sent = Map<Sender, List<Size>>
+
+pub fn sent(messages: [Message]) -> Sent {
+  var numbers: Sent = Map()
+  for message in messages {
+    numbers.get_or_insert(message.sender, []).push(message.number)
+  }
+
+  numbers
+}
+
 // Who has written each text.
 pub type Tally { pub readonly writers: Map<Text, Set<Sender>> }
 
