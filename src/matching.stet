@@ -2,15 +2,18 @@
 import ./terms { Term, TermWord, fold, split }
 import ./words { Word }
 
+// A term's position in the list, and which of its words it's filed under.
+data Filing { term: Size, word: Size }
+
 pub type Matcher {
   pub readonly terms: List<Term>,
-  by_first_word: Map<List<u8>, List<Size>>,  // positions in `terms`
-  first_word_sizes: Set<Size>,
+  filed: Map<List<u8>, List<Filing>>,
+  key_sizes: Set<Size>,
 }
 
 // Of terms with the same words and stars, this keeps the first.
 pub fn Matcher.of(listed: [Term]) -> Matcher {
-  var matcher = Matcher { terms: [], by_first_word: Map(), first_word_sizes: Set() }
+  var matcher = Matcher { terms: [], filed: Map(), key_sizes: Set() }
   var seen = Set<List<TermWord>>()
   for term in listed {
     if seen.add(term.words) { matcher.add(term) }
@@ -20,10 +23,18 @@ pub fn Matcher.of(listed: [Term]) -> Matcher {
 }
 
 fn Matcher.add(edit self, term: Term) {
-  first = term.words[0].folded.bytes
-  @by_first_word.get_or_insert(first, []).push(@terms.size)
-  @first_word_sizes.add(first.size)
+  word = @rarest_word(term)
+  key = term.words[word].folded.bytes
+  @filed.get_or_insert(key, []).push(Filing { term: @terms.size, word })
+  @key_sizes.add(key.size)
   @terms.push(term)
+}
+
+// Hundreds of terms may begin with "my", so this prefers a word that few are filed under, and then
+// a long one.
+fn Matcher.rarest_word(self, term: Term) -> Size {
+  term.words.find_min_by(word => (@filed.get(word.folded.bytes)?.size else 0, -word.folded.size))
+    else panic("a term has a word")
 }
 
 // Returns the positions of the terms that match.
@@ -31,11 +42,13 @@ pub fn Matcher.find(self, text: Str) -> Set<Size> {
   folded = fold(text)
   words = split(folded)
   var found = Set<Size>()
-  for start, word in words {
-    for size in @first_word_sizes {
+  for at, word in words {
+    for size in @key_sizes {
       if size > word.text.size { continue }
-      for at in @by_first_word.get(word.text.bytes[..size]) else continue {
-        if begins_with(words[start..], @terms[at]) { found.add(at) }
+      for filing in @filed.get(word.text.bytes[..size]) else continue {
+        if filing.word <= at and begins_with(words[at - filing.word..], @terms[filing.term]) {
+          found.add(filing.term)
+        }
       }
     }
   }

@@ -1,0 +1,55 @@
+#!/usr/bin/env python3
+"""Checks that 500 terms no more than double the time for 30,000 messages, and find the right ones.
+
+An argument sets the number of messages.
+"""
+import os
+import random
+import re
+import subprocess
+import sys
+
+MESSAGES = int(sys.argv[1]) if len(sys.argv) > 1 else 30_000
+rng = random.Random(1)
+WORDS = sorted({"".join(rng.choices("abcdefghilmnoprstu", k=rng.randint(4, 12))) for _ in range(9000)})
+
+
+def sentences(count):
+    return " ".join(f"My {' '.join(rng.choices(WORDS, k=12))}." for _ in range(count))
+
+
+# Many of the terms begin with the same word, and so does every sentence.
+chosen = rng.sample(WORDS, 500)
+whole, stems, after_my = set(chosen[:150]), tuple(chosen[150:300]), set(chosen[300:])
+with open("terms", "w") as file:
+    file.write("\n".join([*whole, *(f"{w}*" for w in stems), *(f"my {w}" for w in after_my)]))
+matching = whole | {word for word in WORDS if word.startswith(stems)}
+
+# A site sends a third of the mail from one address, which gives each entry many others to point to.
+letters = [sentences(8) for _ in range(5)]
+expected = set()
+with open("inbox", "w") as file:
+    for number in range(1, MESSAGES + 1):
+        sender = "site" if number % 3 == 0 else f"w{number}"
+        own = sentences(rng.randint(0, 4))
+        file.write(f"From x Thu Jan  7 09:30:00 2027\nFrom: {sender}@example.org\n\n")
+        file.write(f"{rng.choice(letters)} {own}\n\n")
+        if matching & set(re.findall(r"\w+", own)) or after_my & set(re.findall(r"My (\w+)", own)):
+            expected.add(number)
+
+
+def run(*args):
+    """Returns the report and the processor time, since other scripts run beside this one."""
+    start = os.times()
+    report = subprocess.check_output([os.environ["PROGRAM"], *args, "inbox"], text=True)
+    return report, os.times().children_user - start.children_user
+
+
+_, plain_seconds = run()
+report, seconds = run("--urgent", "terms")
+print(f"{plain_seconds:.1f} s without the terms, and {seconds:.1f} s with them")
+assert seconds <= 2 * plain_seconds
+
+entries = re.findall(r"^  Message (\d+), undated\n(  Urgent:)?", report, re.M)
+assert {int(number) for number, label in entries if label} == expected
+assert all(label for _, label in entries[: len(expected)])
