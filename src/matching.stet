@@ -2,18 +2,42 @@
 import ./terms { Term, TermWord, fold, split }
 import ./words { Word }
 
-// A term's position in the list, and which of its words it's filed under.
-data Filing { term: Size, word: Size }
+pub spec fn matches(term: Term, text: Str) -> Bool {
+  folded = fold(text)
+  occurs(term, split(folded))
+}
 
+pub spec fn occurs(term: Term, words: [Word]) -> Bool {
+  any start in 0..words.size { is_at(term, words, start) }
+}
+
+// The term's words come whole, and one after another.
+pub spec fn is_at(term: Term, words: [Word], start: Int) -> Bool {
+  0 <= start <= words.size - term.words.size and every at, wanted in term.words {
+    words[start + at].text == wanted.folded
+      or wanted.is_starred and words[start + at].text.starts_with(wanted.folded)
+  }
+}
+
+// Each term is filed under one of its words, which is its key.
 pub type Matcher {
   pub readonly terms: List<Term>,
-  filed: Map<List<u8>, List<Filing>>,
-  key_sizes: Set<Size>,
+  key_places: List<Size>,            // for each term, which of its words that is
+  filed: Map<List<u8>, List<Size>>,  // for each key, the positions of its terms
+  key_sizes: List<Size>,
 }
+  claim @key_places.size == @terms.size and every at, term in @terms {
+    term.words.get(@key_places[at]) is some(key)
+      and @key_sizes.has(key.folded.size)
+      and @filed.get(key.folded.bytes) is some(positions)
+      and positions.has(at)
+  }
 
 // Of terms with the same words and stars, this keeps the first.
 pub fn Matcher.of(listed: [Term]) -> Matcher {
-  var matcher = Matcher { terms: [], filed: Map(), key_sizes: Set() }
+  claim every term in listed { result.terms.any(kept => kept.words == term.words) }
+
+  var matcher = Matcher { terms: [], key_places: [], filed: Map(), key_sizes: [] }
   var seen = Set<List<TermWord>>()
   for term in listed {
     if seen.add(term.words) { matcher.add(term) }
@@ -23,10 +47,13 @@ pub fn Matcher.of(listed: [Term]) -> Matcher {
 }
 
 fn Matcher.add(edit self, term: Term) {
-  word = @rarest_word(term)
-  key = term.words[word].folded.bytes
-  @filed.get_or_insert(key, []).push(Filing { term: @terms.size, word })
-  @key_sizes.add(key.size)
+  claim @terms == old @terms + [term]
+
+  place = @rarest_word(term)
+  key = term.words[place].folded.bytes
+  @filed.get_or_insert(key, []).push(@terms.size)
+  @key_sizes.push_unique(key.size)
+  @key_places.push(place)
   @terms.push(term)
 }
 
@@ -39,29 +66,68 @@ fn Matcher.rarest_word(self, term: Term) -> Size {
 
 // Returns the positions of the terms that match.
 pub fn Matcher.find(self, text: Str) -> Set<Size> {
+  claim every at, term in @terms { result.has(at) == matches(term, text) }
+
   folded = fold(text)
-  words = split(folded)
+  @find_among(split(folded))
+}
+
+fn Matcher.find_among(self, words: [Word]) -> Set<Size> {
+  claim every at, term in @terms { result.has(at) == occurs(term, words) }
+
   var found = Set<Size>()
-  for at, word in words {
-    for size in @key_sizes {
-      if size > word.text.size { continue }
-      for filing in @filed.get(word.text.bytes[..size]) else continue {
-        if filing.word <= at and begins_with(words[at - filing.word..], @terms[filing.term]) {
-          found.add(filing.term)
-        }
-      }
+  for place in 0..words.size {
+    invariant every at, term in @terms {
+      found.has(at) == any start in 0..place - @key_places[at] { is_at(term, words, start) }
     }
+
+    found.extend(@keyed_at(words, place))
   }
 
   found
 }
 
-fn begins_with(words: [Word], term: Term) -> Bool {
-  if words.size < term.words.size { return false }
+// Returns the terms that match with their keys at this place.
+fn Matcher.keyed_at(self, words: [Word], place: Size) -> List<Size> {
+  claim every at, term in @terms {
+    result.has(at) == is_at(term, words, place - @key_places[at])
+  }
+
+  @filed_under(words[place].text).filter(at => fits(@terms[at], words, place - @key_places[at]))
+}
+
+// Returns the terms whose key is the word, or any start of it.
+fn Matcher.filed_under(self, word: [u8]) -> List<Size> {
+  claim every at, term in @terms {
+    if word.starts_with(term.words[@key_places[at]].folded) { result.has(at) }
+  }
+
+  var found = List<Size>()
+  for done, size in @key_sizes {
+    invariant every at, term in @terms {
+      key = term.words[@key_places[at]].folded
+      if word.starts_with(key) and @key_sizes[..done].has(key.size) { found.has(at) }
+    }
+
+    if size <= word.size and @filed.get(word[..size]) is some(positions) { found.extend(positions) }
+  }
+
+  found
+}
+
+fn fits(term: Term, words: [Word], start: Int) -> Bool {
+  claim result == is_at(term, words, start)
+
+  if start < 0 or start > words.size - term.words.size { return false }
   for at, wanted in term.words {
-    word = words[at].text
-    fits = if wanted.is_starred { word.starts_with(wanted.folded) } else { word == wanted.folded }
-    if not fits { return false }
+    word = words[start + at].text
+    is_same = if wanted.is_starred {
+      word.starts_with(wanted.folded)
+    } else {
+      word == wanted.folded
+    }
+
+    if not is_same { return false }
   }
 
   true
@@ -69,5 +135,9 @@ fn begins_with(words: [Word], term: Term) -> Bool {
 
 // Returns the terms at these positions as they were written, in the list's order.
 pub fn Matcher.written(self, found: Set<Size>) -> List<Text> {
+  claim every at, term in @terms {
+    if found.has(at) { result.has(term.written) }
+  }
+
   found.keys().sorted().map(at => @terms[at].written)
 }
