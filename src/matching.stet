@@ -3,6 +3,8 @@ import ./terms { Term, TermWord, fold, split }
 import ./words { Word }
 
 pub spec fn matches(term: Term, text: Str) -> Bool {
+  opaque
+
   folded = fold(text)
   occurs(term, split(folded))
 }
@@ -135,8 +137,8 @@ fn fits(term: Term, words: [Word], start: Int) -> Bool {
 
 // Returns the terms at these positions as they were written, in the list's order.
 pub fn Matcher.written(self, found: Set<Size>) -> List<Text> {
-  claim every at, term in @terms {
-    if found.has(at) { result.has(term.written) }
+  claim every written: Text {
+    result.has(written) == any at, term in @terms { found.has(at) and term.written == written }
   }
 
   found.keys().sorted().map(at => @terms[at].written)

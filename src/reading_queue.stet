@@ -24,9 +24,11 @@ pub data Source { number: Size, date: Text }
 pub type Queue = Map<Reading, List<Source>>
 
 // The queue has an entry for the message, with all that it says beyond the letter.
-pub spec fn covers(queue: Queue, message: Message, letter: Letter) -> Bool {
+pub spec fn covers(queue: Queue, message: Message, letter: Letter, campaign: Size?) -> Bool {
   any reading, sources in queue {
-    sources.any(source => source.number == message.number) and is_complete(reading, message, letter)
+    sources.any(source => source.number == message.number)
+      and reading.campaign == campaign
+      and is_complete(reading, message, letter)
   }
 }
 
@@ -55,13 +57,13 @@ pub spec fn is_drawn_from(reading: Reading, messages: [Message]) -> Bool {
 }
 
 pub fn build(mail: SortedMail) -> Queue {
-  claim every campaign in mail.campaigns {
+  claim every at, campaign in mail.campaigns {
     every message in campaign.messages {
-      adds_nothing(message, campaign.letter) or covers(result, message, campaign.letter)
+      adds_nothing(message, campaign.letter) or covers(result, message, campaign.letter, at + 1)
     }
   }
 
-  claim every message in mail.individual { covers(result, message, Letter.empty()) }
+  claim every message in mail.individual { covers(result, message, Letter.empty(), none) }
   claim every reading, _ in result {
     every at, campaign in mail.campaigns {
       if reading.campaign == at + 1 { is_drawn_from(reading, campaign.messages) }
@@ -79,7 +81,8 @@ pub fn build(mail: SortedMail) -> Queue {
 
 fn add_all(edit queue: Queue, messages: [Message], letter: Letter, campaign: Size?) {
   claim every message in messages {
-    covers(queue, message, letter) or campaign is not none and adds_nothing(message, letter)
+    covers(queue, message, letter, campaign)
+      or campaign is not none and adds_nothing(message, letter)
   }
 
   claim keeps(old queue, queue)
@@ -95,7 +98,7 @@ fn add_all(edit queue: Queue, messages: [Message], letter: Letter, campaign: Siz
 
 fn add(edit queue: Queue, message: Message, reading: Reading) {
   claim every letter: Letter {
-    if is_complete(reading, message, letter) { covers(queue, message, letter) }
+    if is_complete(reading, message, letter) { covers(queue, message, letter, reading.campaign) }
   }
 
   claim keeps(old queue, queue)
@@ -107,7 +110,9 @@ fn add(edit queue: Queue, message: Message, reading: Reading) {
 spec fn keeps(before: Queue, after: Queue) -> Bool {
   every message: Message {
     every letter: Letter {
-      if covers(before, message, letter) { covers(after, message, letter) }
+      every campaign: Size? {
+        if covers(before, message, letter, campaign) { covers(after, message, letter, campaign) }
+      }
     }
   }
 }

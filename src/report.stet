@@ -193,7 +193,7 @@ fn summary(messages: [Message], sorted: SortedMail, entry_count: Size) -> Block 
 fn overview(search: Search, entries: [Entry], found: [Campaign]) -> Block {
   var block = urgent_counts(search.matcher, entries)
   for at, campaign in found {
-    terms = search.in_letter(campaign.letter)
+    terms = search.matcher.written(search.in_letter(campaign.letter))
     if not terms.is_empty() {
       block.push("  Letter of campaign {at + 1}: {terms.join(", ")}")
     }
