@@ -26,7 +26,7 @@ pub data Entry {
 pub fn Entry.is_urgent(self) -> Bool { not @terms.is_empty() }
 
 pub fn rank(queue: Queue) -> List<Entry> {
-  claim result.size == queue.size
+  claim result.size == queue.size and not result.any(entry => entry.is_urgent())
   claim every reading, sources in queue {
     result.any(entry => entry.reading == reading and entry.sources == sources)
   }

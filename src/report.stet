@@ -1,4 +1,6 @@
 // Writes the report that staff read.
+part proofs/reporting_terms
+
 import diff
 import printf
 import ./alignment { Passage, reorders }
@@ -12,7 +14,8 @@ import ./messages { Message, Sender }
 import ./ranking { Entry }
 import ./reading_queue { Queue, Reading, Source, adds_nothing, covers, is_complete }
 import ./senders { Sent, Tally }
-import ./urgency { Search }
+import ./terms { Term }
+import ./urgency { Search, is_urgent_first }
 
 const max_see_also = 5
 
@@ -85,6 +88,12 @@ pub fn write(
   spec blocks = compose(messages, grouped, min_senders, Search.of(urgent, ignored))
   claim result == printout(blocks)
   claim every message in messages { accounts_for(blocks, grouped, message) }
+  claim if Search.of(urgent, ignored) is some(search) {
+    every message in messages { reports_terms(blocks, grouped, message, search) }
+  }
+
+  spec entries = blocks.last_items(reading_queue.build(grouped).size)
+  claim result == printout(blocks) and has_urgent_first(entries)
 
   sorted = campaigns.sort(messages, min_senders, ignored)
   prove every message in messages {
@@ -127,6 +136,12 @@ fn compose(
   }
 
   claim every message in sorted.individual { has_entry(result, message, Letter.empty()) }
+  claim if search is some(given) { shows_own_terms(result, sorted, given) }
+  claim if search is some(given) {
+    any block in result { shows_letters_terms(block, sorted.campaigns, given) }
+  }
+
+  claim has_urgent_first(result.last_items(reading_queue.build(sorted).size))
 
   queue = reading_queue.build(sorted)
   entries = in_order(queue, sorted, search)
@@ -142,7 +157,12 @@ fn compose(
   }
 
   if not queue.is_empty() { blocks.push([queue_heading(entries)]) }
-  blocks + entry_blocks(entries, senders.sent(messages))
+  queued = entry_blocks(entries, senders.sent(messages))
+  prove if search is some(given) { shows_own_terms(blocks + queued, sorted, given) } by {
+    if search is some(given) { own_terms_are_shown(blocks + queued, entries, sorted, given) }
+  }
+
+  blocks + queued
 }
 
 fn in_order(queue: Queue, sorted: SortedMail, search: Search?) -> List<Entry> {
@@ -150,6 +170,9 @@ fn in_order(queue: Queue, sorted: SortedMail, search: Search?) -> List<Entry> {
   claim every reading, sources in queue {
     result.any(entry => entry.reading == reading and entry.sources == sources)
   }
+
+  claim if search is some(given) { given.are_marked(result, sorted.campaigns) }
+  claim is_urgent_first(result)
 
   ranked = ranking.rank(queue)
   if search is some(given) { given.promote(ranked, sorted.campaigns) } else { ranked }
@@ -178,6 +201,9 @@ fn entry_blocks(entries: [Entry], sent: Sent) -> List<Block> {
     }
   }
 
+  claim shows_entries_terms(result, entries)
+  claim every at, entry in entries { says_urgent(result[at]) == entry.is_urgent() }
+
   List.filled_by(entries.size, at => entry_block(at + 1, entries[at], sent))
 }
 
@@ -191,15 +217,21 @@ fn summary(messages: [Message], sorted: SortedMail, entry_count: Size) -> Block 
 }
 
 fn overview(search: Search, entries: [Entry], found: [Campaign]) -> Block {
+  claim shows_letters_terms(result, found, search)
+
   var block = urgent_counts(search.matcher, entries)
   for at, campaign in found {
-    terms = search.matcher.written(search.in_letter(campaign.letter))
-    if not terms.is_empty() {
-      block.push("  Letter of campaign {at + 1}: {terms.join(", ")}")
-    }
+    invariant shows_letters_terms(block, found[..at], search)
+
+    listed = search.matcher.written(search.in_letter(campaign.letter))
+    if not listed.is_empty() { block.push(letter_line(at + 1, listed)) }
   }
 
   block
+}
+
+fn letter_line(campaign: Size, listed: [Text]) -> Text {
+  "  Letter of campaign {campaign}: {listed.join(", ")}"
 }
 
 fn urgent_counts(matcher: Matcher, entries: [Entry]) -> List<Text> {
@@ -243,11 +275,14 @@ fn entry_block(place: Int, entry: Entry, sent: Sent) -> Block {
     }
   }
 
+  claim if entry.is_urgent() { has_urgent_line(result, entry.terms) }
+  claim says_urgent(result) == entry.is_urgent()
+
   reading = entry.reading
   var block: Block = [entry_heading(place, reading)]
   block += entry.sources.map(source_line)
   if entry.is_urgent() {
-    block.push("  Urgent:   {entry.terms.join(", ")}")
+    block.push(urgent_line(entry.terms))
     if other_messages(entry, sent) is some(others) { block.push("  See also: {others}") }
   }
 
@@ -263,6 +298,7 @@ fn entry_block(place: Int, entry: Entry, sent: Sent) -> Block {
 
 fn entry_heading(place: Int, reading: Reading) -> Text {
   claim reading.sender == "" or result.contains("<{reading.sender}>")
+  claim not result.starts_with("  Urgent:")
 
   campaign = if reading.campaign is some(number) { "campaign {number}" } else { "no campaign" }
   start = if reading.name.is_empty() { "{place}. " } else { "{place}. {reading.name} " }
@@ -275,6 +311,8 @@ fn source_line(source: Source) -> Text {
 
   "  Message {source.number}, {if source.date.is_empty() { "undated" } else { source.date }}"
 }
+
+fn urgent_line(listed: [Text]) -> Text { "  Urgent:   {listed.join(", ")}" }
 
 // Messages that have no address count as one sender's, but may be anyone's.
 fn other_messages(entry: Entry, sent: Sent) -> Text? {
@@ -292,6 +330,7 @@ fn other_messages(entry: Entry, sent: Sent) -> Text? {
 
 fn passage_lines(reading: Reading) -> List<Text> {
   claim every passage in reading.passages { quotes(result, passage.text) }
+  claim not says_urgent(result)
 
   var lines = List<Text>()
   for passage in reading.passages {

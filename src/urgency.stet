@@ -12,6 +12,10 @@ import ./terms { Term }
 pub data Search { matcher: Matcher, ignored: Set<Text> }
 
 pub fn Search.of(urgent: Matcher?, ignored: Set<Text>) -> Search? {
+  claim if urgent is some(matcher) {
+    result is some(search) and search.matcher.terms == matcher.terms and search.ignored == ignored
+  }
+
   Search { matcher: try urgent, ignored }
 }
 
