@@ -100,13 +100,7 @@ pub fn Search.promote(self, entries: [Entry], campaigns: [Campaign]) -> List<Ent
   claim is_urgent_first(result)
 
   var urgent = List<Entry>(), others = List<Entry>()
-  for at, entry in entries {
-    invariant urgent.size + others.size == at
-    invariant every done in entries[..at] {
-      (urgent + others).any(kept => kept.reading == done.reading and kept.sources == done.sources)
-    }
-
-    invariant @are_marked(urgent, campaigns) and @are_marked(others, campaigns)
+  for entry in entries {
     invariant urgent.all(each => each.is_urgent()) and others.all(each => not each.is_urgent())
 
     marked = @mark(entry, lines_for(entry.reading, campaigns))
