@@ -49,6 +49,69 @@ The exit code is 2 for a wrong option or a mailbox that can't be read, and 3 if 
 written. Ten thousand messages take two or three seconds. Mail that's shuffled from a pool of
 sentences slows down as it grows, to about 15 seconds for 30,000. NOTES.md has the finer rules.
 
+## Urgent pleas
+The queue ranks by length, and pleas are often short. To put them first, list the words and phrases
+that mean casework in a UTF-8 file, one on each line. Here's a list to start from:
+
+```text
+# Casework
+evict*
+foreclos*
+deport*
+passport*
+benefit* stop*
+Social Security
+VA
+jail
+insulin
+```
+
+    tmp/main --urgent terms.txt inbox
+
+Lines are trimmed, and skipped if they're empty or begin with "#". The option can be repeated, and
+its files are read as `--ignore`'s are. Of terms with the same words and stars, the first is kept.
+If a term has no word, or a "*" anywhere but at a word's end, there's no report, the exit code is 2,
+and the error gives the place, as in `terms.txt:3`.
+
+A word is a run of letters and digits, or one Chinese or Japanese character. A term matches if its
+words come whole and one after another, whatever their case, the encoding of their accents, and the
+spaces or punctuation between them. So `VA` matches "the va's clinic" and not "Nevada". A starred
+word matches any word that begins with it.
+
+An entry is urgent if a term matches its "Subject:", an "Added:", "Wrote:" or "Changed:" sentence,
+or an attachment's name. Urgent entries come first, and show their terms. "See also" gives the first
+five of the sender's other messages, queued or not, if the sender has an address:
+
+```text
+  Urgent:   evict*, VA
+  See also: messages 2, 3, 5, 8, 9 and 2 more
+```
+
+An overview follows the summary. It counts each term's senders, so that a noisy term stands out, and
+lists the campaigns whose letter or subject matches. **Read those letters:** a family's plea can
+become a campaign, and a match in a letter queues no message.
+
+```text
+URGENT: 3 entries from 2 senders
+  evict*: 2 senders
+  VA: 1 sender
+  Letter of campaign 2: jail, insulin
+```
+
+**An entry that isn't urgent may still be a plea.**
+- Only the listed words match. Synonyms and misspellings don't, nor other endings without a star.
+  `VA` misses "V.A.", `deportación` misses "deportacion", and `benefit* stop*` misses "benefits have
+  stopped". Meaning plays no part, so "I was never evicted" matches too.
+- A hyphen, even an invisible one, cuts a word in two. In Thai and other scripts that have no
+  spaces, apart from Chinese and Japanese, a whole run is one word. Turkish "İ" and "ı" aren't "i"
+  and "I" in another case, so list both spellings.
+- A phrase has to be within one sentence, subject or attachment's name, and can't cross a letter's
+  blank. A sentence that `--ignore` names matches nothing, and what's in an attachment that's only
+  named isn't searched.
+- In a "Changed:" sentence, a term doesn't count if it also matches the line that's replaced, or a
+  campaign about evictions would flood the top. So if "Families are being evicted" becomes "We are
+  being evicted", that entry isn't urgent for `evict*`, which is only listed for the letter.
+
 ## Changes that many senders made
 A campaign's count includes those who reworded its letter, even to say the opposite. So a change
 that at least the minimum number of its senders made, word for word, is counted below the letter:
@@ -103,7 +166,7 @@ between them. The report shows how the mail was split, with one sentence on each
   inside a quoted attribute value doesn't count, and comments, scripts and styles stay hidden. So
   `<a thousand a month :->` is still taken for a tag, and a real tag that lacks its ">" is shown.
 - Text from enough addresses can be a campaign, even if it's one family's plea. Read small
-  campaigns' letters, or raise `--min-senders`.
+  campaigns' letters, list its likely words with `--urgent`, or raise `--min-senders`.
 - Very short mail, and mail from a site with one address, is queued and not counted as a campaign.
 - Link addresses, remote pictures, other text between "<" and ">" in HTML, a second Subject header
   and a Maildir's subfolders aren't read or flagged.
@@ -111,7 +174,7 @@ between them. The report shows how the mail was split, with one sentence on each
 ## What's proved
 The proofs start from what Python has decoded, and take the splitting of text into sentences as
 given. They're about runs that finish, and don't rule out a crash. These hold however the mail is
-grouped, and whatever `--ignore` names.
+grouped, and whatever `--ignore` names or `--urgent` lists.
 
 All the way to what's printed, on any run that sorts a mailbox and exits with 0:
 - Every sentence of every decoded part of a message is printed, either in its campaign's common
@@ -120,6 +183,15 @@ All the way to what's printed, on any run that sorts a mailbox and exits with 0:
 - A message has an entry if it's in no campaign, or was flagged for an attachment or damage, and the
   entry shows each flag.
 - A message that has its campaign's letter's lines in another order has an entry that says so.
+- Every urgent term that matches a message's subject, an attachment's name or a sentence that isn't
+  named is on the "Urgent:" line of that message's entry, or is listed for its campaign's letter.
+- Every entry that has an "Urgent:" line comes before every entry that has none.
+
+Of the queue that the report is written from:
+- An entry has exactly the terms that match it, by the rules above. This and the proof that terms
+  are printed take as given the reading of the list, the splitting of text into words, and the
+  evening out of case and accents.
+- Whatever the terms, it has the same entries, each with the same messages and the same to read.
 
 Of the campaigns that the report is written from:
 - Each message is in exactly one campaign, or in none.
@@ -141,9 +213,12 @@ Of the campaigns that the report is written from:
 - Splitting sentences and evening out their spelling, including that this loses no text, and that
   line wrapping changes no sentence. Limits, above, has the exceptions.
 - Choosing which messages belong together. The proofs would hold even if no campaign were found.
-- Reading the options and `--ignore`'s files.
+- Reading the options, `--ignore`'s files and `--urgent`'s lists.
+- What a word is for an urgent term, and that case and the encoding of accents don't matter.
+- "See also", the overview's counts, the order of terms, and that a list changes nothing else that's
+  printed. test/urgent.py checks that 500 terms no more than double the time for 30,000 messages.
 - The letter's order, which subject it gets and where its blanks go, telling a change from an
-  addition, queuing a message that only leaves out a line, and the queue's order.
+  addition, queuing a message that only leaves out a line, and the rest of the queue's order.
 - That no "Changed by" line is missing, which three are chosen, and their order and printed form.
 - That a message's sentences are kept in the order written, which the proof about order relies on.
 - The rest of the report: its counts and campaign numbers as printed, and that it has nothing extra.
