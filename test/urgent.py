@@ -11,7 +11,8 @@ import sys
 
 MESSAGES = int(sys.argv[1]) if len(sys.argv) > 1 else 30_000
 rng = random.Random(1)
-WORDS = sorted({"".join(rng.choices("abcdefghilmnoprstu", k=rng.randint(4, 12))) for _ in range(9000)})
+ALPHABET = "abcdefghilmnoprstu"
+WORDS = sorted({"".join(rng.choices(ALPHABET, k=rng.randint(4, 12))) for _ in range(9000)})
 
 
 def sentences(count):
@@ -45,8 +46,12 @@ def run(*args):
     return report, os.times().children_user - start.children_user
 
 
-_, plain_seconds = run()
-report, seconds = run("--urgent", "terms")
+# One run can take half as long again as the next, so the best of three counts on each side.
+plain_seconds = seconds = float("inf")
+for _ in range(3):
+    plain_seconds = min(plain_seconds, run()[1])
+    report, taken = run("--urgent", "terms")
+    seconds = min(seconds, taken)
 print(f"{plain_seconds:.1f} s without the terms, and {seconds:.1f} s with them")
 assert seconds <= 2 * plain_seconds
 
