@@ -1,5 +1,13 @@
 # Notes
 
+## Open questions
+- Where on a "Senders:" line does someone belong whose mail came in more than one way? The line
+  "splits" the senders, so for now each counts once, by their lowest-numbered message in that
+  campaign. A site gets no credit for someone who had already written, and the line may say only
+  "3 direct". Counting them under each way would make the parts add up to more than the heading.
+- Should a relayed message with no address in Reply-To get a "See also"? For now it does, since its
+  sender is the relay. It points to the relay's other such messages, which may be strangers'.
+
 ## Rules that must always hold
 1. Every sentence that differs from the common letter reaches the reading queue, even if only one
    word changed, and so does every message that reorders the letter.
@@ -20,10 +28,16 @@
 12. Every urgent entry comes before every other entry.
 13. The list of terms hides nothing: whatever they are, the campaigns, their counts, the entries and
     all that they quote stay the same.
+14. Reply-To plays no part unless the message's From is a relay that `--relay` names.
+15. Naming a relay that sent none of the mail changes nothing in the report.
 
 ## Other rules
 - A message's address is the one in angle brackets in From, if there's one, whatever the name beside
   it says. Addresses are compared without case. All messages that have none count as one sender.
+- A relayed message's Reply-To is read in the same way. Of several addresses, the first in angle
+  brackets counts, or else the first. One that breaks the decoder has no address, and a name that's
+  only spaces is no name. A Reply-To that is itself a relay is a sender like any other.
+- In a `--relay` value, a tab, a line break or a no-break space is refused as a space is.
 - Messages are numbered from 1, in an mbox's order or by a Maildir's file names. A Maildir's
   subfolders are separate mailboxes, and a file whose name begins with a dot isn't a message.
 - Mail may arrive or be marked during a run. If a change could spoil the report, as when an mbox is
