@@ -196,18 +196,19 @@ def unescaped(text):
 
 
 def decode_mail(source):
-    address = name = date = subject = ""
+    address = name = date = subject = reply_address = reply_name = ""
     texts, unread = [], []
     # Anyone can send mail, so a message that breaks a parser mustn't stop the rest from being read.
     try:
         message = email.message_from_bytes(source)
-        name, address = sender_of(message)
+        name, address = parse_sender(raw_header(message, "from"))
+        reply_name, reply_address = reply_to_of(message)
         date = decode_label(raw_header(message, "date"))
         subject = decode_header(raw_header(message, "subject"), unread)
         texts = [unescaped(text) for text in texts_of(message, unread)]
     except Exception as error:
         unread.append(Unread.damage(f"it couldn't be decoded ({type(error).__name__})"))
-    return Mail(address, name, date, subject, texts, unread)
+    return Mail(address, name, date, subject, texts, unread, reply_address, reply_name)
 
 
 def raw_header(message, wanted):
@@ -244,12 +245,20 @@ def decode_label(value):
     return decode_header(value, unread=[])
 
 
-def sender_of(message):
-    """Returns the name and the address in From. The address is empty if there's none.
+def reply_to_of(message):
+    """Only a relay's Reply-To matters, so one that breaks a decoder mustn't spoil its message."""
+    try:
+        value = raw_header(message, "reply-to")
+        return parse_sender(value) if value else ("", "")
+    except Exception:
+        return "", ""
+
+
+def parse_sender(value):
+    """Returns the name and the address in From or Reply-To. The address is empty if there's none.
 
     Sites paste in whatever name the writer typed, which email.utils can take for the address.
     """
-    value = raw_header(message, "from")
     found = find_address(QUOTED.sub(lambda quoted: " " * len(quoted[0]), value))
     if not found:  # Some programs quote or encode all of the header.
         value = decode_label(value)

@@ -9,6 +9,8 @@ pub data Mail {
   subject: Text,
   texts: List<Text>,  // one for each part that has text
   unread: List<Unread>,
+  reply_address: Text = "",  // These two are Reply-To's, as `address` and `name` are From's.
+  reply_name: Text = "",
 }
 
 // Something in a message that a person has to open the original to see.

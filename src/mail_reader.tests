@@ -111,6 +111,24 @@ test "a writer's name isn't taken for their address, and doesn't hide it" {
   expect mail.map(each => each.name) == ["Ann @ Home", "ann@old.example", "Ann :("]
 }
 
+test "Reply-To is read as From is, and a fault in it spoils nothing else" {
+  :ok(mail) = MailReader.read(grants.readable("testdata/reply_to.mbox")) else panic("no mail")
+  expect mail.map(each => "{each.reply_name}|{each.reply_address}") == [
+    "|ann@example.org",
+    "José Park|Jose@Example.org",
+    "bob@old.example|bob@example.org",
+    "Cy|cy@example.org",
+    "not given|",
+    "|",
+    "|",  // Python's codec raises a RuntimeError on this one.
+    "Eve|eve@example.org",
+  ]
+  for message in mail {
+    expect message.address == "noreply@civic.example" and message.name == "Civic Voice"
+    expect message.texts == ["Help.\n"] and message.unread.is_empty()
+  }
+}
+
 test "a writer's text isn't dropped for looking like an envelope, a notice or a repeat" {
   :ok(mail) = MailReader.read(grants.readable("testdata/lookalikes.mbox")) else panic("no mail")
   expect mail.map(each => each.texts) == [
