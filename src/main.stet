@@ -7,6 +7,7 @@ import ./grouping { MinSenders }
 import ./mail_reader { MailReader }
 import ./matching { Matcher }
 import ./messages
+import ./relays
 import ./report
 import ./sentences
 import ./terms { InvalidLine, Term }
@@ -17,10 +18,14 @@ data Options {
   min_senders: MinSenders = 3,  // the fewest senders that make a campaign
   ignore: List<cli.File>,       // text, such as a banner or a footer, to leave out of the grouping
   urgent: List<cli.File>,       // words and phrases, one on each line, that put an entry first
+  relay: List<relays.Address>,  // a campaign site whose writers' addresses are in Reply-To
 }
 
 Options is cli.Cli {
-  mailbox as "MAILBOX", ignore as "--ignore FILE", urgent as "--urgent FILE"
+  mailbox as "MAILBOX",
+  ignore as "--ignore FILE",
+  urgent as "--urgent FILE",
+  relay as "--relay ADDRESS"
 }
 
 data InvalidList { file: cli.File, line: InvalidLine }
@@ -46,8 +51,10 @@ fn read_terms(file: cli.File) -> List<Term> {
 fn main() -> u8 {
   // The report is on all of the mail, and a run that succeeds has printed it and nothing else.
   claim before report.write(given, _, _, _) {
-    any MailReader.read(_) returned answer {
-      answer is :ok(found) and messages.are_made_from(given, found)
+    any cli.read<Options>(_, _, _, _, _) returned chosen {
+      any MailReader.read(_) returned answer {
+        answer is :ok(found) and messages.are_made_from(given, found, relays.named(chosen.relay))
+      }
     }
   }
 
@@ -77,7 +84,8 @@ fn main() -> u8 {
   }
 
   urgent = if options.urgent.is_empty() { none } else { some(Matcher.of(listed)) }
-  text = report.write(messages.from_mailbox(mail), options.min_senders, ignored, urgent)
+  sites = relays.named(options.relay)
+  text = report.write(messages.from_mailbox(mail, sites), options.min_senders, ignored, urgent)
   io.write_stdout(text) catch e {
     if e.reason is :closed { return 141 }  // The reader has seen enough, as with `| head`.
     return io.report(3, "sorter: the report is incomplete: {e}")

@@ -670,3 +670,126 @@ test "other messages are found past many repeats, and only their count has comma
   expect urgent_report("help", mail)
     .contains("  See also: messages 1001, 1002, 1003, 1004, 1005 and 1,000 more\n")
 }
+
+const civic = "noreply@civic.example"
+const green = "act@green.example"
+
+// The same mail as a site would send it.
+fn Mail.via(self, site: Str) -> Mail { Mail { ..self, address: site, reply_address: @address } }
+
+fn relay_report(sites: [Text], mail: [Mail]) -> Text {
+  Env.arguments = ["inbox"]
+  for site in sites { Env.arguments.extend(["--relay", site]) }
+  MailReader.read.answer_next(:ok(mail))
+  Stdout.out.clear()
+  expect main() == 0
+  Stdout.out.utf8_lossy()
+}
+
+test "the writers behind a relay make a campaign" {
+  mail = [
+    wetlands_from("Ann").via(civic),
+    wetlands_from("Bob", "My cellar flooded twice last spring.").via(civic),
+    Mail {
+      ..wetlands_from("Jose", "I fish there.").via(civic),
+      name: "Civic Voice",
+      reply_name: "José Park",
+    },
+    wetlands_from("Dee").via(civic),
+  ]
+  expect relay_report([civic], mail) == """
+    Mailbox: 4 messages from 4 senders
+    Campaigns: 1
+    In no campaign: 0 messages from 0 senders
+    Reading queue: 2 entries
+
+    CAMPAIGN 1: 4 messages from 4 senders
+    {wetlands_letter}
+
+    READING QUEUE, most personal first
+    {heading(1, "Bob", [2])}  Added:    My cellar flooded twice last spring.
+
+    2. José Park <jose@example.org>, campaign 1
+      Message 3, undated
+      Added:    I fish there.
+
+    """
+}
+
+test "mail from an address that only contains a relay's is one sender's" {
+  mail = names[..3].map(name => wetlands_from(name).via("x{civic}"))
+  report = relay_report([civic], mail)
+  expect report.starts_with("Mailbox: 3 messages from 1 sender\nCampaigns: 0\n")
+  expect report == relay_report([], mail)
+}
+
+test "relayed messages that have no address in Reply-To are the relay's own" {
+  tour = letter_from("Dee", "Capitol tour", "May my class visit you in April?")
+  mail = [
+    wetlands_from("Ann").via(civic),
+    wetlands_from("Bob").via(civic),
+    Mail { ..wetlands_from("Cy", "My well went dry."), address: civic },
+    Mail { ..tour, address: civic, reply_name: "not given" },
+  ]
+  expect relay_report([civic], mail) == """
+    Mailbox: 4 messages from 3 senders
+    Campaigns: 1
+    In no campaign: 1 message from 1 sender
+    Reading queue: 2 entries
+
+    CAMPAIGN 1: 3 messages from 3 senders
+    {wetlands_letter}
+
+    READING QUEUE, most personal first
+
+    1. Dee <{civic}>, no campaign
+      Message 4, undated
+      Subject:  Capitol tour
+      Wrote:    May my class visit you in April?
+
+    2. Cy <{civic}>, campaign 1
+      Message 3, undated
+      Added:    My well went dry.
+
+    """
+}
+
+test "an urgent entry that came via a relay points only to its own writer's messages" {
+  mail = [
+    wetlands_from("Ann", "I am being evicted on Friday."),
+    wetlands_from("Bob"),
+    wetlands_from("Cy", "We face eviction."),
+    letter_from("Ann", "My phone", "Call me after noon."),
+  ]
+  expect urgent_report("evict*\n", mail.map(each => each.via(civic)), ["--relay", civic]) == """
+    Mailbox: 4 messages from 3 senders
+    Campaigns: 1
+    In no campaign: 1 message from 1 sender
+    Reading queue: 3 entries
+
+    URGENT: 2 entries from 2 senders
+      evict*: 2 senders
+
+    CAMPAIGN 1: 3 messages from 3 senders
+    {wetlands_letter}
+
+    READING QUEUE, urgent first, then most personal
+    {heading(1, "Ann", [1])}  Urgent:   evict*
+      See also: message 4
+      Added:    I am being evicted on Friday.
+    {heading(2, "Cy", [3])}  Urgent:   evict*
+      Added:    We face eviction.
+
+    3. Ann <ann@example.org>, no campaign
+      Message 4, undated
+      Subject:  My phone
+      Wrote:    Call me after noon.
+
+    """
+}
+
+test "one writer's plea isn't a campaign, however many ways it came" {
+  plea = wetlands_from("Ann")
+  expect relay_report([civic, green], [plea, plea.via(civic), plea.via(green)])
+    .starts_with("Mailbox: 3 messages from 1 sender\nCampaigns: 0\n")
+}

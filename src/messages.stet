@@ -1,5 +1,6 @@
 import unicode
 import ./mail_reader { Mail, Unread }
+import ./relays { Relays, Route }
 import ./sentences
 
 // An address in lower case. Messages that have none share the empty one, so they're one sender's.
@@ -9,15 +10,25 @@ pub data Message {
   number: Size,  // its place in the mailbox, from 1
   sender: Sender,
   name: Text = "",
+  route: Route = :direct,
   date: Text = "",
   subject: Text = "",
   sentences: List<Text>,
   unread: List<Unread> = [],
 }
 
+// The sender is From's address, unless that's a relay's and Reply-To has one.
+pub spec fn has_sender_of(message: Message, mail: Mail, relays: Relays) -> Bool {
+  from = unicode.lower(mail.address)
+  if not relays.has(from) { return message.route == :direct and message.sender == from }
+  message.route == :via(from)
+    and message.sender
+      == if mail.reply_address == "" { from } else { unicode.lower(mail.reply_address) }
+}
+
 // The message has what the mail says: the sentences of all of its parts, and no others.
-pub spec fn is_made_from(message: Message, mail: Mail) -> Bool {
-  message.sender == unicode.lower(mail.address)
+pub spec fn is_made_from(message: Message, mail: Mail, relays: Relays) -> Bool {
+  has_sender_of(message, mail, relays)
     and message.subject == sentences.normalize(mail.subject)
     and message.unread == mail.unread
     and every sentence: Text {
@@ -27,33 +38,45 @@ pub spec fn is_made_from(message: Message, mail: Mail) -> Bool {
 }
 
 // There's one message for each piece of mail, numbered by its place.
-pub spec fn are_made_from(messages: [Message], mailbox: [Mail]) -> Bool {
+pub spec fn are_made_from(messages: [Message], mailbox: [Mail], relays: Relays) -> Bool {
   messages.size == mailbox.size and every at, message in messages {
-    message.number == at + 1 and is_made_from(message, mailbox[at])
+    message.number == at + 1 and is_made_from(message, mailbox[at], relays)
   }
 }
 
-pub fn from_mailbox(take mailbox: List<Mail>) -> List<Message> {
-  claim are_made_from(result, old mailbox)
+pub fn from_mailbox(take mailbox: List<Mail>, relays: Relays) -> List<Message> {
+  claim are_made_from(result, old mailbox, relays)
 
   var messages = List<Message>()
-  for at, mail in take mailbox { messages.push(Message.of(at + 1, mail)) }
+  for at, mail in take mailbox { messages.push(Message.of(at + 1, mail, relays)) }
 
   messages
 }
 
-fn Message.of(number: Size, mail: Mail) -> Message {
-  claim result.number == number and is_made_from(result, mail)
+fn Message.of(number: Size, mail: Mail, relays: Relays = Set()) -> Message {
+  claim result.number == number and is_made_from(result, mail, relays)
 
+  route = Route.of(mail.address, relays)
+  (address, name) = writer_of(mail, route)
   Message {
     number,
-    sender: unicode.lower(mail.address),
-    name: sentences.normalize(mail.name),
+    sender: unicode.lower(address),
+    name,
+    route,
     date: mail.date,
     subject: sentences.normalize(mail.subject),
     sentences: sentences_of(mail.texts),
     unread: mail.unread,
   }
+}
+
+// Returns the writer's address and name.
+fn writer_of(mail: Mail, route: Route) -> (Str, Text) {
+  name = sentences.normalize(mail.name)
+  if route is :direct or mail.reply_address.is_empty() { return (mail.address, name) }
+
+  reply_name = sentences.normalize(mail.reply_name)
+  (mail.reply_address, if reply_name.is_empty() { name } else { reply_name })
 }
 
 // A plain part and an HTML one mostly say the same, so each part adds only its new sentences.

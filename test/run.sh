@@ -105,3 +105,6 @@ expect_refusal 'no such file' missing
 expect_refusal "isn't an mbox file" maildir/new/1
 expect_refusal 'not a Maildir' maildir/new
 expect_refusal '--min-senders' --min-senders 1 inbox
+expect_refusal '--relay' --relay civic.example inbox
+expect_refusal '--relay' --relay 'Civic Voice <noreply@civic.example>' inbox
+expect_refusal '--relay' --relay act@green.example --relay '' inbox
