@@ -50,7 +50,7 @@ fn read_terms(file: cli.File) -> List<Term> {
 
 fn main() -> u8 {
   // The report is on all of the mail, and a run that succeeds has printed it and nothing else.
-  claim before report.write(given, _, _, _) {
+  claim before report.write(given, _, _, _, _) {
     any cli.read<Options>(_, _, _, _, _) returned chosen {
       any MailReader.read(_) returned answer {
         answer is :ok(found) and messages.are_made_from(given, found, relays.named(chosen.relay))
@@ -60,7 +60,7 @@ fn main() -> u8 {
 
   claim if result == 0 {
     after cli.read<Options>(_, _, _, _, _) returned _ {
-      any report.write(_, _, _, _) returned written { io.printed() == written.bytes }
+      any report.write(_, _, _, _, _) returned written { io.printed() == written.bytes }
     }
   }
 
@@ -85,7 +85,8 @@ fn main() -> u8 {
 
   urgent = if options.urgent.is_empty() { none } else { some(Matcher.of(listed)) }
   sites = relays.named(options.relay)
-  text = report.write(messages.from_mailbox(mail, sites), options.min_senders, ignored, urgent)
+  text =
+    report.write(messages.from_mailbox(mail, sites), options.min_senders, ignored, urgent, sites)
   io.write_stdout(text) catch e {
     if e.reason is :closed { return 141 }  // The reader has seen enough, as with `| head`.
     return io.report(3, "sorter: the report is incomplete: {e}")

@@ -704,6 +704,7 @@ test "the writers behind a relay make a campaign" {
     Reading queue: 2 entries
 
     CAMPAIGN 1: 4 messages from 4 senders
+      Senders: 4 via {civic}
     {wetlands_letter}
 
     READING QUEUE, most personal first
@@ -738,6 +739,7 @@ test "relayed messages that have no address in Reply-To are the relay's own" {
     Reading queue: 2 entries
 
     CAMPAIGN 1: 3 messages from 3 senders
+      Senders: 3 via {civic}
     {wetlands_letter}
 
     READING QUEUE, most personal first
@@ -771,6 +773,7 @@ test "an urgent entry that came via a relay points only to its own writer's mess
       evict*: 2 senders
 
     CAMPAIGN 1: 3 messages from 3 senders
+      Senders: 3 via {civic}
     {wetlands_letter}
 
     READING QUEUE, urgent first, then most personal
@@ -792,4 +795,75 @@ test "one writer's plea isn't a campaign, however many ways it came" {
   plea = wetlands_from("Ann")
   expect relay_report([civic, green], [plea, plea.via(civic), plea.via(green)])
     .starts_with("Mailbox: 3 messages from 1 sender\nCampaigns: 0\n")
+}
+
+test "a campaign that has relayed mail splits its senders, in the order that relays were named" {
+  post_office = "The post office in our town must stay open."
+  mail = [
+    wetlands_from("Ann").via(green),
+    wetlands_from("Bob"),
+    wetlands_from("Cy").via("NOREPLY@CIVIC.EXAMPLE"),
+    wetlands_from("Dee").via(civic),
+    Mail { ..wetlands_from("Eve", "I teach biology."), reply_address: "desk@work.example" },
+    wetlands_from("Fay").via(civic),
+  ]
+  others =
+    names[6..9].map(name => letter_from(name, "Keep our post office", "{post_office} {postal}"))
+  sites: List<Text> = ["NoReply@Civic.example", "idle@quiet.example", green, civic]
+  expect relay_report(sites, mail + others) == """
+    Mailbox: 9 messages from 9 senders
+    Campaigns: 2
+    In no campaign: 0 messages from 0 senders
+    Reading queue: 1 entry
+
+    CAMPAIGN 1: 6 messages from 6 senders
+      Senders: 2 direct, 3 via noreply@civic.example, 1 via act@green.example
+    {wetlands_letter}
+
+    CAMPAIGN 2: 3 messages from 3 senders
+      Subject: Keep our post office
+      | {post_office}
+      | {postal}
+
+    READING QUEUE, most personal first
+    {heading(1, "Eve", [5])}  Added:    I teach biology.
+
+    """
+}
+
+test "a change is counted for each writer behind a relay" {
+  mail = names[..4].map(name => wetlands_from(name))
+    + names[4..7].map(name => letter_from(name, "Save our wetlands", opposing).via(civic))
+  entries = [1, 2, 3].map(n => heading(n, names[n + 3], [n + 4]) + changed(oppose, reversal))
+  expect relay_report([civic], mail) == """
+    Mailbox: 7 messages from 7 senders
+    Campaigns: 1
+    In no campaign: 0 messages from 0 senders
+    Reading queue: 3 entries
+
+    CAMPAIGN 1: 7 messages from 7 senders
+      Senders: 4 direct, 3 via {civic}
+    {wetlands_letter}
+      Changed by 3 senders: {reversal}
+
+    READING QUEUE, most personal first
+    {entries.join("")}
+    """
+}
+
+test "a sender whose mail came in two ways counts once, by their first message in the campaign" {
+  [ann, bob, cy] = ["Ann", "Bob", "Cy"].map(name => wetlands_from(name)) else panic("not three")
+  tour = letter_from("Cy", "Capitol tour", "May my class visit you in April?")
+  expect relay_report(
+    [civic, green],
+    [tour.via(civic), ann.via(green), ann, bob, bob.via(civic), cy],
+  ).contains("CAMPAIGN 1: 5 messages from 3 senders\n  Senders: 2 direct, 1 via {green}\n")
+  expect relay_report([civic], [ann, bob, cy, ann.via(civic)])
+    .contains("CAMPAIGN 1: 4 messages from 3 senders\n  Senders: 3 direct\n")
+}
+
+test "the split's counts have commas, as the heading's do" {
+  mail = List.filled_by(1000, at => wetlands_from("a{at}"))
+    + List.filled_by(1001, at => wetlands_from("b{at}").via(civic))
+  expect relay_report([civic], mail).contains("  Senders: 1,000 direct, 1,001 via {civic}\n")
 }

@@ -13,6 +13,7 @@ import ./matching { Matcher }
 import ./messages { Message, Sender }
 import ./ranking { Entry }
 import ./reading_queue { Queue, Reading, Source, adds_nothing, covers, is_complete }
+import ./relays { Relays }
 import ./senders { Sent, Tally }
 import ./terms { Term }
 import ./urgency { Search, is_urgent_first }
@@ -83,9 +84,10 @@ pub fn write(
   min_senders: MinSenders,
   ignored: Set<Text> = Set(),
   urgent: Matcher? = none,
+  relays: Relays = Set(),
 ) -> Text {
   spec grouped = campaigns.sort(messages, min_senders, ignored)
-  spec blocks = compose(messages, grouped, min_senders, Search.of(urgent, ignored))
+  spec blocks = compose(messages, grouped, min_senders, Search.of(urgent, ignored), relays)
   claim result == printout(blocks)
   claim every message in messages { accounts_for(blocks, grouped, message) }
   claim if Search.of(urgent, ignored) is some(search) {
@@ -101,7 +103,7 @@ pub fn write(
       or any campaign in sorted.campaigns { campaign.messages.has(message) }
   }
 
-  text_of(compose(messages, sorted, min_senders, Search.of(urgent, ignored)))
+  text_of(compose(messages, sorted, min_senders, Search.of(urgent, ignored), relays))
 }
 
 // Anyone can send mail, so its control characters mustn't reach the terminal.
@@ -124,6 +126,7 @@ fn compose(
   sorted: SortedMail,
   min_senders: MinSenders,
   search: Search?,
+  relays: Relays,
 ) -> List<Block> {
   claim every campaign in sorted.campaigns {
     any block in result { shows_letter(block, campaign.letter) }
@@ -153,7 +156,7 @@ fn compose(
       any block in blocks { shows_letter(block, done.letter) }
     }
 
-    blocks.push(campaign_block(at + 1, campaign, shared_changes))
+    blocks.push(campaign_block(at + 1, campaign, shared_changes, relays))
   }
 
   if not queue.is_empty() { blocks.push([queue_heading(entries)]) }
@@ -251,16 +254,36 @@ fn urgent_counts(matcher: Matcher, entries: [Entry]) -> List<Text> {
   lines
 }
 
-fn campaign_block(number: Int, campaign: Campaign, shared_changes: [SharedChange]) -> Block {
+fn campaign_block(
+  number: Int,
+  campaign: Campaign,
+  shared_changes: [SharedChange],
+  relays: Relays,
+) -> Block {
   claim shows_letter(result, campaign.letter)
 
   var block: Block = ["CAMPAIGN {number}: {counts(campaign.messages.size, campaign.sender_count)}"]
+  if campaign.messages.any(message => message.route is not :direct) {
+    block.push(senders_line(campaign.messages, relays))
+  }
+
   if campaign.letter.subject is some(subject) and not subject.is_empty() {
     block.push("  Subject: {subject}")
   }
 
   block += campaign.letter.lines.map(line => "  | {line.text}")
   block + changes.commonest(shared_changes, number, campaign.letter).map(change_line)
+}
+
+fn senders_line(messages: [Message], relays: Relays) -> Text {
+  by_route = senders.count_by_route(messages)
+  var parts = List<Text>()
+  if by_route.get(:direct) is some(count) { parts.push("{count.with_commas()} direct") }
+  for relay in relays {
+    if by_route.get(:via(relay)) is some(count) { parts.push("{count.with_commas()} via {relay}") }
+  }
+
+  "  Senders: {parts.join(", ")}"
 }
 
 fn change_line(found: SharedChange) -> Text {

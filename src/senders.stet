@@ -1,5 +1,6 @@
 // Counts people and not messages, so that sending something again changes no count.
 import ./messages { Message, Sender }
+import ./relays { Route }
 
 // The number of messages that are the first from their address.
 pub spec fn address_count(messages: [Message]) -> Int {
@@ -52,6 +53,17 @@ pub fn count(messages: [Message]) -> Size {
   }
 
   seen.size
+}
+
+// Each sender counts once, by the way that their first message came.
+pub fn count_by_route(messages: [Message]) -> Map<Route, Int> {
+  var counts = Map<Route, Int>(), seen = Set<Sender>()
+  for message in messages {
+    if not seen.has(message.sender) { counts.increment(message.route) }
+    seen.add(message.sender)
+  }
+
+  counts
 }
 
 // The numbers of each sender's messages, in the mailbox's order.
