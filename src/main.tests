@@ -1,6 +1,6 @@
 import system { FakeDisk, FakeEnv, FakeStdout }
 import ./mail_reader { Mail }
-import ./samples { caution, footer, guns, no_links, postal }
+import ./samples { Writer, caution, footer, guns, no_links, postal }
 
 const sample_report: [u8] = embed "../testdata/sample.txt"
 
@@ -866,4 +866,80 @@ test "the split's counts have commas, as the heading's do" {
   mail = List.filled_by(1000, at => wetlands_from("a{at}"))
     + List.filled_by(1001, at => wetlands_from("b{at}").via(civic))
   expect relay_report([civic], mail).contains("  Senders: 1,000 direct, 1,001 via {civic}\n")
+}
+
+// What a drawn message may have in From or in Reply-To.
+table Party  | address: Str {
+  nobody     | ""
+  ann        | "ann@example.org"
+  loud_ann   | "ANN@EXAMPLE.ORG"
+  bob        | "bob@example.org"
+  cy         | "cy@example.org"
+  civic      | civic
+  loud_civic | "NOREPLY@CIVIC.EXAMPLE"
+  green      | green
+}
+
+data Drawn { from: Party, reply_to: Party, reply_name: Writer?, is_opposed: Bool }
+
+fn Drawn.mail(self) -> Mail {
+  Mail {
+    ..letter_from(@from.name, "", if @is_opposed { opposing } else { supporting }),
+    address: @from.address,
+    reply_address: @reply_to.address,
+    reply_name: @reply_name?.name else "",
+  }
+}
+
+fn addresses(parties: [Party]) -> List<Text> {
+  parties.filter(party => party is not :nobody).map(party => "{party.address}")
+}
+
+fn Mail.is_from(self, sites: [Text]) -> Bool {
+  sites.any(site => site.equals_no_case_ascii(@address))
+}
+
+// The mail as it would be if its writer had sent it, with no Reply-To.
+fn Mail.sent_directly(self, sites: [Text]) -> Mail {
+  var direct = Mail { ..self, reply_address: "", reply_name: "" }
+  if @is_from(sites) and @reply_address != "" {
+    direct.address = @reply_address
+    if @reply_name != "" { direct.name = @reply_name }
+  }
+
+  direct
+}
+
+test "apart from the split, the report is as if writers had sent their own mail" (
+  drawn: List<Drawn>,
+  named: List<Party>,
+) {
+  mail = drawn.map(each => each.mail())
+  sites = addresses(named)
+  report = relay_report(sites, mail)
+  direct = relay_report([], mail.map(each => each.sent_directly(sites)))
+  expect report.lines().filter(line => not line.starts_with("  Senders: ")) == direct.lines()
+}
+
+test "naming relays that sent nothing changes nothing" (drawn: List<Drawn>, named: List<Party>) {
+  mail = drawn.map(each => each.mail())
+  sites = addresses(named)
+  active = sites.filter(site => mail.any(each => each.is_from([site])))
+  expect relay_report(sites, mail) == relay_report(active, mail)
+}
+
+test "a campaign has a split if it has relayed mail, and the parts add up to its senders" (
+  drawn: List<Drawn>,
+  named: List<Party>,
+) {
+  mail = drawn.map(each => Drawn { ..each, is_opposed: false }.mail())
+    + names[..3].map(name => wetlands_from(name))
+  sites = addresses(named)
+  report = relay_report(sites, mail)
+  [title, below, ..] = report.split_text("\n\n").list()[1].lines() else panic("no campaign")
+  expect below.starts_with("  Senders: ") == mail.any(each => each.is_from(sites))
+  if below.strip_prefix("  Senders: ") is some(split) {
+    counts = split.words().filter_map(word => word.to_int())
+    expect not counts.has(0) and title.ends_with(" from {counts.sum()} senders")
+  }
 }

@@ -1,6 +1,7 @@
 #!/usr/bin/env python3
 """Sorts a made-up mailbox whose campaigns and personal sentences are known. It then sorts the
-same mail under a banner that's longer than any of its letters, and is named by --ignore.
+same mail under a banner that's longer than any of its letters, and is named by --ignore, and
+again with most of it sent by sites that --relay names.
 
 An argument sets the number of messages.
 """
@@ -94,6 +95,7 @@ def check(args, banner):
     assert sorted(campaigns) == sorted(expected), [c for c in campaigns if c not in expected]
     for number, own in personal.items():
         assert own <= queued[number], f"message {number} lost {own - queued[number]}"
+    return report
 
 
 check(["inbox"], [])
@@ -104,3 +106,20 @@ with open("banner", "w") as file:
 with open("inbox") as inbox, open("stamped", "w") as stamped:
     stamped.write(re.sub(r"(?:<p>)?Dear Senator,", " ".join(banner) + r"\n\n\g<0>", inbox.read()))
 check(["--ignore", "banner", "stamped"], banner)
+
+sites = [f"site{number}@relay.example" for number in range(100)]
+
+
+def relay(header):
+    if rng.random() < 0.25:
+        return header[0]
+    return f"From: Civic Voice <{rng.choice(sites)}>\nReply-To: "
+
+
+with open("inbox") as inbox, open("relayed", "w") as relayed:
+    relayed.write(re.sub(r"^From: ", relay, inbox.read(), flags=re.M))
+report = check([*(f"--relay={site}" for site in sites), "relayed"], [])
+splits = re.findall(r"from (\d+) senders\n  Senders:(.*)", report.replace(",", ""))
+assert len(splits) == CAMPAIGNS
+for total, split in splits:
+    assert sum(map(int, re.findall(r" (\d+) ", split))) == int(total), split
