@@ -46,11 +46,28 @@ pub spec fn are_made_from(messages: [Message], mailbox: [Mail], relays: Relays) 
 
 pub fn from_mailbox(take mailbox: List<Mail>, relays: Relays) -> List<Message> {
   claim are_made_from(result, old mailbox, relays)
+  claim every at, mail in old mailbox {
+    Message.of(at + 1, mail, relays) returns _ and result[at] == Message.of(at + 1, mail, relays)
+  }
 
   var messages = List<Message>()
   for at, mail in take mailbox { messages.push(Message.of(at + 1, mail, relays)) }
 
   messages
+}
+
+// The report is written from the messages, so the Reply-To of direct mail plays no part in it.
+pub proof fn only_a_relays_reply_to_counts(mailbox: List<Mail>, other: List<Mail>, relays: Relays) {
+  require mailbox.size == other.size and every at, mail in mailbox {
+    if relays.has(unicode.lower(mail.address)) {
+      other[at] == mail
+    } else {
+      other[at]
+        == Mail { ..mail, reply_address: other[at].reply_address, reply_name: other[at].reply_name }
+    }
+  }
+
+  claim from_mailbox(mailbox, relays) == from_mailbox(other, relays)
 }
 
 fn Message.of(number: Size, mail: Mail, relays: Relays = Set()) -> Message {

@@ -21,6 +21,14 @@ pub spec fn writer_count(messages: [Message], sentence: Text) -> Int {
     + Int(last.sentences.has(sentence) and not wrote(earlier, last.sender, sentence))
 }
 
+// The number of messages that are the first from their address, and came this way.
+pub spec fn route_count(messages: [Message], route: Route) -> Int {
+  last = messages.last() else return 0
+  earlier = messages[..messages.size - 1]
+  route_count(earlier, route)
+    + Int(last.route == route and not earlier.any(message => message.sender == last.sender))
+}
+
 pub spec fn wrote(messages: [Message], sender: Sender, sentence: Text) -> Bool {
   any message in messages { message.sender == sender and message.sentences.has(sentence) }
 }
@@ -57,8 +65,15 @@ pub fn count(messages: [Message]) -> Size {
 
 // Each sender counts once, by the way that their first message came.
 pub fn count_by_route(messages: [Message]) -> Map<Route, Int> {
+  claim result.values().sum() == address_count(messages)
+  claim every route: Route { (result.get(route) else 0) == route_count(messages, route) }
+
   var counts = Map<Route, Int>(), seen = Set<Sender>()
-  for message in messages {
+  for at, message in messages {
+    invariant every sender: Sender {
+      seen.has(sender) == messages[..at].any(earlier => earlier.sender == sender)
+    }
+
     if not seen.has(message.sender) { counts.increment(message.route) }
     seen.add(message.sender)
   }
