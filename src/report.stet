@@ -1,5 +1,5 @@
 // Writes the report that staff read.
-part proofs/reporting_terms
+part proofs/idle_relays, proofs/reporting_terms
 
 import diff
 import printf
@@ -87,7 +87,8 @@ pub fn write(
   relays: Relays = Set(),
 ) -> Text {
   spec grouped = campaigns.sort(messages, min_senders, ignored)
-  spec blocks = compose(messages, grouped, min_senders, Search.of(urgent, ignored), relays)
+  spec blocks =
+    compose(messages, grouped, min_senders, Search.of(urgent, ignored), in_use(relays, messages))
   claim result == printout(blocks)
   claim every message in messages { accounts_for(blocks, grouped, message) }
   claim if Search.of(urgent, ignored) is some(search) {
@@ -103,7 +104,17 @@ pub fn write(
       or any campaign in sorted.campaigns { campaign.messages.has(message) }
   }
 
-  text_of(compose(messages, sorted, min_senders, Search.of(urgent, ignored), relays))
+  text_of(
+    compose(messages, sorted, min_senders, Search.of(urgent, ignored), in_use(relays, messages))
+  )
+}
+
+// The rest of the report isn't told of a relay that sent nothing, so that one can't change it.
+fn in_use(relays: Relays, messages: [Message]) -> List<Text> {
+  claim result == relays.keys().filter(relay => is_used(relay, messages))
+
+  routes = Set.of(messages.map(message => message.route))
+  relays.keys().filter(relay => routes.has(:via(relay)))
 }
 
 // Anyone can send mail, so its control characters mustn't reach the terminal.
@@ -126,7 +137,7 @@ fn compose(
   sorted: SortedMail,
   min_senders: MinSenders,
   search: Search?,
-  relays: Relays,
+  relays: [Text],
 ) -> List<Block> {
   claim every campaign in sorted.campaigns {
     any block in result { shows_letter(block, campaign.letter) }
@@ -258,7 +269,7 @@ fn campaign_block(
   number: Int,
   campaign: Campaign,
   shared_changes: [SharedChange],
-  relays: Relays,
+  relays: [Text],
 ) -> Block {
   claim shows_letter(result, campaign.letter)
 
@@ -275,7 +286,7 @@ fn campaign_block(
   block + changes.commonest(shared_changes, number, campaign.letter).map(change_line)
 }
 
-fn senders_line(messages: [Message], relays: Relays) -> Text {
+fn senders_line(messages: [Message], relays: [Text]) -> Text {
   by_route = senders.count_by_route(messages)
   var parts = List<Text>()
   if by_route.get(:direct) is some(count) { parts.push("{count.with_commas()} direct") }
