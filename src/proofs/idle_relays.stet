@@ -31,28 +31,6 @@ pub proof fn an_idle_relay_changes_nothing(
     prove every relay: Text { relay == idle or fewer.has(relay) == more.has(relay) }
     prove found == other
     unused_relay_is_dropped(more.keys(), idle, found)
-    same_relays_in_use_give_same_report(found, other, min_senders, ignored, urgent, fewer, more)
-  }
-}
-
-proof fn same_relays_in_use_give_same_report(
-  found: [Message],
-  other: [Message],
-  min_senders: MinSenders,
-  ignored: Set<Text>,
-  urgent: Matcher?,
-  fewer: Relays,
-  more: Relays,
-) {
-  require identical(found, other)
-  require fewer.keys().filter(relay => is_used(relay, found))
-    == more.keys().filter(relay => is_used(relay, found))
-  claim if write(found, min_senders, ignored, urgent, fewer) returns text {
-    if write(other, min_senders, ignored, urgent, more) returns other_text { text == other_text }
-  }
-
-  if in_use(fewer, found) returns used and in_use(more, found) returns other_used {
-    prove identical(used, other_used)
   }
 }
 
