@@ -42,12 +42,41 @@ READING QUEUE, most personal first
 ```
 
 The mailbox is an mbox file or a Maildir folder, and can't be a pipe. A campaign needs three
-senders, or as many as `--min-senders N` says, from 2 up. Senders go by From, not Reply-To.
-Signatures stay in the reading queue.
+senders, or as many as `--min-senders N` says, from 2 up. Senders go by From, unless that's a site
+that `--relay` names. Signatures stay in the reading queue.
 
 The exit code is 2 for a wrong option or a mailbox that can't be read, and 3 if the report can't be
 written. Ten thousand messages take two or three seconds. Mail that's shuffled from a pool of
 sentences slows down as it grows, to about 15 seconds for 30,000. NOTES.md has the finer rules.
+
+## Campaign sites
+Many sites send all mail from their own address, with the writer's in Reply-To, so that it looks
+like one sender's. To count the writers, name each such site's address:
+
+    tmp/main --relay noreply@civic.example --relay act@green.example inbox
+
+Case doesn't matter, and naming a relay again changes nothing. If a value has no "@", or has a space
+or an angle bracket, there's no report, and the exit code is 2.
+
+A message comes via a relay if that's the whole address in its From, and all other mail is direct. A
+relayed message's sender is the address in its Reply-To. Its name is Reply-To's if that has one, and
+otherwise From's. Grouping and the whole report go by these senders. If Reply-To is missing or has
+no address, the name and address stay From's. A relay's messages of that kind count as one sender's,
+so their "See also" may point to strangers.
+
+**A named relay's Reply-To is taken on trust.** The site, or anyone who puts its address in From,
+can make up writers and so a campaign, or write under someone else's address.
+
+A campaign that has any relayed mail splits its senders by how their mail came:
+
+```text
+CAMPAIGN 1: 6 messages from 6 senders
+  Senders: 2 direct, 3 via noreply@civic.example, 1 via act@green.example
+```
+
+The relays are in the order first named, and a part whose count is 0 is left out. Someone whose mail
+came in several ways counts once, by their lowest-numbered message in that campaign, so the parts
+add up to the heading's count.
 
 ## Urgent pleas
 The queue ranks by length, and pleas are often short. To put them first, list the words and phrases
@@ -167,14 +196,15 @@ between them. The report shows how the mail was split, with one sentence on each
   `<a thousand a month :->` is still taken for a tag, and a real tag that lacks its ">" is shown.
 - Text from enough addresses can be a campaign, even if it's one family's plea. Read small
   campaigns' letters, list its likely words with `--urgent`, or raise `--min-senders`.
-- Very short mail, and mail from a site with one address, is queued and not counted as a campaign.
+- Very short mail, and mail from a site with one address that `--relay` doesn't name, is queued and
+  not counted as a campaign.
 - Link addresses, remote pictures, other text between "<" and ">" in HTML, a second Subject header
   and a Maildir's subfolders aren't read or flagged.
 
 ## What's proved
 The proofs start from what Python has decoded, and take the splitting of text into sentences as
 given. They're about runs that finish, and don't rule out a crash. These hold however the mail is
-grouped, and whatever `--ignore` names or `--urgent` lists.
+grouped, and whatever `--ignore` or `--relay` names or `--urgent` lists.
 
 All the way to what's printed, on any run that sorts a mailbox and exits with 0:
 - Every sentence of every decoded part of a message is printed, either in its campaign's common
@@ -187,6 +217,12 @@ All the way to what's printed, on any run that sorts a mailbox and exits with 0:
   named is on the "Urgent:" line of that message's entry, or is listed for its campaign's letter.
 - Every entry that has an "Urgent:" line comes before every entry that has none.
 
+Of the messages that the report is written from, taking lower-casing as given:
+- A message is relayed exactly if From's address is a named relay's. Its sender is Reply-To's
+  address if it's relayed and has one, and otherwise From's.
+- They're the same whatever the name and address in a direct message's Reply-To.
+- Naming a relay that sent none of the mail changes nothing in the report that's written from them.
+
 Of the queue that the report is written from:
 - An entry has exactly the terms that match it, by the rules above. This and the proof that terms
   are printed take as given the reading of the list, the splitting of text into words, and the
@@ -197,7 +233,9 @@ Of the campaigns that the report is written from:
 - Each message is in exactly one campaign, or in none.
 - A campaign's count of senders counts each address once, in lower case, and is at least the
   minimum.
-- Apart from lines that writers fill in or reword, the common letter has exactly the sentences that
+- The counts for its "Senders:" line have each address once, by how its first message in the
+  campaign's list came, and add up to its count of senders.
+ from lines that writers fill in or reword, the common letter has exactly the sentences that
   more than half of the campaign's senders wrote. Only those are left out of the queue.
 - At least two addresses wrote each line of the letter: word for word, or else all of it that's
   around its blanks, in order. At least two sent its subject.
@@ -214,6 +252,9 @@ Of the campaigns that the report is written from:
   line wrapping changes no sentence. Limits, above, has the exceptions.
 - Choosing which messages belong together. The proofs would hold even if no campaign were found.
 - Reading the options, `--ignore`'s files and `--urgent`'s lists.
+- Reading Reply-To, and that a fault in it spoils nothing else. Which name a relayed message gets.
+- Which campaigns get a "Senders:" line, its printed form, and that a sender's first message is
+  their lowest-numbered one.
 - What a word is for an urgent term, and that case and the encoding of accents don't matter.
 - "See also", the overview's counts, the order of terms, and that a list changes nothing else that's
   printed. test/urgent.py checks that 500 terms no more than double the time for 30,000 messages.
