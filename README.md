@@ -202,56 +202,61 @@ between them. The report shows how the mail was split, with one sentence on each
   and a Maildir's subfolders aren't read or flagged.
 
 ## What's proved
-The proofs start from what Python has decoded, and take the splitting of text into sentences as
-given. They're about runs that finish, and don't rule out a crash. These hold however the mail is
-grouped, and whatever `--ignore` or `--relay` names or `--urgent` lists.
+The proofs start from the mail that Python has decoded. They take as given that the options are read
+and passed on, that text is split into sentences and words, and that spacing, case and accents are
+evened out. They hold however the mail is grouped, and don't rule out a crash.
 
-All the way to what's printed, on any run that sorts a mailbox and exits with 0:
-- Every sentence of every decoded part of a message is printed, either in its campaign's common
-  letter or in a queue entry that has the message's number and sender. So is its subject. Control
-  characters are replaced.
+These are proved all the way to what's printed, on any run that sorts a mailbox and exits with 0:
+- Every sentence of a message is printed, either in its campaign's common letter or in a queue entry
+  that has the message's number and sender. So is its subject. Control characters are replaced.
 - A message has an entry if it's in no campaign, or was flagged for an attachment or damage, and the
   entry shows each flag.
-- A message that has its campaign's letter's lines in another order has an entry that says so.
-- Every urgent term that matches a message's subject, an attachment's name or a sentence that isn't
-  named is on the "Urgent:" line of that message's entry, or is listed for its campaign's letter.
+- A message that has the printed letter's lines in another order has an entry that says so.
+- Every urgent term that matches in a message is on its entry's "Urgent:" line, or is listed for its
+  campaign's letter. That's proved for the subject, the sentences that `--ignore` doesn't name, and
+  the names on "Attached:" lines. An attached text, HTML page or email has no such line.
 - Every entry that has an "Urgent:" line comes before every entry that has none.
 
-Of the messages that the report is written from, taking lower-casing as given:
+The rest are proved of what the program works out. How that's printed is only tested.
+
+Senders:
 - A message is relayed exactly if From's address is a named relay's. Its sender is Reply-To's
   address if it's relayed and has one, and otherwise From's.
-- They're the same whatever the name and address in a direct message's Reply-To.
-- Naming a relay that sent none of the mail changes nothing in the report that's written from them.
+- The name and address in a direct message's Reply-To play no part.
+- Naming a relay that sent none of the mail changes nothing in the report.
 
-Of the queue that the report is written from:
-- An entry has exactly the terms that match it, by the rules above. This and the proof that terms
-  are printed take as given the reading of the list, the splitting of text into words, and the
-  evening out of case and accents.
-- Whatever the terms, it has the same entries, each with the same messages and the same to read.
-
-Of the campaigns that the report is written from:
+Campaigns:
 - Each message is in exactly one campaign, or in none.
-- A campaign's count of senders counts each address once, in lower case, and is at least the
+- A campaign's count of senders has each address once, whatever its case, and is at least the
   minimum.
-- The counts for its "Senders:" line have each address once, by how its first message in the
-  campaign's list came, and add up to its count of senders.
- from lines that writers fill in or reword, the common letter has exactly the sentences that
-  more than half of the campaign's senders wrote. Only those are left out of the queue.
-- At least two addresses wrote each line of the letter: word for word, or else all of it that's
-  around its blanks, in order. At least two sent its subject.
-- A change that's chosen for a "Changed by" line has exactly the campaign's senders whose entries
-  have that change, and at least the minimum. It's never a sentence that only one of them wrote.
-- The campaigns have the same messages as they would if the named sentences weren't in the mail.
+- The counts for a "Senders:" line have each sender once, by how their first message in the campaign
+  came, and add up to its count of senders.
+- The campaigns have the same messages as they would if the sentences that `--ignore` names weren't
+  in the mail.
+
+Common letters:
+- Apart from lines that writers fill in or reword, the letter has exactly the sentences that more
+  than half of the campaign's senders wrote. Only those are left out of the queue.
+- At least two addresses wrote each line: word for word, or else all of it that's around its blanks.
+  At least two sent the letter's subject. **The order of the lines isn't proved,** and one sender's
+  repeats can change it (see REVIEWS.md).
+- A "Changed by" count is exactly the number of the campaign's senders whose entries have that
+  change, and is at least the minimum. The change is never a sentence that only one of them wrote.
+
+Urgent terms:
+- An entry has exactly the terms that match what it shows, by the rules under "Urgent pleas".
+- Whatever the terms, the queue has the same entries, each with the same messages and the same text
+  to read.
 
 ## What's only tested
-- Finding every message, its sender's address and its text (the Python in src/), and flagging what
-  wasn't read. test/decoding.py draws 3,000 messages with HTML, alternatives, forwards, character
-  sets and damage, and reads them as a Maildir and as four kinds of mbox. test/changing.py changes a
-  mailbox during a run.
+- Finding every message, its sender's address, its text and its attachments' names (the Python in
+  src/), and flagging what wasn't read. test/decoding.py draws 3,000 messages with HTML,
+  alternatives, forwards, character sets and damage, and reads them as a Maildir and as four kinds
+  of mbox. test/changing.py changes a mailbox during a run.
 - Splitting sentences and evening out their spelling, including that this loses no text, and that
   line wrapping changes no sentence. Limits, above, has the exceptions.
 - Choosing which messages belong together. The proofs would hold even if no campaign were found.
-- Reading the options, `--ignore`'s files and `--urgent`'s lists.
+- Reading the options, `--ignore`'s files and `--urgent`'s lists, and passing them on.
 - Reading Reply-To, and that a fault in it spoils nothing else. Which name a relayed message gets.
 - Which campaigns get a "Senders:" line, its printed form, and that a sender's first message is
   their lowest-numbered one.
