@@ -105,3 +105,99 @@ These do what README.md says, and earlier tickets accepted them:
   header, a Maildir's subfolder, "> half" at the start of a line, and a plea from three relatives.
 - Not urgent: "We are being evicted" in place of "Families are being evicted", and "V.A." for `VA`.
 - A false campaign: made-up Reply-To addresses via a relay, or a banner that `--ignore` doesn't name.
+
+## 2027-01-08, a second review, at e82068d
+I looked where the first review didn't: letters that repeat a line or have several blanks, short
+campaigns among personal mail, a mailbox that changes during a run, links and odd files inside a
+Maildir, odd From headers, hidden HTML and mislabeled text. 150 drawn mailboxes of known, longer
+campaigns gave the right counts, each in two orders, and nothing panicked. Marking thousands of a
+Maildir's 30,000 messages during a run lost none. 300,000 messages of 30 sentences took 61 s, and
+three that each had the same 2 MB of base64 pasted in took 39 s.
+
+### Bugs, worst first
+The numbers go on from the first review's, and "the letter" is the same.
+
+**9. A reversed vote isn't queued if the letter has both sentences elsewhere.**
+- Input: 51 addresses send this, and 49 more change its last word to "no":
+
+      The Wetlands Act comes up on Monday. Please vote yes. The Drilling Act comes up on Tuesday.
+      Please vote no. The Harbors Act comes up on Friday. Please vote yes.
+
+- Right: 49 entries. A sentence that differs is queued even if only one word changed (SPEC.md and
+  rule 1), and so is a message that leaves out a line (NOTES.md).
+- Seen: "Reading queue: 0 entries", and no "Changed by" line. All 100 senders are counted under a
+  letter that says yes to the Harbors Act. Three senders and one who changes the word show it too,
+  and one who deletes the last sentence gets no entry either.
+
+**10. Ordinary courtesies in personal mail swell a short campaign, or erase it.**
+- Input: every message is "Dear Senator,", a body, "Thank you for your time and attention." and
+  "Sincerely,", as four paragraphs. Five addresses' body is "Please vote no on the Coastal Drilling
+  Act." 200 others each have five sentences of their own, of 14 drawn words each.
+- Right: a campaign of 5, and 200 messages in none, which is what each lot gives alone. The 200 say
+  nothing about drilling, and NOTES.md says that short shared text is a campaign only if it's the
+  bulk of a third of its messages, "so that courtesies seldom are".
+- Seen: "CAMPAIGN 1: 205 messages from 205 senders". Its letter is only the three courtesies.
+- With the body "Please oppose the drilling bill.", 50 identical letters are a campaign alone, but
+  beside 101 of the personal ones there's "Campaigns: 0". And five of those, with four that say
+  "Please fund our rural hospitals.", are 9 senders under the drilling letter.
+- README.md's warning is about stamped text, and these are the writers' own. Naming them with
+  `--ignore` mends the first case, but leaves the last with no campaign.
+
+**11. An mbox that's being written gives a report that lacks mail, with no warning.**
+- Input: an mbox has 30,000 copies of the letter. A program that's delivering Eve's message holds an
+  fcntl lock and a .lock file, and has written as far as the letter's end when the run starts. 0.7 s
+  into the 2.5 s run, it writes the rest: "We are being evicted."
+- Right: Eve's plea is queued, or her message is left for the next run, or there's no report. Mail
+  may arrive during a run, and a change that could spoil the report gives exit code 2 (NOTES.md).
+- Seen: exit code 0, "30,001 messages" and "Reading queue: 0 entries". She's counted as having added
+  nothing.
+- Likewise, a program that's rewriting the 30,000 in place, under an fcntl lock, has written two
+  thirds of them when the run starts, and the rest 0.6 s later. The report has 20,031 messages, and
+  the exit code is 0.
+
+**12. Of two fill-in lines that share four words, one is printed twice and the other is lost.**
+- Input: three writers send the letter and then this, with Troy, Rome and Olean for their towns:
+  "Here in the town of Troy we need clean water. Many families in the town of Troy face eviction
+  after each flood." The term is `evict*`.
+- Right: the letter has both lines, each with a blank, and the term is listed for the letter. That's
+  what happens without the second "the town of".
+- Seen: the letter has "Here in the town of ___ we need clean water." twice, which nobody wrote, and
+  nothing about eviction. The second line is each writer's "Added:", so all of them are urgent.
+
+**13. An added plea isn't urgent if it resembles a line that the writer has already filled in.**
+- Input: four writers send the letter and "Too many families are being evicted in Troy.", each with
+  their own town. Di keeps that line, and adds "We are being evicted in May." The term is `evict*`.
+- Right: her sentence is "Added:" and urgent, as it is when all four towns are Troy. README.md's
+  exception is for a sentence that replaces a line, and hers replaces none.
+- Seen: "URGENT: 0 entries". Both of her sentences are shown as changes of that one line.
+
+**14. A change is put down to the wrong line when two lines are alike.**
+- Input: four addresses send the letter and "Please vote yes on S. 10. Please vote no on S. 20."
+  Three more swap "yes" and "no".
+- Right: each line gets a "Changed by 3 senders", the second `Please vote [-no-][+yes+] on S. 20.`
+- Seen: the second is `Please vote yes on S. [-10-][+20+].`, as if they'd changed the bill's number.
+  Each entry changes the first line twice, and has "Left out: Please vote no on S. 20."
+
+**15. Two more kinds of HTML aren't read as a mail program shows them,** which NOTES.md requires.
+- Three addresses send the letter and "Do not cut the fund." Eve's HTML has
+  `Do <span style='display:none'>not </span>cut the fund.` That reads "Do cut the fund.", and should
+  be queued. Seen: "Reading queue: 0 entries". The `hidden` attribute does the same.
+- `My benefits</br>stopped.` should be urgent for `benefit* stop*`, as it is with `<br>`, since HTML
+  takes both for a line break. Seen: "My benefitsstopped.", which isn't urgent.
+
+Bug 6 has a second form, which needs no help from the address. `Will Cole <wc@e.org>` adds "They
+Will Evict Us On Friday." and ranks below "Thanks.", though it doesn't begin with his name.
+
+### Gaps for the owner to decide
+- Two writers say "I do want the new pipeline built in our county.", and three say "do not", "never"
+  and "don't". The letter shows "I do want", with no blank and no "Changed by" line. NOTES.md allows
+  that, and all five are queued, but the letter says the opposite of what most of them wrote.
+- A writer who deletes "I urge you to support…" only from the HTML version gets no entry.
+- Text with no declared character set can be garbled, and so miss its terms, with no "Damaged:"
+  line. I saw that for a UTF-16 .txt attachment with a byte-order mark, KOI8-R, ISO-2022-JP, and
+  UTF-8 with one stray byte ("deportaciÃ³n"). One "①" garbles all of a Shift_JIS message's Japanese,
+  though that's flagged.
+- One dangling link in a Maildir stops the run with "a message was removed meanwhile, so try again",
+  which can't help. A link to a readable message outside it gives "permission denied". Neither names
+  the file.
+- An mbox whose lines end in a bare CR is read as one empty message, with exit code 0.
