@@ -943,3 +943,63 @@ test "a campaign has a split if it has relayed mail, and the parts add up to its
     expect not counts.has(0) and title.ends_with(" from {counts.sum()} senders")
   }
 }
+
+const bills: List<Text> = [
+  "The Wetlands Act comes up on Monday.",
+  "The Drilling Act comes up on Tuesday.",
+  "The Harbors Act comes up on Friday.",
+  "The Mining Act comes up on Saturday.",
+]
+
+const yes = "Please vote yes."
+const no = "Please vote no."
+
+// Follows each bill in turn with one of the votes.
+fn voting(votes: [Text], separator: Str = " ") -> Text {
+  List.filled_by(votes.size, at => "{bills[at]}{separator}{votes[at]}").join(separator)
+}
+
+test "a vote that's reversed or dropped is queued, though the letter has both votes elsewhere" {
+  Env.arguments = ["inbox"]
+  bodies = List.filled(4, voting([yes, no, yes]))
+    + List.filled(3, voting([yes, no, no]))
+    + [voting([yes, no, ""])]
+  marked = "Please vote [-yes-][+no+]."
+  entries = [
+    heading(1, "Hal", [8]) + "  Left out: {yes}\n",
+    heading(2, "Eve", [5]) + changed(no, marked),
+    heading(3, "Fay", [6]) + changed(no, marked),
+    heading(4, "Gus", [7]) + changed(no, marked),
+  ]
+  expect report_on(one_each(bodies)) == """
+    Mailbox: 8 messages from 8 senders
+    Campaigns: 1
+    In no campaign: 0 messages from 0 senders
+    Reading queue: 4 entries
+
+    CAMPAIGN 1: 8 messages from 8 senders
+      | {voting([yes, no, yes], "\n  | ")}
+      Changed by 3 senders: {marked}
+
+    READING QUEUE, most personal first
+    {entries.join("")}
+    """
+}
+
+test "swapping two repeated votes is another order, and a spare copy of one isn't shown" {
+  Env.arguments = ["inbox"]
+  letter = voting([yes, no, yes, no])
+  bodies = [letter, letter, letter, voting([yes, no, no, yes]), "{letter} {no}"]
+  expect report_on(one_each(bodies)) == """
+    Mailbox: 5 messages from 5 senders
+    Campaigns: 1
+    In no campaign: 0 messages from 0 senders
+    Reading queue: 1 entry
+
+    CAMPAIGN 1: 5 messages from 5 senders
+      | {voting([yes, no, yes, no], "\n  | ")}
+
+    READING QUEUE, most personal first
+    {heading(1, "Dee", [4])}{order}
+    """
+}
