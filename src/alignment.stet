@@ -30,18 +30,33 @@ pub fn align(sentences: [Text], letter: Letter) -> Alignment {
   Alignment { passages, omitted }
 }
 
-// Two of the letter's lines first appear in one order there, and in the other in the message.
+// The message has fewer copies of the line than the letter does.
+pub spec fn lacks(sentences: [Text], letter: Letter, line: Text) -> Bool {
+  copies(sentences, line) < copies(letter.lines.map(each => each.text), line)
+}
+
+pub spec fn copies(texts: [Text], text: Text) -> Int { texts.count(each => each == text) }
+
+// Each text, with how many copies of it come before.
+pub spec fn numbered(texts: [Text]) -> [(Text, Int)] {
+  last = texts.last() else return []
+  earlier = texts[..texts.size - 1]
+  numbered(earlier) + [(last, copies(earlier, last))]
+}
+
+// Two of the letter's lines are in one order there, and in the other in the message. A line's first
+// copies are paired, then its second copies, and so on.
 pub spec fn reorders(sentences: [Text], letter: Letter) -> Bool {
-  lines = letter.lines.map(line => line.text)
+  lines = numbered(letter.lines.map(line => line.text))
   any first in lines {
     any second in lines {
-      precedes(lines, first, second) and precedes(sentences, second, first)
+      precedes(lines, first, second) and precedes(numbered(sentences), second, first)
     }
   }
 }
 
-pub spec fn precedes(texts: [Text], first: Text, second: Text) -> Bool {
-  texts.find(first) is some(earlier) and texts.find(second) is some(later) and earlier < later
+pub spec fn precedes<T: Exact + Equal>(items: [T], first: T, second: T) -> Bool {
+  items.find(first) is some(earlier) and items.find(second) is some(later) and earlier < later
 }
 
 pub fn is_reordered(sentences: [Text], letter: Letter) -> Bool {

@@ -1,5 +1,5 @@
 // Decides what staff have to read.
-import ./alignment { Passage, align, is_reordered, reorders }
+import ./alignment { Passage, align, is_reordered, lacks, reorders }
 import ./campaigns { Campaign, SortedMail }
 import ./letters { Letter }
 import ./mail_reader { Unread }
@@ -39,14 +39,22 @@ pub spec fn is_complete(reading: Reading, message: Message, letter: Letter) -> B
     and (message.subject == ""
       or letter.subject == message.subject
       or reading.subject == message.subject)
+    and (every line: Text {
+      if lacks(message.sentences, letter, line) { shows_loss(reading, line) }
+    })
     and every sentence in message.sentences {
       letter.has(sentence) or reading.passages.any(passage => passage.text == sentence)
     }
 }
 
+pub spec fn shows_loss(reading: Reading, line: Text) -> Bool {
+  reading.omitted.has(line) or reading.passages.any(passage => passage.original == line)
+}
+
 pub spec fn adds_nothing(message: Message, letter: Letter) -> Bool {
   message.unread.is_empty()
     and not reorders(message.sentences, letter)
+    and (every line: Text { not lacks(message.sentences, letter, line) })
     and (message.subject == "" or letter.subject == message.subject)
     and every sentence in message.sentences { letter.has(sentence) }
 }

@@ -289,9 +289,11 @@ fn rearranged(steps: [Rearrangement]) -> Text {
   lines.join(" ")
 }
 
-// Returns the lines that `other` has too, each where it first appears.
+// Returns the first copies of each line, as many as `other` has too.
 fn in_both(lines: [Text], other: [Text]) -> List<Text> {
-  Set.of(lines).keys().filter(line => other.has(line))
+  var kept = List<Text>(), left = copy other
+  for line in lines { kept.push(left.remove(left.find(line) else continue)) }
+  kept
 }
 
 test "exactly the messages that have the printed letter's lines in another order say so" (
@@ -309,4 +311,42 @@ test "exactly the messages that have the printed letter's lines in another order
         == (in_both(message.sentences, letter) != in_both(letter, message.sentences))
     }
   }
+}
+
+// Any of these is close enough to be a change of any other.
+table Vote | text: Str {
+  yes      | "Please vote yes."
+  no       | "Please vote no."
+  present  | "Please vote present."
+}
+
+// What the letter asks for after one of its bills, and what one writer has there.
+data Ballot { asked: Vote?, cast: Vote? }
+
+fn voting(votes: [Vote?]) -> Text {
+  bills =
+    List.filled_by(votes.size, at => "Bill{at} comes up on day{at}. {votes[at]?.text else ""}")
+  "{wetlands} {bills.join(" ")}"
+}
+
+test "each copy of a line that's missing is shown, as changed or else as left out" (
+  ballots: List<Ballot>,
+) {
+  letter = voting(ballots.map(ballot => ballot.asked))
+  own = voting(ballots.map(ballot => ballot.cast))
+  report = write(mailbox([("ann", letter), ("bob", letter), ("cy", letter), ("dee", own)]), 3)
+  originals = report.lines().filter_map(line => line.strip_prefix(" ".repeat(12))).map(unmarked)
+  lost = originals + labeled(report, ["Left"]).map(rest => rest.replace("out: ", ""))
+  gained = labeled(report, ["Added:", "Changed:"])
+
+  var spare_count = 0
+  for vote in Vote.all {
+    surplus =
+      ballots.count(ballot => ballot.cast == vote) - ballots.count(ballot => ballot.asked == vote)
+    spare_count += max(surplus, 0)
+    expect lost.count(text => text == vote.text) >= -surplus
+    expect gained.count(text => text == vote.text) <= max(surplus, 0)
+  }
+
+  expect gained.size == spare_count or not report.contains("Left out:")
 }
