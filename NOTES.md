@@ -1,16 +1,15 @@
 # Notes
 
 ## Open questions
-- Where on a "Senders:" line does someone belong whose mail came in more than one way? The line
-  "splits" the senders, so for now each counts once, by their lowest-numbered message in that
-  campaign. A site gets no credit for someone who had already written, and the line may say only
-  "3 direct". Counting them under each way would make the parts add up to more than the heading.
-- Should a relayed message with no address in Reply-To get a "See also"? For now it does, since its
-  sender is the relay. It points to the relay's other such messages, which may be strangers'.
+- Should each version of a message be compared with the letter by itself? For now, a sentence counts
+  only in the first part that has it. So there's no entry if the plain version is the whole letter,
+  and only the HTML one drops a line or turns it into another of the letter's lines. And a letter
+  that's cut into two parts gets a "Left out:" for a line that it has in both.
 
 ## Rules that must always hold
 1. Every sentence that differs from the common letter reaches the reading queue, even if only one
-   word changed, and so does every message that reorders the letter.
+   word changed. So does every message that reorders the letter, or changes or drops any line of
+   it, even if the letter has that line elsewhere.
 2. What only one person wrote is never passed off as campaign text, however often they sent it.
 3. No message is lost or counted twice: each is in one campaign, or in none.
 4. Repeat messages from one address count as one sender.
@@ -69,7 +68,8 @@
   If they only reword it, a wording that several senders share may be shown with no blank, and is
   queued too. That wording gets no "Changed by" line, since it's the letter's own.
 - A line that the letter repeats gets its "Changed by" lines once, where it first appears.
-- A message that leaves out a line of the letter is queued.
+- A sentence replaces only one missing copy of a line. If several could replace it, the closest
+  does, or else the earliest. The rest are "Changed:" too if they're new, and hidden if they're spare.
 - A named sentence can't make an entry urgent, but its words count in the queue's order.
 - One sender's repeats share a queue entry if there's the same to read in each.
 - The urgent entries, and then the rest, are ordered by the number of the writer's own words. An

@@ -161,9 +161,15 @@ another order is queued, with this line:
   Order:    differs from the letter (open the original)
 ```
 
-Only the lines that the message has word for word are compared, each where it first appears, in the
-message and in the letter. If its plain and HTML versions both have a line, the first one counts.
-In the queue's order this is one word, divided among all senders whose entries have it.
+Only the lines that the message has word for word are compared. A line's first copies in the message
+and the letter are paired, then its second copies, and so on. If a message's plain and HTML versions
+both have a line, the first version counts. In the queue's order this is one word, divided among all
+senders whose entries have it.
+
+## Lines that a letter repeats
+Each copy of a line counts, as when a letter says "Please vote yes." after two of its bills. A
+missing copy is "Changed:" if a new sentence, or a spare copy of another line, has at least half of
+its words in common with it, and is otherwise "Left out:". Other spare copies aren't shown.
 
 ## Banners and footers
 Mail gateways and campaign sites stamp the same text on unrelated messages, and the mail alone can't
@@ -211,6 +217,7 @@ These are proved all the way to what's printed, on any run that sorts a mailbox 
   that has the message's number and sender. So is its subject. Control characters are replaced.
 - A message has an entry if it's in no campaign, or was flagged for an attachment or damage, and the
   entry shows each flag.
+- A message that has fewer copies of any line than the printed letter does has an entry.
 - A message that has the printed letter's lines in another order has an entry that says so.
 - Every urgent term that matches in a message is on its entry's "Urgent:" line, or is listed for its
   campaign's letter. That's proved for the subject, the sentences that `--ignore` doesn't name, and
@@ -240,6 +247,7 @@ Common letters:
 - At least two addresses wrote each line: word for word, or else all of it that's around its blanks.
   At least two sent the letter's subject. **The order of the lines isn't proved,** and one sender's
   repeats can change it (see REVIEWS.md).
+- A message's entry has each line that it's short of, as changed or as left out.
 - A "Changed by" count is exactly the number of the campaign's senders whose entries have that
   change, and is at least the minimum. The change is never a sentence that only one of them wrote.
 
@@ -264,9 +272,10 @@ Urgent terms:
 - "See also", the overview's counts, the order of terms, and that a list changes nothing else that's
   printed. test/urgent.py checks that 500 terms no more than double the time for 30,000 messages.
 - The letter's order, which subject it gets and where its blanks go, telling a change from an
-  addition, queuing a message that only leaves out a line, and the rest of the queue's order.
+  addition or an omission, showing every missing copy, and the rest of the queue's order.
 - That no "Changed by" line is missing, which three are chosen, and their order and printed form.
-- That a message's sentences are kept in the order written, which the proof about order relies on.
+- That a message's sentences are kept in the order written and with their repeats, which the proofs
+  about order and copies rely on.
 - The rest of the report: its counts and campaign numbers as printed, and that it has nothing extra.
 
 ## What's checked at run time

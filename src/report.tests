@@ -122,8 +122,16 @@ test "the printed report accounts for every sentence, named or not" (
       []
     }
 
-    expect labeled(entry, ["Added:", "Changed:", "Wrote:"])
+    quoted = labeled(entry, ["Added:", "Changed:", "Wrote:"])
+    expect quoted.filter(sentence => not letter.has(sentence))
       == message.sentences.filter(sentence => not letter.has(sentence))
+
+    // Of the letter's own lines, only spare copies are quoted, and only as changes.
+    for line in letter {
+      spare = message.sentences.count(each => each == line) - letter.count(each => each == line)
+      expect quoted.count(each => each == line) <= max(spare, 0)
+      expect not labeled(entry, ["Added:", "Wrote:"]).has(line)
+    }
   }
 }
 
