@@ -113,3 +113,9 @@ test "a message whose best fit has too few senders joins the next best" {
   mail = versions_mailbox([([0, 1], 1), ([0, 2, 1], 1), ([0, 2], 1), ([0], 2)])
   expect sort(mail, 2).individual.is_empty()
 }
+
+test "one sender's long repeats don't dissolve a short campaign" {
+  repeats: List<(Text, Text)> = List.filled(7, ("eve", "{guns} {paragraph(0)}"))
+  mail = mailbox(repeats + [("ann", guns), ("bob", guns), ("cy", guns)])
+  expect sort(mail, 3).campaigns.map(campaign => campaign.sender_count) == [4]
+}
