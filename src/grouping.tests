@@ -120,3 +120,50 @@ test "the index finds all that comparing every pair does" (lists: List<List<FewP
     }
   }
 }
+
+// A sentence that has this many phrases, and shares none with another topic's.
+fn sentence_on(topic: Str, phrase_count: Int) -> Text {
+  if phrase_count == 0 { return "" }
+  "{List.filled_by(phrase_count + 3, at => "{topic}x{at}").join(" ")}."
+}
+
+type UpToNine = Int where 0 <= it <= 9
+
+// What a long message has of a short letter, besides its courtesies.
+type Excerpt = nothing | reworded | whole
+
+data LongMessage { excerpt: Excerpt, excess: UpToNine, repeats: UpToNine }
+
+test "a short campaign has just the long messages that have all of it, if they aren't too many" (
+  body_size: UpToNine,
+  courtesy_size: UpToNine,
+  long_messages: List<LongMessage>,
+) {
+  (body, courtesies) = (sentence_on("bill", body_size + 1), sentence_on("thanks", courtesy_size))
+  size = body_size + 1 + courtesy_size
+  var sent = List<(Text, Text)>(), joiners = Set<Text>()
+  for at, long in long_messages {
+    (excerpt, excerpt_size) = match long.excerpt {
+      :nothing => ("", 0)
+      :reworded => (body.replace("billx0", "act"), body_size + 1)
+      :whole => (body, body_size + 1)
+    }
+
+    own = sentence_on("own{at}", 2 * size + 1 + long.excess - excerpt_size - courtesy_size)
+    for _ in 0..=long.repeats { sent.push(("long {at}", "{excerpt} {own} {courtesies}")) }
+    if long.excerpt is :whole { joiners.add("long {at}") }
+  }
+
+  // These are as short as the letter, or exactly twice as long.
+  (short_count, added) = (each(1, 3), each(0, size))
+  for at in 0..short_count {
+    sent.push(("short {at}", "{body} {sentence_on("note{at}", added)} {courtesies}"))
+    joiners.add("short {at}")
+  }
+
+  is_campaign = size >= 3 and 3 <= joiners.size <= 3 * short_count
+  found = labels(phrases.profiles(mailbox(sent)), 3)
+  expect found.map(label => label is not none)
+    == sent.map(((sender, _)) => is_campaign and joiners.has(sender))
+  expect Set.of(found.filter_map(label => label)).size <= 1
+}
