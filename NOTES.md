@@ -57,13 +57,15 @@
   letter, "/", "!" or "?". Only what begins with "<!--" is a comment.
 - Of a plain and an HTML version, one is skipped only if the other has all of its sentences, whole
   and in order. Emphasis, bullets, quote marks and spelled-out links aren't a difference there.
-- A message joins a campaign if it has more than half of the campaign's four-word phrases. If it
-  fits several, it joins the best fit. Mail that's shuffled from a pool of sentences has no one
-  letter, and comes out as many small campaigns.
-- Shared text of under 20 phrases is a campaign only if it's the bulk of a third of its messages,
-  so that courtesies seldom are. Text of under 3 phrases never is.
+- A message joins a campaign if it has more than half of the campaign's four-word phrases, apart
+  from README.md's rule for short campaigns. If it fits several, it joins the best fit. Mail that's
+  shuffled from a pool of sentences has no one letter, and comes out as many small campaigns.
+- Which messages have a say in a short campaign's phrases depends on how many phrases there are. So
+  the longest are left out in turn, until none is over twice as long as what most of the rest share.
+  Text of under 3 phrases is never a campaign.
 - A part of a bigger campaign's letter that's too short to join it is a campaign of its own if it
-  has 20 phrases and is the bulk of a third of its messages. Otherwise it's taken for a footer.
+  has 20 phrases and is the bulk of a message from a third of its senders. Otherwise it's taken for
+  a footer.
 - A line that writers fill in is shown with `___`, and each writer's version of it is queued.
   If they only reword it, a wording that several senders share may be shown with no blank, and is
   queued too. That wording gets no "Changed by" line, since it's the letter's own.

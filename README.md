@@ -171,6 +171,17 @@ Each copy of a line counts, as when a letter says "Please vote yes." after two o
 missing copy is "Changed:" if a new sentence, or a spare copy of another line, has at least half of
 its words in common with it, and is otherwise "Left out:". Other spare copies aren't shown.
 
+## Short campaigns
+Mail is grouped by its four-word phrases, and a greeting, thanks and closing can be most of a short
+letter's. So shared text of under 20 phrases has a stricter rule. A message that's more than twice
+as long, in phrases before its signature, has no say in the campaign's phrases, and joins only if it
+has them all. And the text has to be at least half of a message from a third of the senders who
+join, or there's no campaign.
+
+**Short messages can still be grouped by their courtesies,** even if they're on different subjects.
+And a long message that rewords a short letter is in no campaign, so it's queued in full. A letter
+of 20 phrases or more has no such rule, so if courtesies are over half of it, personal mail joins it.
+
 ## Banners and footers
 Mail gateways and campaign sites stamp the same text on unrelated messages, and the mail alone can't
 tell that from a letter. Paste it from the mail into a UTF-8 file, and name the file:

@@ -24,21 +24,25 @@ const form_letter_phrases = 20
 pub fn labels(take whole_profiles: List<Profile>, min_senders: MinSenders) -> List<Size?> {
   profiles = phrases.keep_shared(whole_profiles, min_senders)
   var templates = find_templates(profiles, min_senders)
-  var found = profiles.map(profile => templates.best_fit(profile.shared))
+  var found = profiles.map(profile => templates.best_fit(profile))
 
-  // A template can lose senders to a better fit. If it's left with too few, they try the others.
-  var members = List.filled(templates.all.size, List<Size>())
-  for at, best in found { members[best else continue].push(at) }
+  // If a template's members don't make a campaign, they try the others.
+  var dropped = Set<Size>()
+  loop {
+    var members = List.filled(templates.all.size, List<Size>())
+    for at, best in found { members[best else continue].push(at) }
 
-  is_weak = members.map(own => sender_count(profiles, own) < min_senders)
-  for label, own in members {
-    if not is_weak[label] { continue }
-    for at in own {
-      found[at] = templates.best_fit(profiles[at].shared, except: is_weak)
+    weak = positions(members.size).filter(label => not dropped.has(label)).filter(label => {
+      sender_count(profiles, members[label]) < min_senders
+        or is_courtesy(templates.all[label], profiles, members[label])
+    })
+
+    if weak.is_empty() { return found }
+    dropped.extend(weak)
+    for at in weak.flat_map(label => members[label]) {
+      found[at] = templates.best_fit(profiles[at], except: dropped)
     }
   }
-
-  found
 }
 
 fn find_templates(profiles: [Profile], min_senders: MinSenders) -> Templates {
@@ -47,17 +51,19 @@ fn find_templates(profiles: [Profile], min_senders: MinSenders) -> Templates {
   for seed in seeds(profiles) {
     while not is_grouped[seed] {
       members = similar_to(profiles[seed].shared, profiles, edit index, is_grouped)
-      senders = sender_count(profiles, members)
-      if senders < min_senders { break }
+      if sender_count(profiles, members) < min_senders { break }
 
-      template = phrases.sender_counts(profiles, members)
-        .filter((_, count) => 2 * count > senders)
-        .keys()
-        .sorted()
-      home = templates.adopt(template, members.map(at => profiles[at].phrase_count))
+      common = common_phrases(profiles, members)
+      agreed = if is_short(common) { short_template(profiles, members) } else { some(copy common) }
 
       // Those who are too far from what most of the members wrote may share a letter of their own.
-      fitting = members.filter(at => fits(profiles[at].shared, home))
+      fitting = if agreed is some(template) {
+        home = templates.adopt(template, profiles, members)
+        members.filter(at => joins(profiles[at], home, phrases.overlap(profiles[at].shared, home)))
+      } else {
+        members.filter(at => fits(profiles[at].shared, common))
+      }
+
       for member in if fitting.is_empty() { members } else { fitting } { is_grouped[member] = true }
     }
   }
@@ -65,8 +71,30 @@ fn find_templates(profiles: [Profile], min_senders: MinSenders) -> Templates {
   templates
 }
 
-// Adds the template if it's a new letter. Returns the known one that stands for it, or else itself.
-fn Templates.adopt(edit self, template: Template, message_sizes: [Size]) -> Template {
+fn common_phrases(profiles: [Profile], members: [Size]) -> Template {
+  senders = sender_count(profiles, members)
+  phrases.sender_counts(profiles, members).filter((_, count) => 2 * count > senders).keys().sorted()
+}
+
+// A long message has no say in a short template. What's long depends on the template, so this
+// leaves out the longest members until none is too long for what they have in common.
+fn short_template(profiles: [Profile], members: [Size]) -> Template? {
+  var voters = members.filter(at => not is_long(profiles[at], form_letter_phrases - 1))
+  loop {
+    longest = profiles[try voters.max_by(at => profiles[at].phrase_count)]
+    template = common_phrases(profiles, voters)
+    if not is_long(longest, template.size) { return template }
+    voters.retain(at => profiles[at].phrase_count < longest.phrase_count)
+  }
+}
+
+// Adds the template if it's new. Returns the known one that stands for it, or else itself.
+fn Templates.adopt(
+  edit self,
+  template: Template,
+  profiles: [Profile],
+  members: [Size],
+) -> Template {
   if template.size < min_template_phrases { return template }
 
   // People who cut the same paragraphs from a letter haven't started another campaign, so long as
@@ -77,12 +105,8 @@ fn Templates.adopt(edit self, template: Template, message_sizes: [Size]) -> Temp
     .sorted()
   if wholes.first_where(at => fits(template, @all[at])) is some(at) { return @all[at] }
 
-  // A short template could be just the courtesies around personal letters, and an excerpt could be
-  // just a footer. So each has to be the bulk of a third of its messages.
-  is_long = template.size >= form_letter_phrases
-  is_bulk = 3 * message_sizes.count(size => 2 * template.size >= size) >= message_sizes.size
-  is_letter = if wholes.is_empty() { is_long or is_bulk } else { is_long and is_bulk }
-  if is_letter {
+  // An excerpt could be just a footer.
+  if wholes.is_empty() or not is_short(template) and is_bulk(template, profiles, members) {
     @all.push(template)
     @index.push(template)
   }
@@ -95,13 +119,36 @@ fn fits(text: [Phrase], template: [Phrase]) -> Bool {
   2 * phrases.overlap(text, template) > template.size
 }
 
+// A long message may have most of a short template by its courtesies alone, so it needs all of it.
+fn joins(profile: Profile, template: [Phrase], overlap: Int) -> Bool {
+  if is_short(template) and is_long(profile, template.size) { return overlap == template.size }
+  2 * overlap > template.size
+}
+
+fn is_short(text: [Phrase]) -> Bool { text.size < form_letter_phrases }
+
+fn is_long(profile: Profile, text_size: Size) -> Bool { profile.phrase_count > 2 * text_size }
+
+// The text is at least half of a message from a third of the members' senders.
+fn is_bulk(text: [Phrase], profiles: [Profile], members: [Size]) -> Bool {
+  brief = members.filter(at => not is_long(profiles[at], text.size))
+  3 * sender_count(profiles, brief) >= sender_count(profiles, members)
+}
+
+// Such text is taken for the greeting and thanks around personal letters.
+fn is_courtesy(text: [Phrase], profiles: [Profile], members: [Size]) -> Bool {
+  is_short(text) and not is_bulk(text, profiles, members)
+}
+
 // Returns one profile for each distinct set of phrases. Those with the most senders come first, as
-// they're the likeliest to be an unedited letter.
+// they're the likeliest to be an unedited letter, unless they're only courtesies.
 fn seeds(profiles: [Profile]) -> List<Size> {
-  positions: List<Size> = List.filled_by(profiles.size, at => at)
-  var groups = positions.group_by(at => profiles[at].shared).values()
-  groups.sort_by(group => (-sender_count(profiles, group), -profiles[group[0]].shared.size))
-  groups.map(group => group[0])
+  var ranked = positions(profiles.size).group_by(at => profiles[at].shared).map((shared, group) => {
+    (is_courtesy(shared, profiles, group), -sender_count(profiles, group), -shared.size, group[0])
+  })
+
+  ranked.sort()
+  ranked.map(((_, _, _, seed)) => seed)
 }
 
 // Returns the ungrouped profiles whose overlap with the seed is at least two thirds of both.
@@ -129,11 +176,11 @@ fn similar_to(
   })
 }
 
-// Of the templates that the text fits, the one with the widest margin wins.
-fn Templates.best_fit(edit self, text: [Phrase], except: [Bool] = []) -> Size? {
-  margins = @index.overlaps(text).filter_map(((at, overlap)) => {
-    margin = 2 * overlap - @all[at].size
-    if margin > 0 and except.get(at) != true { some((at, margin)) } else { none }
+// Of the templates that the message could join, the one with the widest margin wins.
+fn Templates.best_fit(edit self, profile: Profile, except: Set<Size> = Set()) -> Size? {
+  margins = @index.overlaps(profile.shared).filter_map(((at, overlap)) => {
+    if not joins(profile, @all[at], overlap) or except.has(at) { return none }
+    some((at, 2 * overlap - @all[at].size))
   })
 
   margins.min_by(((at, margin)) => (-margin, at))?.0
@@ -142,3 +189,5 @@ fn Templates.best_fit(edit self, text: [Phrase], except: [Bool] = []) -> Size? {
 fn sender_count(profiles: [Profile], members: [Size]) -> Size {
   Set.of(members.map(at => profiles[at].sender)).size
 }
+
+fn positions(count: Size) -> List<Size> { List.filled_by(count, at => at) }

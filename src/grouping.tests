@@ -141,29 +141,56 @@ test "a short campaign has just the long messages that have all of it, if they a
 ) {
   (body, courtesies) = (sentence_on("bill", body_size + 1), sentence_on("thanks", courtesy_size))
   size = body_size + 1 + courtesy_size
-  var sent = List<(Text, Text)>(), joiners = Set<Text>()
+  var sent = List<(Text, Text)>()
+  var kept = Map<Text, Int>()  // how many of the letter's phrases each sender has
   for at, long in long_messages {
-    (excerpt, excerpt_size) = match long.excerpt {
-      :nothing => ("", 0)
-      :reworded => (body.replace("billx0", "act"), body_size + 1)
-      :whole => (body, body_size + 1)
+    (excerpt, excerpt_size, kept_size) = match long.excerpt {
+      :nothing => ("", 0, courtesy_size)
+      :reworded => (body.replace("billx0", "act"), body_size + 1, size - 1)
+      :whole => (body, body_size + 1, size)
     }
 
     own = sentence_on("own{at}", 2 * size + 1 + long.excess - excerpt_size - courtesy_size)
     for _ in 0..=long.repeats { sent.push(("long {at}", "{excerpt} {own} {courtesies}")) }
-    if long.excerpt is :whole { joiners.add("long {at}") }
+    kept["long {at}"] = kept_size
   }
 
   // These are as short as the letter, or exactly twice as long.
   (short_count, added) = (each(1, 3), each(0, size))
   for at in 0..short_count {
     sent.push(("short {at}", "{body} {sentence_on("note{at}", added)} {courtesies}"))
-    joiners.add("short {at}")
+    kept["short {at}"] = size
   }
 
-  is_campaign = size >= 3 and 3 <= joiners.size <= 3 * short_count
+  // If fewer than three have the whole letter, the shared text is the part that three do have.
+  shared = kept.values().sorted().reversed().get(2) else 0
+  is_campaign = shared >= 3
+    and size + added <= 2 * shared
+    and kept.count((_, count) => count >= shared) <= 3 * short_count
   found = labels(phrases.profiles(mailbox(sent)), 3)
   expect found.map(label => label is not none)
-    == sent.map(((sender, _)) => is_campaign and joiners.has(sender))
+    == sent.map(((sender, _)) => is_campaign and kept[sender] >= shared)
   expect Set.of(found.filter_map(label => label)).size <= 1
+}
+
+test "a footer that's no campaign doesn't take a short letter's senders with it" {
+  letter = "Please vote no on S. 123."
+  pleas = List.filled_by(9, at => "{sentence_on("own{at}", 40)} {footer}")
+  expect grouped([letter, letter, letter, "{letter} {footer}", "Help. {footer}"] + pleas)
+    == "AAAA----------"
+}
+
+test "a short campaign's phrases aren't decided by whoever is closest to the personal letters" {
+  (body, courtesies) = (sentence_on("bill", 5), sentence_on("thanks", 6))
+  (letter, reworded) = ("{body} {courtesies}", "{body.replace("billx1", "act")} {courtesies}")
+  pleas = List.filled_by(7, at => "{sentence_on("own{at}", 40)} {courtesies}")
+  expect grouped([letter, letter, letter, reworded, "{reworded} {story("farm")}"] + pleas)
+    == "AAAA--------"
+}
+
+test "courtesies are a campaign if they're the bulk of a message from a third of the senders" {
+  courtesies = sentence_on("thanks", 3)
+  texts = [1, 20, 21, 22].map(size => "{sentence_on("own{size}", size)} {courtesies}")
+  expect grouped(texts[..3]) == "AAA"
+  expect grouped(texts) == "----"
 }
