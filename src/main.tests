@@ -1109,3 +1109,27 @@ test "courtesies in personal letters don't erase a shorter campaign" {
 
   expect among_personal_letters([letter, letter, letter]) == expected
 }
+
+test "one sender's repeats don't reverse the letter" {
+  Env.arguments = ["inbox"]
+  (good, bad) = ("The Wetlands Protection Act.", "The Coastal Drilling Act.")
+  letter = "Dear Senator,\n\nVote yes on:\n\n{good}\n\nVote no on:\n\n{bad}"
+  swapped = "Dear Senator,\n\nVote yes on:\n\n{bad}\n\nVote no on:\n\n{good}"
+  repeats: List<(Text, Text)> = List.filled(4, ("Eve", swapped))
+  expect report_on(repeats + one_each([letter, letter, letter])) == """
+    Mailbox: 7 messages from 4 senders
+    Campaigns: 1
+    In no campaign: 0 messages from 0 senders
+    Reading queue: 1 entry
+
+    CAMPAIGN 1: 7 messages from 4 senders
+      | Dear Senator,
+      | Vote yes on:
+      | {good}
+      | Vote no on:
+      | {bad}
+
+    READING QUEUE, most personal first
+    {heading(1, "Eve", [1, 2, 3, 4])}{order}
+    """
+}
