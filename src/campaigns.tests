@@ -119,3 +119,36 @@ test "one sender's long repeats don't dissolve a short campaign" {
   mail = mailbox(repeats + [("ann", guns), ("bob", guns), ("cy", guns)])
   expect sort(mail, 3).campaigns.map(campaign => campaign.sender_count) == [4]
 }
+
+// Up to four sentences of 6 phrases each, so that the shared text may be short or long.
+type Lines = List<Topic> where it.size <= 4
+
+// Each writer may reverse the lines, add a long story, and send the message again.
+data Posting { writer: Writer, is_reversed: Bool, has_story: Bool, is_resent: Bool }
+
+fn Posting.mail(self, lines: Lines) -> (Text, Text) {
+  var text = lines.map(topic => "{List.filled_by(9, at => "s{topic}x{at}").join(" ")}.")
+  if @is_reversed { text.reverse() }
+  if @has_story { text.push(paragraph(Int(@writer))) }
+  ("{@writer}", text.join(" "))
+}
+
+fn letters_and_senders(sorted: SortedMail) -> List<(Letter, Set<Sender>)> {
+  sorted.campaigns.map(each => (each.letter, Set.of(each.messages.map(message => message.sender))))
+}
+
+test "sending messages again changes no campaign's letter or senders" (
+  versions: List<(Lines, List<Posting>)>,
+) {
+  var once = List<(Text, Text)>(), again = List<(Text, Text)>()
+  for (lines, postings) in versions {
+    for posting in postings {
+      once.push(posting.mail(lines))
+      if posting.is_resent { again.grow_by(7, posting.mail(lines)) }
+    }
+  }
+
+  min_senders = each(2, 3)
+  expect letters_and_senders(sort(mailbox(once + again), min_senders))
+    == letters_and_senders(sort(mailbox(once), min_senders))
+}
