@@ -12,7 +12,8 @@
    it, even if the letter has that line elsewhere.
 2. What only one person wrote is never passed off as campaign text, however often they sent it.
 3. No message is lost or counted twice: each is in one campaign, or in none.
-4. Repeat messages from one address count as one sender.
+4. Repeat messages from one address count as one sender. Sending a message again changes no
+   campaign's letter or senders.
 5. A message that's in no campaign, or that couldn't be read in full, reaches the reading queue.
 6. The mailbox is never changed.
 7. Messages are grouped exactly as they would be if the sentences that `--ignore` names weren't in
@@ -66,6 +67,8 @@
 - A part of a bigger campaign's letter that's too short to join it is a campaign of its own if it
   has 20 phrases and is the bulk of a message from a third of its senders. Otherwise it's taken for
   a footer.
+- A letter has the order that the most senders used. Ties go to the version with the fewest lines,
+  and then to the earliest message. Someone who sent two orders counts for both.
 - A line that writers fill in is shown with `___`, and each writer's version of it is queued.
   If they only reword it, a wording that several senders share may be shown with no blank, and is
   queued too. That wording gets no "Changed by" line, since it's the letter's own.

@@ -256,8 +256,8 @@ Common letters:
 - Apart from lines that writers fill in or reword, the letter has exactly the sentences that more
   than half of the campaign's senders wrote. Only those are left out of the queue.
 - At least two addresses wrote each line: word for word, or else all of it that's around its blanks.
-  At least two sent the letter's subject. **The order of the lines isn't proved,** and one sender's
-  repeats can change it (see REVIEWS.md).
+  At least two sent the letter's subject. **The order of the lines, and how often each appears,
+  aren't proved.**
 - A message's entry has each line that it's short of, as changed or as left out.
 - A "Changed by" count is exactly the number of the campaign's senders whose entries have that
   change, and is at least the minimum. The change is never a sentence that only one of them wrote.
@@ -275,6 +275,7 @@ Urgent terms:
 - Splitting sentences and evening out their spelling, including that this loses no text, and that
   line wrapping changes no sentence. Limits, above, has the exceptions.
 - Choosing which messages belong together. The proofs would hold even if no campaign were found.
+- That sending a message again changes no campaign's letter or senders.
 - Reading the options, `--ignore`'s files and `--urgent`'s lists, and passing them on.
 - Reading Reply-To, and that a fault in it spoils nothing else. Which name a relayed message gets.
 - Which campaigns get a "Senders:" line, its printed form, and that a sender's first message is

@@ -1,6 +1,6 @@
 // Reconstructs the letter that a campaign's writers started from.
 import ./blanks { blank, fits }
-import ./messages { Message }
+import ./messages { Message, Sender }
 import ./senders { Tally, address_count, writer_count }
 
 // A line that has blanks stands for many sentences, and each of those still differs from the
@@ -8,6 +8,9 @@ import ./senders { Tally, address_count, writer_count }
 pub data Line { text: Text, has_blanks: Bool = false }
 
 pub data Letter { subject: Text?, lines: List<Line> }
+
+// The letter's lines as one of this sender's messages has them.
+data Draft { sender: Sender, lines: List<Line> }
 
 // What a message in no campaign is compared with.
 pub fn Letter.empty() -> Letter { Letter { subject: none, lines: [] } }
@@ -60,7 +63,11 @@ pub fn Letter.of(messages: [Message]) -> Letter {
   tally = Tally.of_sentences(messages)
   filled_in = blanks.find(tally, sender_count)
   prove every _, line in filled_in { has_two_writers(messages, line) }
-  drafts = messages.map(message => draft_of(message.sentences, tally, sender_count, filled_in))
+  drafts = messages.map(message => Draft {
+    sender: message.sender,
+    lines: draft_of(message.sentences, tally, sender_count, filled_in),
+  })
+
   Letter { subject: common_subject(messages, sender_count), lines: merge(drafts) }
 }
 
@@ -106,23 +113,25 @@ fn common_subject(messages: [Message], sender_count: Size) -> Text? {
   messages.first_where(message => 2 * tally.count(message.subject) > sender_count)?.subject
 }
 
-// Starts from the commonest draft. A line that it lacks goes after the one that it follows
-// elsewhere.
-fn merge(drafts: [List<Line>]) -> List<Line> {
-  claim every line: Line { result.has(line) == drafts.any(draft => draft.has(line)) }
+// Starts from the draft that the most senders used. A line that it lacks goes after the one that it
+// follows elsewhere.
+fn merge(drafts: [Draft]) -> List<Line> {
+  claim every line: Line {
+    result.has(line) == drafts.any(draft => draft.lines.has(line))
+  }
 
   var merged = commonest(drafts) else []
-  for draft in drafts { insert_missing(edit merged, draft) }
+  for draft in drafts { insert_missing(edit merged, draft.lines) }
 
   merged
 }
 
-fn commonest(drafts: [List<Line>]) -> List<Line>? {
-  claim if result is some(draft) { drafts.has(draft) }
+fn commonest(drafts: [Draft]) -> List<Line>? {
+  claim if result is some(lines) { drafts.any(draft => draft.lines == lines) }
 
-  var counts = Map<List<Line>, Int>()
-  for draft in drafts { counts.increment(draft) }
-  drafts.min_by(draft => (-counts[draft], draft.size))
+  var users = Map<List<Line>, Set<Sender>>()
+  for draft in drafts { users.get_or_insert(draft.lines, Set()).add(draft.sender) }
+  drafts.min_by(draft => (-users[draft.lines].size, draft.lines.size))?.lines
 }
 
 fn insert_missing(edit merged: List<Line>, draft: [Line]) {

@@ -41,3 +41,7 @@ test "the common subject needs most of the senders" {
   mail[4].subject = "Vote no"
   expect Letter.of(mail).subject == "Vote no"
 }
+
+test "of orders that as many senders used, the shortest wins, and then the earliest" {
+  expect letter_from(["Two. One. Two.", "One. Two.", "Two. One."]) == "One. Two."
+}
