@@ -70,6 +70,12 @@ done | cat inbox - > attached
 "$PROGRAM" attached > out
 expect_line '31. <ann@example.org>, no campaign'
 
+# A delivery that holds the lock may have written only a part of its message.
+echo 4242 > inbox.lock
+expect_refusal locked inbox
+expect_refusal inbox.lock inbox
+rm inbox.lock
+
 : > empty
 "$PROGRAM" empty > out
 expect_line 'Mailbox: 0 messages from 0 senders'
