@@ -2,16 +2,19 @@
 """Sorts a mailbox while a mail program is changing it.
 
 The report has to have each message that stayed, once and whole. Only a run during which messages
-were removed may refuse to give one.
+were removed may refuse to give one, or one that finds its mbox locked. A lock that's held from the
+start has to be found.
 
 An argument sets the seed.
 """
+import fcntl
 import os
 import random
 import re
 import subprocess
 import sys
 import time
+from contextlib import contextmanager
 from pathlib import Path
 
 MESSAGES = 5000
@@ -30,7 +33,7 @@ def mbox(numbers):
     return "".join(f"From x Thu Jan  7 09:30:00 2027\n{source(n)}\n" for n in numbers).encode()
 
 
-def check(path, change, removed=()):
+def check(path, change, removed=(), may_be_locked=False):
     with open("report", "w") as report:
         command = [os.environ["PROGRAM"], "--min-senders", "1000000", path]
         run = subprocess.Popen(command, stdout=report, stderr=subprocess.PIPE, text=True)
@@ -38,6 +41,9 @@ def check(path, change, removed=()):
     error, report = run.communicate()[1], Path("report").read_text()
     if removed and run.returncode == 2:
         assert f"can't read {path}" in error and not report, error
+        return
+    if may_be_locked and run.returncode == 2:
+        assert "locked" in error and not report, error
         return
     assert run.returncode == 0, error
 
@@ -85,6 +91,43 @@ def append():
         file.write(mbox([MESSAGES]))
 
 
+@contextmanager
+def locked(kind):
+    """Opens the mbox under a write lock of one kind."""
+    with open("inbox", "ab", buffering=0) as file:
+        if kind == "file":
+            Path("inbox.lock").touch()
+        elif kind == "link":
+            os.symlink("host.4242", "inbox.lock")
+        else:
+            getattr(fcntl, kind)(file, fcntl.LOCK_EX)
+        yield file
+        Path("inbox.lock").unlink(missing_ok=True)
+
+
+def append_in_pieces():
+    time.sleep(delay)
+    message = mbox([MESSAGES])
+    cut = rng.randrange(len(message))
+    with locked(lock) as file:
+        file.write(message[:cut])
+        time.sleep(0.5)
+        file.write(message[cut:])
+
+
+def check_refusal(path):
+    def files():
+        return sorted(os.listdir()), Path("inbox").read_bytes(), os.stat(".").st_mtime_ns
+
+    with locked(lock):
+        before = files()
+        run = subprocess.run([os.environ["PROGRAM"], path], capture_output=True, text=True)
+        assert files() == before, f"{lock}: something was written"
+    assert run.returncode == 2 and not run.stdout, f"{lock}: {path} gave a report"
+    assert "locked" in run.stderr, run.stderr
+    assert ("inbox.lock" in run.stderr) == (lock in ("file", "link")), run.stderr
+
+
 def compact():
     time.sleep(delay)
     with open("inbox", "r+b", buffering=0) as file:
@@ -110,6 +153,22 @@ for change, removed in (append, ()), (compact, chosen), (replace, chosen):
         delay = rng.uniform(0, 0.3)
         Path("inbox").write_bytes(mbox(range(MESSAGES)))
         check("inbox", change, removed)
+
+os.symlink("inbox", "shortcut")
+for lock in "lockf", "flock", "file", "link":
+    for _ in range(8):
+        delay = rng.uniform(0, 0.15)
+        Path("inbox").write_bytes(mbox(range(MESSAGES)))
+        check("inbox", append_in_pieces, may_be_locked=True)
+    check_refusal("inbox")
+    check_refusal("shortcut")
+
+# Neither another reader's locks nor a file beside a Maildir stops a run.
+with open("inbox", "rb") as reader:
+    fcntl.lockf(reader, fcntl.LOCK_SH)
+    fcntl.flock(reader, fcntl.LOCK_SH)
+    check("inbox", lambda: None)
+Path("maildir.lock").touch()
 
 for change in mark_seen, mark_answered, deliver:
     check("maildir", change)
