@@ -15,7 +15,7 @@
 4. Repeat messages from one address count as one sender. Sending a message again changes no
    campaign's letter or senders.
 5. A message that's in no campaign, or that couldn't be read in full, reaches the reading queue.
-6. The mailbox is never changed.
+6. The mailbox is never changed, and nothing is written beside it.
 7. Messages are grouped exactly as they would be if the sentences that `--ignore` names weren't in
    them.
 8. Naming a sentence never hides it: whatever differs from the common letter still reaches the
@@ -42,6 +42,7 @@
   subfolders are separate mailboxes, and a file whose name begins with a dot isn't a message.
 - Mail may arrive or be marked during a run. If a change could spoil the report, as when an mbox is
   rewritten or a message is removed before it's read, there's none, and the exit code is 2.
+- A lock file counts however old it is. If the mbox is named by a link, one beside either name counts.
 - In an mbox, a "From " line begins a message if it ends in an mbox's date. Above headers that
   include From, it's enough that it has one word, begins with an address or ends in a time. Any
   other is the writer's text.

@@ -49,6 +49,13 @@ The exit code is 2 for a wrong option or a mailbox that can't be read, and 3 if 
 written. Ten thousand messages take two or three seconds. Mail that's shuffled from a pool of
 sentences slows down as it grows, to about 15 seconds for 30,000. NOTES.md has the finer rules.
 
+## Mail that's being delivered
+If another program has a write lock on the mbox when a run starts, by fcntl or flock, or the mbox's
+name plus ".lock" exists, there's no report and the exit code is 2. The error says "locked", and
+names any lock file. Mail that arrives later is read whole or left for the next run.
+
+**A writer that takes no lock can go unnoticed,** and its half-written message is read as it stands.
+
 ## Campaign sites
 Many sites send all mail from their own address, with the writer's in Reply-To, so that it looks
 like one sender's. To count the writers, name each such site's address:
@@ -271,7 +278,7 @@ Urgent terms:
 - Finding every message, its sender's address, its text and its attachments' names (the Python in
   src/), and flagging what wasn't read. test/decoding.py draws 3,000 messages with HTML,
   alternatives, forwards, character sets and damage, and reads them as a Maildir and as four kinds
-  of mbox. test/changing.py changes a mailbox during a run.
+  of mbox. test/changing.py locks and changes a mailbox during a run.
 - Splitting sentences and evening out their spelling, including that this loses no text, and that
   line wrapping changes no sentence. Limits, above, has the exceptions.
 - Choosing which messages belong together. The proofs would hold even if no campaign were found.
@@ -291,4 +298,5 @@ Urgent terms:
 - The rest of the report: its counts and campaign numbers as printed, and that it has nothing extra.
 
 ## What's checked at run time
-The mailbox can't be changed, since Python runs in a sandbox that may only read it, with no network.
+The mailbox can't be changed, and nothing can be written beside it, since Python runs in a sandbox
+that may only read, with no network.

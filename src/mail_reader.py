@@ -2,6 +2,8 @@
 import base64
 import codecs
 import email
+import errno
+import fcntl
 import mailbox
 import os
 import quopri
@@ -29,6 +31,8 @@ MAX_LINE_BYTES = 998  # RFC 5322's limit. The patterns above are slow on a far l
 
 MAX_ALTERNATIVES = 10  # Comparing each pair of many more would be slow, so they're all read.
 CHUNK_BYTES = 1 << 20
+
+NO_LOCKING = (errno.ENOLCK, errno.ENOSYS, errno.ENOTSUP)  # from a file system that has no locks
 
 # RFC 2047's form for a header's text, such as "=?utf-8?q?caf=C3=A9?=", and several in a row.
 ENCODED_WORD = re.compile(r"=\?([^?\s*]+)(?:\*[^?\s]*)?\?([bBqQ])\?([^?]*)\?=")
@@ -79,7 +83,6 @@ MALFORMED = Unread.damage("a part of it is malformed")
 
 
 def read(path):
-    path = os.path.realpath(path)  # The mailbox module would misread "~", or ".." after a link.
     try:
         sources = maildir_sources(path) if os.path.isdir(path) else mbox_sources(path)
         return [decode_mail(source) for source in sources]
@@ -87,7 +90,13 @@ def read(path):
         raise Unreadable((error.strerror or str(error)).lower())
 
 
+def resolved(path):
+    """The mailbox module would misread "~", or ".." after a link."""
+    return os.path.realpath(path)
+
+
 def maildir_sources(path):
+    path = resolved(path)
     if not all(os.path.isdir(os.path.join(path, name)) for name in ("cur", "new")):
         raise Unreadable("it's a folder, but not a Maildir with cur and new")
     box = mailbox.Maildir(path, create=False)
@@ -150,32 +159,68 @@ def mbox_sources(path):
 
 
 def mbox_pieces(path):
-    """Yields what the mailbox module takes for messages, each with any blank line above it."""
-    with open(path, "rb") as file:
-        size = os.fstat(file.fileno()).st_size
-        before = checksum(file, size)
+    """Yields what the mailbox module takes for messages, each with any blank line above it.
+
+    Mail that arrives meanwhile may be only half written, so it's left for the next run.
+    """
+    real_path = resolved(path)
+    with open(real_path, "rb") as file:
+        size, before = measure_unlocked(file, [path + ".lock", real_path + ".lock"])
         first_line = next((line for line in file if line.strip()), b"")
-        if first_line and not first_line.startswith(b"From "):
+        file.seek(-len(first_line), os.SEEK_CUR)
+        if first_line and file.tell() < size and not first_line.startswith(b"From "):
             raise Unreadable("it isn't an mbox file")
 
-        file.seek(-len(first_line), os.SEEK_CUR)
-        with closing(mailbox.mbox(path, create=False)) as box:
+        with closing(mailbox.mbox(real_path, create=False)) as box:
             for key in box.keys():
-                piece = box.get_bytes(key, from_=True)
                 gap = file.read(1) if file.peek(1).startswith(b"\n") else b""
+                if file.tell() >= size:
+                    break
+                piece = box.get_bytes(key, from_=True)[: size - file.tell()]
                 file.seek(len(piece), os.SEEK_CUR)
                 yield piece, gap
 
         # New mail may be added at the end, but any other change moves what was being read.
-        if checksum(file, size) != before:
+        if checksum(file, 0, size) != before:
             raise Unreadable("it was rewritten meanwhile, so try again")
 
 
-def checksum(file, size):
-    """Returns the checksum of the file's first `size` bytes, as they are on disk now."""
-    total = 0
-    for at in range(0, size, CHUNK_BYTES):
-        total = zlib.crc32(os.pread(file.fileno(), min(size - at, CHUNK_BYTES), at), total)
+def measure_unlocked(file, lock_files):
+    """Returns the mbox's size and checksum at a moment when no writer had it locked.
+
+    This can't make a lock file to keep writers out, so it looks until the mbox hasn't grown.
+    """
+    refuse_if_locked(file, lock_files)
+    size = total = 0
+    while True:
+        end = os.fstat(file.fileno()).st_size
+        size, total = end, checksum(file, size, end, total)
+        refuse_if_locked(file, lock_files)
+        if os.fstat(file.fileno()).st_size == size:
+            return size, total
+
+
+def refuse_if_locked(file, lock_files):
+    for name in lock_files:
+        if os.path.lexists(name):
+            raise Unreadable(f"it's locked by {without_surrogates(name)}, so try again")
+
+    # Neither kind of lock keeps out the other.
+    for lock in fcntl.lockf, fcntl.flock:
+        try:
+            lock(file, fcntl.LOCK_SH | fcntl.LOCK_NB)
+            lock(file, fcntl.LOCK_UN)
+        except OSError as error:
+            if error.errno in (errno.EAGAIN, errno.EACCES):
+                raise Unreadable("it's locked by another program, so try again")
+            if error.errno not in NO_LOCKING:
+                raise
+
+
+def checksum(file, start, end, total=0):
+    """Adds these of the file's bytes, as they are on disk now, to a checksum."""
+    for at in range(start, end, CHUNK_BYTES):
+        total = zlib.crc32(os.pread(file.fileno(), min(end - at, CHUNK_BYTES), at), total)
     return total
 
 

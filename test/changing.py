@@ -116,13 +116,13 @@ def append_in_pieces():
 
 
 def check_refusal(path):
-    def files():
-        return sorted(os.listdir()), Path("inbox").read_bytes(), os.stat(".").st_mtime_ns
-
+    # Closing any handle on the mbox would give up a lockf lock, so it's read outside the lock.
+    contents = Path("inbox").read_bytes()
     with locked(lock):
-        before = files()
+        modified = os.stat(".").st_mtime_ns
         run = subprocess.run([os.environ["PROGRAM"], path], capture_output=True, text=True)
-        assert files() == before, f"{lock}: something was written"
+        assert os.stat(".").st_mtime_ns == modified, f"{lock}: a file was written beside the mbox"
+    assert Path("inbox").read_bytes() == contents, f"{lock}: the mbox was changed"
     assert run.returncode == 2 and not run.stdout, f"{lock}: {path} gave a report"
     assert "locked" in run.stderr, run.stderr
     assert ("inbox.lock" in run.stderr) == (lock in ("file", "link")), run.stderr
