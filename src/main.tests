@@ -1133,3 +1133,12 @@ test "one sender's repeats don't reverse the letter" {
     {heading(1, "Eve", [1, 2, 3, 4])}{order}
     """
 }
+
+const attachments_report: [u8] = embed "../testdata/attachments.txt"
+
+test "an attachment's name is printed and searched, though it's folded, in UTF-8 or a text's" {
+  Fs.write_file("terms.txt", "evict*\ndeportación\n")
+  Env.arguments = ["--urgent", "terms.txt", "testdata/attachments.mbox"]
+  expect main() == 0
+  expect Stdout.out == attachments_report
+}
