@@ -14,6 +14,7 @@ import re
 import subprocess
 import sys
 from dataclasses import dataclass, field, replace
+from urllib.parse import quote
 
 MESSAGES = 3000
 rng = random.Random(int(sys.argv[1]) if len(sys.argv) > 1 else 1)
@@ -85,6 +86,8 @@ SENDERS = [
 
 # A campaign site may paste any of these into a name, without quoting them.
 NAME_PIECES = ["Ann", "Peña", " ", " ", "ann@old.example", "<3", *"@,;:.()[]\\\"'"]
+
+FILE_NAMES = ["eviction notice.txt", "deportación.pdf", "José's lease; voilà", "Помогите.eml"]
 
 BLOCKS = "address article blockquote center dd DIV dt footer h2 header li p section td".split()
 
@@ -323,8 +326,42 @@ def attachment():
     return Part(source.encode(), attachments=[name or kind])
 
 
+def name_parameter(key, name):
+    """Returns one of the ways that mail programs write a file's name."""
+    charset, label = draw_charset(name)
+    escaped = [quote(bytes([byte])) for byte in name.encode(charset)]
+    at = rng.randrange(len(escaped))
+    start, end = f"{label or ''}''{''.join(escaped[:at])}", "".join(escaped[at:])
+    gap = rng.choice([" ", "\n ", "\n\t", "\n    "])
+    return rng.choice([
+        f'{key}="{name}"'.replace(" ", gap),
+        f'{key}="{encoded_words(name)}"'.replace("\n ", gap),
+        f"{key}*={start}{end}",
+        f"{key}*0*={start};{gap}{key}*1*={end}",
+        f'{key}*0="{name[:3]}";{gap}{key}*1="{name[3:]}"',
+    ])
+
+
+def named():
+    """Returns an attachment that has a name, and whose text may be read too."""
+    sentences, name = draw_sentences(), rng.choice(FILE_NAMES)
+    part = rng.choice([
+        text_part(sentences),
+        forwarded(rng.choice([text_part(sentences), attachment()])),
+        Part(b"Content-Type: application/pdf\n\nNot read.\n"),
+    ])
+    kind, rest = re.split(rb"\n(?! )", part.source, maxsplit=1)
+    naming = rng.choice([
+        f";\n {name_parameter('name', name)}",
+        f"\nContent-Disposition: attachment;\n {name_parameter('filename', name)}",
+        f"; name=old\ncontent-disposition: inline; {name_parameter('FileName', name)}",
+    ])
+    source = kind + f"{naming}\n".encode() + rest
+    return replace(part, source=source, attachments=[name, *part.attachments])
+
+
 def draw_part(depth):
-    match rng.randrange(10) if depth > 0 else None:
+    match rng.randrange(11) if depth > 0 else None:
         case 0:
             return alternatives()
         case 1:
@@ -342,6 +379,8 @@ def draw_part(depth):
             return pasted_unescaped()
         case 7:
             return signed_like_a_header()
+        case 8:
+            return named()
     return text_part(draw_sentences())
 
 
@@ -386,8 +425,8 @@ def draw_sender(address):
     ])
 
 
-def encoded_subject(text):
-    """Cuts the subject into encoded words anywhere, even inside a character."""
+def encoded_words(text):
+    """Cuts the text into encoded words anywhere, even inside a character."""
     charset, label = draw_charset(text)
     data, words = text.encode(charset), []
     while data:
@@ -404,7 +443,7 @@ def with_subject(part):
         source = f"Subject: =?{word}?=\n".encode() + part.source
         return replace(part, source=source, is_damaged=True)
     subject = rng.choice(SENTENCES)
-    source = f"Subject: {encoded_subject(subject)}\n".encode() + part.source
+    source = f"Subject: {encoded_words(subject)}\n".encode() + part.source
     return replace(part, source=source, subject=subject)
 
 

@@ -34,7 +34,12 @@ def draw_name():
 
 
 def file_part(name, contents):
-    return f"Content-Type: application/octet-stream; name={name}\n\n{contents}"
+    """The page and the email are read, but have no text, so only their names can bring them up."""
+    return rng.choice([
+        f"Content-Type: application/octet-stream; name={name}\n\n{contents}",
+        f'Content-Type: text/html; name={name}\n\n<object title="{contents}"></object>',
+        f"Content-Type: message/rfc822; name={name}\n\nComments: {contents}\n\n",
+    ])
 
 
 def picture_part(contents):
