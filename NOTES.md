@@ -54,6 +54,8 @@
   and a line, and end a line with a comma or a colon, unless the next line begins in lower case.
 - Plain text, HTML and forwarded messages with their subjects are read, and so is text outside a
   message's parts, apart from well-known notices about MIME. Any other attachment is only named.
+- Every part that has a name gets an "Attached:" line, even if it's inline or its text is read too.
+  Spacing in a name is evened out, and a name that breaks the decoder is flagged as damage.
 - HTML is read as a mail program shows it, and what's struck out is shown as `[struck out: not]`. A
   picture that's pasted in is named like an attachment. What looks like a tag begins with "<" and a
   letter, "/", "!" or "?". Only what begins with "<!--" is a comment.
@@ -79,8 +81,8 @@
 - A named sentence can't make an entry urgent, but its words count in the queue's order.
 - One sender's repeats share a queue entry if there's the same to read in each.
 - The urgent entries, and then the rest, are ordered by the number of the writer's own words. An
-  unread part counts as 25. Words that several people added are divided among them, and so is the
-  same file or the same kind of damage.
+  "Attached:" or "Damaged:" line counts as 25. Words that several people added are divided among
+  them, and so is the same file or the same kind of damage.
 - A signature counts as no words. It has a capital on every word, begins with the writer's name, and
   stops at a word such as "my" or "help", or at a sentence that has no number in it.
 - For urgent terms, an accent or a vowel sign is a part of its letter, and "ß" is "ss". Korean and

@@ -43,7 +43,8 @@ READING QUEUE, most personal first
 
 The mailbox is an mbox file or a Maildir folder, and can't be a pipe. A campaign needs three
 senders, or as many as `--min-senders N` says, from 2 up. Senders go by From, unless that's a site
-that `--relay` names. Signatures stay in the reading queue.
+that `--relay` names. Signatures stay in the reading queue. Every attachment that has a name gets an
+"Attached:" line, even if its text is read too.
 
 The exit code is 2 for a wrong option or a mailbox that can't be read, and 3 if the report can't be
 written. Ten thousand messages take two or three seconds. Mail that's shuffled from a pool of
@@ -239,7 +240,7 @@ These are proved all the way to what's printed, on any run that sorts a mailbox 
 - A message that has the printed letter's lines in another order has an entry that says so.
 - Every urgent term that matches in a message is on its entry's "Urgent:" line, or is listed for its
   campaign's letter. That's proved for the subject, the sentences that `--ignore` doesn't name, and
-  the names on "Attached:" lines. An attached text, HTML page or email has no such line.
+  the names on "Attached:" lines.
 - Every entry that has an "Urgent:" line comes before every entry that has none.
 
 The rest are proved of what the program works out. How that's printed is only tested.

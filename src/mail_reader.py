@@ -2,6 +2,8 @@
 import base64
 import codecs
 import email
+import email.message
+import email.policy
 import errno
 import fcntl
 import mailbox
@@ -78,6 +80,9 @@ CHARSETS = {
     "windows-874": "cp874",
 }
 UNENCODED = ("", "7bit", "8bit", "binary")
+
+FORWARDED = ("message/rfc822", "message/global")
+READABLE = ("text/plain", "text/html", *FORWARDED)
 
 MALFORMED = Unread.damage("a part of it is malformed")
 
@@ -322,16 +327,58 @@ def find_address(text):
 
 
 def texts_of(part, unread):
-    """Returns the texts in a part, and adds to `unread` whatever else it holds."""
-    texts = contents_of(part, unread)
+    """Returns the texts in a part, and adds its attachments and any damage to `unread`."""
+    kind, name = part.get_content_type(), file_name(part, unread)
+    is_readable = kind in READABLE or kind.startswith("multipart/")
+    if name or not is_readable:
+        contents = file_contents(part) if is_readable else part.get_payload(decode=True) or b""
+        unread.append(Unread.attachment(name or decode_label(kind), zlib.crc32(contents)))
+
+    texts = contents_of(part, kind, unread) if is_readable else []
     if part.defects:  # Decoding the contents can add to these.
         unread.append(MALFORMED)
     return texts
 
 
-def contents_of(part, unread):
-    kind = part.get_content_type()
-    if kind in ("message/rfc822", "message/global"):
+class Unfolding(email.policy.Compat32):
+    """Gives a header on one line, and keeps the bytes that the usual policy would replace."""
+
+    def header_fetch_parse(self, name, value):
+        return " ".join(value.split())
+
+
+def file_name(part, unread):
+    """Returns the part's name, which is empty if it has none."""
+    headers = email.message.Message(Unfolding())
+    for header, value in part.raw_items():
+        if "name" in value.lower():
+            headers.set_raw(header, value)
+    if not headers:  # This is the usual case, and far quicker to test.
+        return ""
+
+    try:
+        name = headers.get_param("filename", header="content-disposition")
+        name = name or headers.get_param("name", "")
+        charset, _, text = name if isinstance(name, tuple) else ("", "", name)
+        data = text.encode("latin-1", "surrogateescape")
+        return decode_label(decode_text(data, (charset or "us-ascii").lower(), unread=[]).strip())
+    except Exception:  # The part's text may still be readable.
+        unread.append(MALFORMED)
+        return ""
+
+
+def file_contents(part):
+    """Returns bytes that tell one file from another. An attached email has only parts."""
+    if not part.is_multipart():
+        return part.get_payload(decode=True)
+    return b"".join(
+        ascii(list(inner.raw_items())).encode() + file_contents(inner)
+        for inner in part.get_payload()
+    )
+
+
+def contents_of(part, kind, unread):
+    if kind in FORWARDED:
         [inner] = part.get_payload()
         check_encoding(part, UNENCODED, unread)
         subject = decode_header(raw_header(inner, "subject"), unread)
@@ -346,11 +393,6 @@ def contents_of(part, unread):
         return loose_texts(above) + inside + loose_texts(part.epilogue or "")
 
     # A multipart only gets here if its boundary is missing, and then it's read as it stands.
-    if kind not in ("text/plain", "text/html") and not kind.startswith("multipart/"):
-        name, contents = part.get_filename() or kind, part.get_payload(decode=True) or b""
-        unread.append(Unread.attachment(decode_label(name), zlib.crc32(contents)))
-        return []
-
     text = decode_body(part, unread)
     if kind == "text/html":
         text, pictures = read_html(text)

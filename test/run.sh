@@ -62,6 +62,15 @@ expect_line '  Wrote:    Please help.'
 expect_line "  Damaged:  it couldn't be decoded (RecursionError) (open the original)"
 expect_line '  Wrote:    Please help.'
 
+# A name that breaks the decoder doesn't stop its part from being read.
+{
+  printf 'From x Thu Jan  7 09:30:00 2027\n'
+  printf 'Content-Type: text/plain; name="=?iso-2022-jp-2?q?=1B.J=1BN!?="\n\nPlease help.\n'
+} > bad_name
+"$PROGRAM" bad_name > out
+expect_line '  Wrote:    Please help.'
+expect_line '  Damaged:  a part of it is malformed (open the original)'
+
 # Different attachments aren't one shared text, even if they have the same name.
 for number in $(seq 30); do
   printf 'From x Thu Jan  7 09:30:00 2027\nFrom: w%s@example.org\n' "$number"
