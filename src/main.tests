@@ -1142,3 +1142,11 @@ test "an attachment's name is printed and searched, though it's folded, in UTF-8
   expect main() == 0
   expect Stdout.out == attachments_report
 }
+
+const reply_lists_report: [u8] = embed "../testdata/reply_lists.txt"
+
+test "the first address in a Reply-To list counts, and a punctuation mark isn't a name" {
+  Env.arguments = ["--relay", civic, "testdata/reply_lists.mbox"]
+  expect main() == 0
+  expect Stdout.out == reply_lists_report
+}
