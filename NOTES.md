@@ -34,9 +34,11 @@
 ## Other rules
 - A message's address is the one in angle brackets in From, if there's one, whatever the name beside
   it says. Addresses are compared without case. All messages that have none count as one sender.
-- A relayed message's Reply-To is read in the same way. Of several addresses, the first in angle
-  brackets counts, or else the first. One that breaks the decoder has no address, and a name that's
-  only spaces is no name. A Reply-To that is itself a relay is a sender like any other.
+- Quote marks, angle brackets, commas, colons, semicolons and full stops alone aren't a name.
+- A relayed message's Reply-To is read as From is, up to the first comma or semicolon after an
+  address. A group's label, as in "Writers: a@b.org;", isn't a name. A Reply-To that breaks the
+  decoder has no address, and a name that's only spaces is no name. One that is itself a relay is a
+  sender like any other.
 - In a `--relay` value, a tab, a line break or a no-break space is refused as a space is.
 - Messages are numbered from 1, in an mbox's order or by a Maildir's file names. A Maildir's
   subfolders are separate mailboxes, and a file whose name begins with a dot isn't a message.

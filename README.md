@@ -67,10 +67,10 @@ Case doesn't matter, and naming a relay again changes nothing. If a value has no
 or an angle bracket, there's no report, and the exit code is 2.
 
 A message comes via a relay if that's the whole address in its From, and all other mail is direct. A
-relayed message's sender is the address in its Reply-To. Its name is Reply-To's if that has one, and
-otherwise From's. Grouping and the whole report go by these senders. If Reply-To is missing or has
-no address, the name and address stay From's. A relay's messages of that kind count as one sender's,
-so their "See also" may point to strangers.
+relayed message's sender is the first address in its Reply-To. Its name is that address's own if it
+has one, and otherwise From's. Grouping and the whole report go by these senders. If Reply-To is
+missing or has no address, the name and address stay From's. A relay's messages of that kind count
+as one sender's, so their "See also" may point to strangers.
 
 **A named relay's Reply-To is taken on trust.** The site, or anyone who puts its address in From,
 can make up writers and so a campaign, or write under someone else's address.
@@ -286,6 +286,7 @@ Urgent terms:
 - That sending a message again changes no campaign's letter or senders.
 - Reading the options, `--ignore`'s files and `--urgent`'s lists, and passing them on.
 - Reading Reply-To, and that a fault in it spoils nothing else. Which name a relayed message gets.
+  test/senders.py draws 3,000 From headers and Reply-To lists.
 - Which campaigns get a "Senders:" line, its printed form, and that a sender's first message is
   their lowest-numbered one.
 - What a word is for an urgent term, and that case and the encoding of accents don't matter.

@@ -45,6 +45,11 @@ QUOTED = re.compile(r'(?<!\\)"(?:[^"\\]|\\.)*"|\([^()]*\)|' + ENCODED_WORD.patte
 ADDRESS = r'((?:"[^"<>]*"|[^ <>(),;:"@]+)@[^ <>(),;:"@]+)'
 BRACKETED_ADDRESS = re.compile(rf"< ?{ADDRESS} ?>")
 BARE_ADDRESS = re.compile(rf'(?<![^ <>(),;:"]){ADDRESS}')
+HEADER_MARKS = " \"'<>,;:."  # These alone beside an address aren't a name.
+
+# A list of addresses may begin with a label, as in "Writers: a@b.org, c@d.org;".
+LIST_LABEL = re.compile(r"(?:[^:@<,;]*:(?=.*;))?")
+LIST_ITEM = re.compile(r"[^,;]+")
 
 # The sentences that mail programs put above a message's parts.
 NOTICES = [
@@ -299,9 +304,21 @@ def reply_to_of(message):
     """Only a relay's Reply-To matters, so one that breaks a decoder mustn't spoil its message."""
     try:
         value = raw_header(message, "reply-to")
-        return parse_sender(value) if value else ("", "")
+        return parse_sender(first_in_list(value)) if value else ("", "")
     except Exception:
         return "", ""
+
+
+def first_in_list(value):
+    """Returns the first address with its name, which may have a comma in it, as "Lee, Ann" does."""
+    if not find_address(with_quoted_blanked(value)):
+        value = without_quotes(decode_label(value))
+    bare = with_quoted_blanked(value)
+    start = LIST_LABEL.match(bare).end()
+    for item in LIST_ITEM.finditer(bare, start):
+        if find_address(decode_label(value[item.start() : item.end()])):
+            return value[start : item.end()].lstrip(" ,;")
+    return value
 
 
 def parse_sender(value):
@@ -309,17 +326,29 @@ def parse_sender(value):
 
     Sites paste in whatever name the writer typed, which email.utils can take for the address.
     """
-    found = find_address(QUOTED.sub(lambda quoted: " " * len(quoted[0]), value))
+    found = find_address(with_quoted_blanked(value))
     if not found:  # Some programs quote or encode all of the header.
         value = decode_label(value)
         found = find_address(value)
     if not found:
         return value, ""
 
-    name = (value[: found.start()] or value[found.end() :]).strip()
-    if QUOTED.fullmatch(name) and name[0] in '"(':
-        name = re.sub(r"\\(.)", r"\1", name[1:-1])
-    return decode_label(name), found[1]
+    before, after = value[: found.start()].strip(), value[found.end() :].rstrip(" ,;").strip()
+    if before.startswith('"') and after.startswith('"') and not QUOTED.match(before):
+        before, after = before[1:], after[1:].strip()  # These quotes are around the address too.
+    name = next((side for side in (before, after) if side.strip(HEADER_MARKS)), "")
+    return decode_label(without_quotes(name)), found[1]
+
+
+def with_quoted_blanked(value):
+    return QUOTED.sub(lambda quoted: " " * len(quoted[0]), value)
+
+
+def without_quotes(text):
+    """Removes quotes or parentheses that are around all of the text."""
+    if QUOTED.fullmatch(text) and text[0] in '"(':
+        return re.sub(r"\\(.)", r"\1", text[1:-1])
+    return text
 
 
 def find_address(text):
