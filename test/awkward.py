@@ -66,3 +66,10 @@ for at, piece in enumerate(["(", '\\"', "<a", "a", "a@", "=?a?q?"]):
 
 for at, piece in enumerate(["=?utf-8?q?a?=\n ", "=?a?q?", "=?a"]):
     seconds_to_sort(f"subject-{at}", [f"Subject: {piece * 100_000}.\n\nHelp."], limit)
+
+for at, piece in enumerate([",", "a,", "a:", '"a",', "a@b,"]):
+    seconds_to_sort(f"list-{at}", [f"Reply-To: {piece * 300_000}\n\nHelp."], limit)
+
+votes = "Please vote yes. Please vote no. " * 500
+mail = [f"\n{letter} {votes}"] * 3 + [f"\n{letter} {'Please vote no. ' * 100_000}"]
+seconds_to_sort("spare-copies", mail, limit)
