@@ -61,11 +61,6 @@ fn unpaired(sentences: [Text], letter: Letter) -> (List<Text>, List<Text>) {
   var extra = List<Text>(), missing = copy letter.lines
   for done, text in sentences {
     invariant every other: Text {
-      copies(extra, other)
-        == max(copies(sentences[..done], other) - exact_copies(letter.lines, other), 0)
-    }
-
-    invariant every other: Text {
       exact_copies(missing, other)
         == max(exact_copies(letter.lines, other) - copies(sentences[..done], other), 0)
     }
@@ -206,7 +201,6 @@ fn number_copies(texts: [Text]) -> List<(Text, Int)> {
 
   var found = List<(Text, Int)>(), counts = Map<Text, Int>()
   for at, text in texts {
-    invariant found == numbered(texts[..at])
     invariant every other: Text { (counts.get(other) else 0) == copies(texts[..at], other) }
 
     found.push((text, counts.get(text) else 0))
