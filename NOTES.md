@@ -44,7 +44,8 @@
   subfolders are separate mailboxes, and a file whose name begins with a dot isn't a message.
 - Mail may arrive or be marked during a run. If a change could spoil the report, as when an mbox is
   rewritten or a message is removed before it's read, there's none, and the exit code is 2.
-- A lock file counts however old it is. If the mbox is named by a link, one beside either name counts.
+- A lock file counts however old it is. If the mbox is named by a link, one beside either name
+  counts.
 - In an mbox, a "From " line begins a message if it ends in an mbox's date. Above headers that
   include From, it's enough that it has one word, begins with an address or ends in a time. Any
   other is the writer's text.
@@ -79,7 +80,8 @@
   queued too. That wording gets no "Changed by" line, since it's the letter's own.
 - A line that the letter repeats gets its "Changed by" lines once, where it first appears.
 - A sentence replaces only one missing copy of a line. If several could replace it, the closest
-  does, or else the earliest. The rest are "Changed:" too if they're new, and hidden if they're spare.
+  does, or else the earliest. The rest are "Changed:" too if they're new, and aren't shown if
+  they're spare.
 - A named sentence can't make an entry urgent, but its words count in the queue's order.
 - One sender's repeats share a queue entry if there's the same to read in each.
 - The urgent entries, and then the rest, are ordered by the number of the writer's own words. An

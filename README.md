@@ -179,16 +179,21 @@ Each copy of a line counts, as when a letter says "Please vote yes." after two o
 missing copy is "Changed:" if a new sentence, or a spare copy of another line, has at least half of
 its words in common with it, and is otherwise "Left out:". Other spare copies aren't shown.
 
+A message's parts are compared as one text, in which a sentence counts only in the first part that
+has it. So there's no entry if the plain version has the whole letter, and only the HTML one drops a
+line or turns it into another of the letter's lines.
+
 ## Short campaigns
 Mail is grouped by its four-word phrases, and a greeting, thanks and closing can be most of a short
 letter's. So shared text of under 20 phrases has a stricter rule. A message that's more than twice
 as long, in phrases before its signature, has no say in the campaign's phrases, and joins only if it
 has them all. And the text has to be at least half of a message from a third of the senders who
-join, or there's no campaign.
-
-**Short messages can still be grouped by their courtesies,** even if they're on different subjects.
-And a long message that rewords a short letter is in no campaign, so it's queued in full. A letter
-of 20 phrases or more has no such rule, so if courtesies are over half of it, personal mail joins it.
+join, or there's no campaign. That has limits:
+- **Short messages can still be grouped by their courtesies,** even if they're on different
+  subjects. So they can swell a short campaign, or hide one that they outnumber.
+- A long message that rewords a short letter is in no campaign, so it's queued in full.
+- A letter of 20 phrases or more has no such rule, so if courtesies are over half of it, personal
+  mail that has them joins it.
 
 ## Banners and footers
 Mail gateways and campaign sites stamp the same text on unrelated messages, and the mail alone can't
@@ -236,7 +241,8 @@ These are proved all the way to what's printed, on any run that sorts a mailbox 
   that has the message's number and sender. So is its subject. Control characters are replaced.
 - A message has an entry if it's in no campaign, or was flagged for an attachment or damage, and the
   entry shows each flag.
-- A message that has fewer copies of any line than the printed letter does has an entry.
+- A message has an entry if its parts, taken as one text, have fewer copies of any line than the
+  printed letter does.
 - A message that has the printed letter's lines in another order has an entry that says so.
 - Every urgent term that matches in a message is on its entry's "Urgent:" line, or is listed for its
   campaign's letter. That's proved for the subject, the sentences that `--ignore` doesn't name, and
@@ -282,7 +288,8 @@ Urgent terms:
   of mbox. test/changing.py locks and changes a mailbox during a run.
 - Splitting sentences and evening out their spelling, including that this loses no text, and that
   line wrapping changes no sentence. Limits, above, has the exceptions.
-- Choosing which messages belong together. The proofs would hold even if no campaign were found.
+- Choosing which messages belong together, including the rule for short campaigns. The proofs would
+  hold even if no campaign were found.
 - That sending a message again changes no campaign's letter or senders.
 - Reading the options, `--ignore`'s files and `--urgent`'s lists, and passing them on.
 - Reading Reply-To, and that a fault in it spoils nothing else. Which name a relayed message gets.

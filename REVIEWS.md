@@ -1,4 +1,6 @@
 # Reviews
+Each review describes the program at the commit that it names. Bugs 1, 3, 4, 8, 9 and 11 have since
+been fixed, and so has bug 10, apart from short messages that share their courtesies.
 
 ## 2027-01-08, at 29040ce
 I ran the built program on relayed mail with odd Reply-To headers and `--relay` values, one sender's
