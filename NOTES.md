@@ -5,6 +5,9 @@
   only in the first part that has it. So there's no entry if the plain version is the whole letter,
   and only the HTML one drops a line or turns it into another of the letter's lines. And a letter
   that's cut into two parts gets a "Left out:" for a line that it has in both.
+- Should a short campaign need more than stock sentences? Long messages that lack any of its phrases
+  don't join, and so don't count against its third. So brief personal letters that share several
+  courtesies can make a campaign whose letter is only those. What else they say is still queued.
 
 ## Rules that must always hold
 1. Every sentence that differs from the common letter reaches the reading queue, even if only one
