@@ -1,19 +1,12 @@
 # Notes
 
-## Open questions
-- Should each version of a message be compared with the letter by itself? For now, a sentence counts
-  only in the first part that has it. So there's no entry if the plain version is the whole letter,
-  and only the HTML one drops a line or turns it into another of the letter's lines. And a letter
-  that's cut into two parts gets a "Left out:" for a line that it has in both.
-- Should a short campaign need more than stock sentences? Long messages that lack any of its phrases
-  don't join, and so don't count against its third. So brief personal letters that share several
-  courtesies can make a campaign whose letter is only those. What else they say is still queued.
-
 ## Rules that must always hold
 1. Every sentence that differs from the common letter reaches the reading queue, even if only one
-   word changed. So does every message that reorders the letter, or changes or drops any line of
-   it, even if the letter has that line elsewhere.
-2. What only one person wrote is never passed off as campaign text, however often they sent it.
+   word changed or `--ignore` names it. So does every message that reorders the letter, or changes
+   or drops any line of it, even if the letter has that line elsewhere. A message's parts are
+   compared as one text, in which a sentence counts only in the first part that has it.
+2. What only one sender wrote is never passed off as campaign text or shown under a campaign,
+   however often they sent it.
 3. No message is lost or counted twice: each is in one campaign, or in none.
 4. Repeat messages from one address count as one sender. Sending a message again changes no
    campaign's letter or senders.
@@ -21,18 +14,15 @@
 6. The mailbox is never changed, and nothing is written beside it.
 7. Messages are grouped exactly as they would be if the sentences that `--ignore` names weren't in
    them.
-8. Naming a sentence never hides it: whatever differs from the common letter still reaches the
-   reading queue.
-9. A "Changed by" count is exactly the number of that campaign's senders whose entries show that
+8. A "Changed by" count is exactly the number of that campaign's senders whose entries show that
    change, however often each wrote.
-10. What only one sender wrote is never shown under a campaign.
-11. Every `--urgent` term that matches in a message is reported, on that message's entry or for its
-    campaign's letter.
-12. Every urgent entry comes before every other entry.
-13. The list of terms hides nothing: whatever they are, the campaigns, their counts, the entries and
+9. Every `--urgent` term that matches in a message is reported, on that message's entry or for its
+   campaign's letter.
+10. Every urgent entry comes before every other entry.
+11. The list of terms hides nothing: whatever they are, the campaigns, their counts, the entries and
     all that they quote stay the same.
-14. Reply-To plays no part unless the message's From is a relay that `--relay` names.
-15. Naming a relay that sent none of the mail changes nothing in the report.
+12. Reply-To plays no part unless the message's From is a relay that `--relay` names, and naming a
+    relay that sent none of the mail changes nothing in the report.
 
 ## Other rules
 - A message's address is the one in angle brackets in From, if there's one, whatever the name beside

@@ -179,10 +179,6 @@ Each copy of a line counts, as when a letter says "Please vote yes." after two o
 missing copy is "Changed:" if a new sentence, or a spare copy of another line, has at least half of
 its words in common with it, and is otherwise "Left out:". Other spare copies aren't shown.
 
-A message's parts are compared as one text, in which a sentence counts only in the first part that
-has it. So there's no entry if the plain version has the whole letter, and only the HTML one drops a
-line or turns it into another of the letter's lines.
-
 ## Short campaigns
 Mail is grouped by its four-word phrases, and a greeting, thanks and closing can be most of a short
 letter's. So shared text of under 20 phrases has a stricter rule. A message that's more than twice
@@ -215,6 +211,13 @@ if it has each writer's name in it, or runs on from a signature with no full sto
 between them. The report shows how the mail was split, with one sentence on each line.
 
 ## Limits
+- A message's parts are compared as one text, in which a sentence counts only in the first part that
+  has it. So there's no entry if the plain version has the whole letter, and only the HTML one drops
+  a line or turns it into another of the letter's lines. And a letter that's cut into two parts gets
+  a "Left out:" for a line that it has in both.
+- Brief personal letters can make a campaign of their courtesies alone, though what else they say is
+  still queued. Naming the courtesies with `--ignore` prevents that, but can leave a very short
+  letter with no campaign.
 - A wrap that leaves "As a voter," alone on a line looks like a greeting, and may cut that sentence
   in two.
 - A single ">" that begins a line, followed by a space and then a digit or "$", is the writer's
