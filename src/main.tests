@@ -1150,3 +1150,100 @@ test "the first address in a Reply-To list counts, and a punctuation mark isn't 
   expect main() == 0
   expect Stdout.out == reply_lists_report
 }
+
+const alternatives_report: [u8] = embed "../testdata/alternatives.txt"
+
+test "a note in either version of a message is queued, and so is what's struck out" {
+  Env.arguments = ["testdata/alternatives.mbox"]
+  expect main() == 0
+  expect Stdout.out == alternatives_report
+}
+
+const odd_parts_report: [u8] = embed "../testdata/odd_parts.txt"
+
+test "a line that begins with From, a forwarded message and an unknown character set are queued" {
+  Env.arguments = ["testdata/odd_parts.mbox"]
+  expect main() == 0
+  expect Stdout.out == odd_parts_report
+}
+
+const relayed_report: [u8] = embed "../testdata/relayed.txt"
+
+test "a Reply-To list may be a group, or wholly encoded" {
+  Env.arguments = ["--relay", civic, "testdata/relayed.mbox"]
+  expect main() == 0
+  expect Stdout.out == relayed_report
+}
+
+test "of a spare copy and a new sentence that are as close to a line, the earlier replaces it" {
+  Env.arguments = ["inbox"]
+  (letter, present) = (voting([yes, no, yes]), "Please vote present.")
+  bodies = List.filled(3, letter)
+    + [voting([yes, no, "{present} {no}"]), voting([yes, no, "{no} {present}"])]
+  to_no = changed(no, "Please vote [-yes-][+no+].")
+  to_present = changed(present, "Please vote [-yes-][+present+].")
+  expect report_on(one_each(bodies)) == """
+    Mailbox: 5 messages from 5 senders
+    Campaigns: 1
+    In no campaign: 0 messages from 0 senders
+    Reading queue: 2 entries
+
+    CAMPAIGN 1: 5 messages from 5 senders
+      | {voting([yes, no, yes], "\n  | ")}
+
+    READING QUEUE, most personal first
+    {heading(1, "Eve", [5])}{to_no}{to_present}{heading(2, "Dee", [4])}{to_present}
+    """
+}
+
+test "a Korean word is whole for a term, but each of its syllables counts in the queue's order" {
+  bodies: List<Text> = [
+    "Nobody's answering.",
+    "Please call me.",
+    "도와주세요.",
+    "여권을 잃어버렸어요.",
+  ]
+  mail = List.filled_by(4, at => letter_from(names[at], "", bodies[at]))
+  expect urgent_report("여권\n여권*\n권\n", mail) == """
+    Mailbox: 4 messages from 4 senders
+    Campaigns: 0
+    In no campaign: 4 messages from 4 senders
+    Reading queue: 4 entries
+
+    URGENT: 1 entry from 1 sender
+      여권*: 1 sender
+
+    READING QUEUE, urgent first, then most personal
+
+    1. Dee <dee@example.org>, no campaign
+      Message 4, undated
+      Urgent:   여권*
+      Wrote:    {bodies[3]}
+    {entry(2, 3, [bodies[2]])}{entry(3, 2, [bodies[1]])}{entry(4, 1, [bodies[0]])}
+    """
+}
+
+test "a long message joins a short campaign only if it has all of the letter" {
+  Env.arguments = ["inbox"]
+  week = "Please vote no on the Coastal Drilling Act this week."
+  month = week.replace("week", "month")
+  motel = "Our motel stood empty for two whole summers while tar kept washing up along the beach."
+  bodies: List<Text> = [week, week, week, month, "{week} {fisherman[0]}", "{month} {motel}"]
+  entries = [
+    entry(1, 6, [month, motel]),
+    heading(2, "Eve", [5]) + "  Added:    {fisherman[0]}\n",
+    heading(3, "Dee", [4]) + changed(month, week.replace("week", "[-week-][+month+]")),
+  ]
+  expect report_on(one_each(bodies)) == """
+    Mailbox: 6 messages from 6 senders
+    Campaigns: 1
+    In no campaign: 1 message from 1 sender
+    Reading queue: 3 entries
+
+    CAMPAIGN 1: 5 messages from 5 senders
+      | {week}
+
+    READING QUEUE, most personal first
+    {entries.join("")}
+    """
+}

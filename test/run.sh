@@ -43,6 +43,39 @@ printf 'From: bob@example.org\n\nHelp me too.\n' > maildir/cur/1:2,S
 expect_line '  Wrote:    Please help.'
 expect_line '  Wrote:    Help me too.'
 
+# Neither a file whose name begins with a dot nor one in tmp is a message.
+support='I urge you to support the Wetlands Protection Act.'
+marshes='Marshes shield our towns from floods and filter the water that we drink.'
+drained='Half of our wetlands have already been drained or paved.'
+letter="$support $marshes $drained"
+mkdir -p wetlands/cur wetlands/new wetlands/tmp
+printf 'From: Ann <ann@example.org>\n\n%s\n' "$letter" > wetlands/new/1
+printf 'From: Bob <bob@example.org>\n\n%s My well went dry.\n' "$letter" > wetlands/cur/2:2,S
+printf 'From: Cy <cy@example.org>\n\n%s\n' "$letter" > wetlands/new/3
+printf 'From: Dee <dee@example.org>\n\n%s\n' "$letter" > wetlands/new/.hidden
+printf 'From: Eve <eve@example.org>\n\n%s\n' "$letter" > wetlands/tmp/4
+"$PROGRAM" wetlands > out
+diff - out <<END
+Mailbox: 3 messages from 3 senders
+Campaigns: 1
+In no campaign: 0 messages from 0 senders
+Reading queue: 1 entry
+
+CAMPAIGN 1: 3 messages from 3 senders
+  | $support
+  | $marshes
+  | $drained
+
+READING QUEUE, most personal first
+
+1. Bob <bob@example.org>, campaign 1
+  Message 2, undated
+  Added:    My well went dry.
+END
+
+# One of a Maildir's messages isn't a mailbox by itself.
+expect_refusal "isn't an mbox file" wetlands/new/1
+
 # Unclosed tags neither stall the run nor hide what follows them.
 {
   printf 'From x Thu Jan  7 09:30:00 2027\nContent-Type: text/html\n\n'
