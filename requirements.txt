@@ -1,2 +1,2 @@
 # The glue uses only Python's standard library.
-# files: src/html_text.py
+# files: src/charsets.py src/html_text.py src/mailboxes.py
