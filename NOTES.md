@@ -29,7 +29,7 @@
   it says. Addresses are compared without case. All messages that have none count as one sender.
 - Quote marks, angle brackets, commas, colons, semicolons and full stops alone aren't a name.
 - A relayed message's Reply-To is read as From is, up to the first comma or semicolon after an
-  address. A group's label, as in "Writers: a@b.org;", isn't a name. A Reply-To that breaks the
+  address. A group's name, as in "Writers: a@b.org;", isn't the writer's. A Reply-To that breaks the
   decoder has no address, and a name that's only spaces is no name. One that is itself a relay is a
   sender like any other.
 - In a `--relay` value, a tab, a line break or a no-break space is refused as a space is.

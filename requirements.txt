@@ -1,2 +1,2 @@
 # The glue uses only Python's standard library.
-# files: src/charsets.py src/html_text.py src/mailboxes.py
+# files: src/addresses.py src/charsets.py src/headers.py src/html_text.py src/mailboxes.py

@@ -1,34 +1,18 @@
 """The Python side of mail_reader.stet."""
-import base64
 import email
 import email.message
 import email.policy
-import quopri
 import re
 import zlib
-from itertools import groupby
 
+from addresses import reply_to_of, sender_of
 from charsets import decode_text, guess_text, without_surrogates
+from headers import MALFORMED, decode_header, decode_unflagged, raw_header
 from html_text import read_html
 from mailboxes import message_sources
 from stet import Mail, Unread, Unreadable
 
 MAX_ALTERNATIVES = 10  # Comparing each pair of many more would be slow, so they're all read.
-
-# RFC 2047's form for a header's text, such as "=?utf-8?q?caf=C3=A9?=", and several in a row.
-ENCODED_WORD = re.compile(r"=\?([^?\s*]+)(?:\*[^?\s]*)?\?([bBqQ])\?([^?]*)\?=")
-ENCODED_RUN = re.compile(rf"{ENCODED_WORD.pattern}(?: ?{ENCODED_WORD.pattern})*")
-
-# Text in From that's in quotes, in parentheses or encoded, and so is a part of the writer's name.
-QUOTED = re.compile(r'(?<!\\)"(?:[^"\\]|\\.)*"|\([^()]*\)|' + ENCODED_WORD.pattern)
-ADDRESS = r'((?:"[^"<>]*"|[^ <>(),;:"@]+)@[^ <>(),;:"@]+)'
-BRACKETED_ADDRESS = re.compile(rf"< ?{ADDRESS} ?>")
-BARE_ADDRESS = re.compile(rf'(?<![^ <>(),;:"]){ADDRESS}')
-HEADER_MARKS = " \"'<>,;:."  # These alone beside an address aren't a name.
-
-# A list of addresses may begin with a label, as in "Writers: a@b.org, c@d.org;".
-LIST_LABEL = re.compile(r"(?:[^:@<,;]*:(?=.*;))?")
-LIST_ITEM = re.compile(r"[^,;]+")
 
 # The sentences that mail programs put above a message's parts.
 NOTICES = [
@@ -61,8 +45,6 @@ UNENCODED = ("", "7bit", "8bit", "binary")
 FORWARDED = ("message/rfc822", "message/global")
 READABLE = ("text/plain", "text/html", *FORWARDED)
 
-MALFORMED = Unread.damage("a part of it is malformed")
-
 
 def read(path):
     try:
@@ -85,103 +67,14 @@ def decode_mail(source):
     # Anyone can send mail, so a message that breaks a parser mustn't stop the rest from being read.
     try:
         message = email.message_from_bytes(source)
-        name, address = parse_sender(raw_header(message, "from"))
+        name, address = sender_of(message)
         reply_name, reply_address = reply_to_of(message)
-        date = decode_label(raw_header(message, "date"))
+        date = decode_unflagged(raw_header(message, "date"))
         subject = decode_header(raw_header(message, "subject"), unread)
         texts = [unescaped(text) for text in texts_of(message, unread)]
     except Exception as error:
         unread.append(Unread.damage(f"it couldn't be decoded ({type(error).__name__})"))
     return Mail(address, name, date, subject, texts, unread, reply_address, reply_name)
-
-
-def raw_header(message, wanted):
-    value = next((value for name, value in message.raw_items() if name.lower() == wanted), "")
-    return " ".join(guess_text(value.encode("utf-8", "surrogateescape")).split())
-
-
-def decode_header(value, unread):
-    """Decodes a header as a body would be. The email module hides what it couldn't decode."""
-    def decode_run(run):
-        # A character may be split between two words.
-        by_charset = groupby(ENCODED_WORD.findall(run[0]), lambda word: word[0].lower())
-        try:
-            return "".join(
-                decode_text(b"".join(word_bytes(*word[1:]) for word in words), charset, unread)
-                for charset, words in by_charset
-            )
-        except ValueError:
-            unread.append(MALFORMED)
-            return run[0]
-
-    return without_surrogates(ENCODED_RUN.sub(decode_run, value))
-
-
-def word_bytes(encoding, text):
-    if encoding in "qQ":
-        return quopri.decodestring(text.encode(), header=True)
-    digits = text.replace(" ", "").rstrip("=")
-    return base64.b64decode(digits + "=" * (-len(digits) % 4), validate=True)
-
-
-def decode_label(value):
-    """Decodes a name or a date. A fault in one of those hides nothing that the writer said."""
-    return decode_header(value, unread=[])
-
-
-def reply_to_of(message):
-    """Only a relay's Reply-To matters, so one that breaks a decoder mustn't spoil its message."""
-    try:
-        value = raw_header(message, "reply-to")
-        return parse_sender(first_in_list(value)) if value else ("", "")
-    except Exception:
-        return "", ""
-
-
-def first_in_list(value):
-    """Returns the first address with its name, which may have a comma in it, as "Lee, Ann" does."""
-    if not find_address(with_quoted_blanked(value)):
-        value = without_quotes(decode_label(value))
-    bare = with_quoted_blanked(value)
-    start = LIST_LABEL.match(bare).end()
-    for item in LIST_ITEM.finditer(bare, start):
-        if find_address(decode_label(value[item.start() : item.end()])):
-            return value[start : item.end()].lstrip(" ,;")
-    return value
-
-
-def parse_sender(value):
-    """Returns the name and the address in From or Reply-To. The address is empty if there's none.
-
-    Sites paste in whatever name the writer typed, which email.utils can take for the address.
-    """
-    found = find_address(with_quoted_blanked(value))
-    if not found:  # Some programs quote or encode all of the header.
-        value = decode_label(value)
-        found = find_address(value)
-    if not found:
-        return value, ""
-
-    before, after = value[: found.start()].strip(), value[found.end() :].rstrip(" ,;").strip()
-    if before.startswith('"') and after.startswith('"') and not QUOTED.match(before):
-        before, after = before[1:], after[1:].strip()  # These quotes are around the address too.
-    name = next((side for side in (before, after) if side.strip(HEADER_MARKS)), "")
-    return decode_label(without_quotes(name)), found[1]
-
-
-def with_quoted_blanked(value):
-    return QUOTED.sub(lambda quoted: " " * len(quoted[0]), value)
-
-
-def without_quotes(text):
-    """Removes quotes or parentheses that are around all of the text."""
-    if QUOTED.fullmatch(text) and text[0] in '"(':
-        return re.sub(r"\\(.)", r"\1", text[1:-1])
-    return text
-
-
-def find_address(text):
-    return BRACKETED_ADDRESS.search(text) or BARE_ADDRESS.search(text)
 
 
 def texts_of(part, unread):
@@ -190,7 +83,7 @@ def texts_of(part, unread):
     is_readable = kind in READABLE or kind.startswith("multipart/")
     if name or not is_readable:
         contents = file_contents(part) if is_readable else part.get_payload(decode=True) or b""
-        unread.append(Unread.attachment(name or decode_label(kind), zlib.crc32(contents)))
+        unread.append(Unread.attachment(name or decode_unflagged(kind), zlib.crc32(contents)))
 
     texts = contents_of(part, kind, unread) if is_readable else []
     if part.defects:  # Decoding the contents can add to these.
@@ -219,7 +112,7 @@ def file_name(part, unread):
         name = name or headers.get_param("name", "")
         charset, _, text = name if isinstance(name, tuple) else ("", "", name)
         data = text.encode("latin-1", "surrogateescape")
-        return decode_label(decode_text(data, (charset or "us-ascii").lower(), unread=[]).strip())
+        return decode_unflagged(decode_text(data, (charset or "us-ascii").lower(), unread=[]).strip())
     except Exception:  # The part's text may still be readable.
         unread.append(MALFORMED)
         return ""
