@@ -98,7 +98,7 @@ pub fn is_unspaced(c: Char) -> Bool {
 }
 
 // A wrap can put the ">" of "at > 30%" first on a line, while a quote seldom has only one line.
-// mail_reader.py has the same rule, for the lines that it joins or compares.
+// quote_marks.py has the same rule, for the lines that Python joins or compares.
 fn begins_with_sign(lines: [Str], at: Size) -> Bool {
   after = lines[at].strip_prefix("> ") else return false
   (next, _) = after.bytes.decode_char(0) else return false
