@@ -1,12 +1,15 @@
 // Aligns a message with its campaign's letter, to isolate what the writer added and changed.
+//
+// Sentences are first paired with equal lines, a copy at a time. A line that's left over is
+// missing. A sentence that's left over is a spare copy if the letter has it, and is otherwise new.
 import ./letters { Letter, Line }
 import ./words
 
 // A sentence can be a change of a line if they have at least half of their words in common.
 const min_likeness = 0.5
 
-// A sentence that isn't in the letter, or a spare copy of one line that stands in for another. If
-// it's a change, `original` is the line that it replaces.
+// A new sentence, or a spare copy of one line that replaces another. If it's a change, `original`
+// is the line that it replaces.
 pub data Passage { text: Text, original: Text? = none }
 
 pub data Alignment {
@@ -14,11 +17,12 @@ pub data Alignment {
   omitted: List<Text>,  // each copy of a line that was neither kept nor reworded
 }
 
-// A line of the letter that a message is short of.
-data Gap { line: Text, words: Set<Text> }
+data Unpaired { sentences: List<Text>, missing: List<Text> }
 
-// A line that a sentence is close enough to be a change of.
-data Resemblance { line: Str, likeness: F64 }
+data MissingLine { text: Text, words: Set<Text> }
+
+// The unpaired sentence at this position is close enough to be a change of this missing line.
+data Candidate { at: Size, line: Str, likeness: F64, is_spare: Bool }
 
 // Sentences are matched by their words and not their places, so that moving one doesn't change it.
 pub fn align(sentences: [Text], letter: Letter) -> Alignment {
@@ -29,7 +33,7 @@ pub fn align(sentences: [Text], letter: Letter) -> Alignment {
   claim every passage in result.passages {
     sentences.has(passage.text)
       and if letter.has(passage.text) {
-        passage.original is not none and has_extra(sentences, letter, passage.text)
+        passage.original is not none and has_unpaired(sentences, letter, passage.text)
       }
   }
 
@@ -39,26 +43,24 @@ pub fn align(sentences: [Text], letter: Letter) -> Alignment {
     }
   }
 
-  (extra, missing) = unpaired(sentences, letter)
+  unpaired = pair_off(sentences, letter)
   prove every sentence in sentences {
-    letter.has(sentence) or has_extra(sentences, letter, sentence)
+    letter.has(sentence) or has_unpaired(sentences, letter, sentence)
   }
 
-  passages = passages_of(extra, missing, letter)
-  Alignment { omitted: unreplaced(missing, passages), passages }
+  replace_missing(unpaired, letter)
 }
 
-// Pairs sentences with equal lines, a copy at a time. Returns what's left of each.
-fn unpaired(sentences: [Text], letter: Letter) -> (List<Text>, List<Text>) {
+fn pair_off(sentences: [Text], letter: Letter) -> Unpaired {
   claim every sentence: Text {
-    result.0.has(sentence) == has_extra(sentences, letter, sentence)
+    result.sentences.has(sentence) == has_unpaired(sentences, letter, sentence)
   }
 
   claim every line: Text {
-    if lacks(sentences, letter, line) { result.1.has(line) }
+    if lacks(sentences, letter, line) { result.missing.has(line) }
   }
 
-  var extra = List<Text>(), missing = copy letter.lines
+  var unpaired = List<Text>(), missing = copy letter.lines
   for done, text in sentences {
     invariant every other: Text {
       exact_copies(missing, other)
@@ -70,72 +72,73 @@ fn unpaired(sentences: [Text], letter: Letter) -> (List<Text>, List<Text>) {
         >= letter.lines.count(line => line.text == other)
     }
 
-    if missing.find(Line { text }) is some(at) { missing.remove(at) } else { extra.push(text) }
+    if missing.find(Line { text }) is some(at) { missing.remove(at) } else { unpaired.push(text) }
   }
 
-  (extra, missing.map(line => line.text))
+  Unpaired { sentences: unpaired, missing: missing.map(line => line.text) }
 }
 
-fn passages_of(extra: [Text], missing: [Text], letter: Letter) -> List<Passage> {
-  claim every sentence in extra {
-    letter.has(sentence) or result.any(passage => passage.text == sentence)
+// Each sentence replaces at most one missing copy. The closest go first, so that a spare copy
+// doesn't take a line that was reworded.
+fn replace_missing(unpaired: Unpaired, letter: Letter) -> Alignment {
+  claim every sentence in unpaired.sentences {
+    letter.has(sentence) or result.passages.any(passage => passage.text == sentence)
   }
 
-  claim every passage in result {
-    extra.has(passage.text) and (passage.original is not none or not letter.has(passage.text))
+  claim every passage in result.passages {
+    unpaired.sentences.has(passage.text)
+      and (passage.original is not none or not letter.has(passage.text))
   }
 
-  gaps = Set.of(missing).map(line => Gap { line, words: words.distinct_in(line) })
-  replaced = stand_ins(extra, missing, gaps, letter)
-  var passages = List<Passage>()
-  for at, text in extra {
-    if not letter.has(text) {
-      passages.push(Passage { text, original: closest(text, gaps)?.line })
-    } else if replaced.get(at) is some(line) {
-      passages.push(Passage { text, original: line })
+  claim every line in unpaired.missing {
+    result.omitted.has(line) or result.passages.any(passage => passage.original == line)
+  }
+
+  lines = Set.of(unpaired.missing).map(text => MissingLine { text, words: words.distinct_in(text) })
+  var passages = unpaired.sentences.map(text => Passage { text }), omitted = copy unpaired.missing
+  for candidate in closest_first(unpaired.sentences, lines, letter) {
+    if passages[candidate.at].original is not none { continue }
+
+    if omitted.find(candidate.line) is some(place) {
+      passages[candidate.at].original = omitted.remove(place)
+    } else if not candidate.is_spare {
+      // A new sentence is a change of its line even if others have replaced every copy.
+      passages[candidate.at].original = candidate.line
     }
   }
 
-  passages
+  passages.retain(passage => passage.original is not none or not letter.has(passage.text))
+  Alignment { passages, omitted }
 }
 
-// Maps positions in `extra` to the lines that they replace, with one sentence for each missing
-// copy. The closest pairs go first, so that a spare copy doesn't take a line that was reworded.
-fn stand_ins(extra: [Text], missing: [Text], gaps: [Gap], letter: Letter) -> Map<Size, Text> {
-  if missing.is_empty() or not extra.any(text => letter.has(text)) { return Map() }
+// A new sentence can replace only the line that it's closest to, and a spare copy any line but its
+// own. Candidates that are equally close stay in the message's order.
+fn closest_first(sentences: [Text], lines: [MissingLine], letter: Letter) -> List<Candidate> {
+  claim every candidate in result { candidate.at < sentences.size }
 
-  var pairs = List<(Size, Resemblance)>()
-  for at, text in extra {
-    if letter.has(text) {
-      for near in resemblances(text, gaps) {
-        if near.line != text { pairs.push((at, near)) }
-      }
-    } else if closest(text, gaps) is some(near) {
-      pairs.push((at, near))
+  if lines.is_empty() { return [] }
+
+  var found = List<Candidate>()
+  for at, text in sentences {
+    (own, is_spare) = (words.distinct_in(text), letter.has(text))
+    close = lines
+      .map(line => Candidate { at, line: line.text, likeness: likeness(own, line.words), is_spare })
+      .filter(candidate => candidate.likeness >= min_likeness)
+    if is_spare {
+      found.extend(close.filter(candidate => candidate.line != text))
+    } else if close.max_by(candidate => candidate.likeness) is some(closest) {
+      found.push(closest)
     }
   }
 
-  var found = Map<Size, Text>(), left = copy missing
-  pairs.sort_by(((_, near)) => -near.likeness)
-  for (at, near) in pairs {
-    if not found.has(at) and left.find(near.line) is some(place) { found[at] = left.remove(place) }
-  }
-
+  found.sort_by(candidate => -candidate.likeness)
   found
 }
 
-// Each passage accounts for one copy of the line that it replaces.
-fn unreplaced(missing: [Text], passages: [Passage]) -> List<Text> {
-  claim every line in missing {
-    result.has(line) or passages.any(passage => passage.original == line)
-  }
-
-  var left = copy missing
-  for passage in passages {
-    if passage.original is some(line) and left.find(line) is some(at) { left.remove(at) }
-  }
-
-  left
+// The Dice coefficient, which runs from 0 to 1.
+fn likeness(first: Set<Text>, second: Set<Text>) -> F64 {
+  shared = first.count(word => second.has(word))
+  if shared == 0 { 0.0 } else { F64(2 * shared) / F64(first.size + second.size) }
 }
 
 // The message has fewer copies of the line than the letter does.
@@ -146,7 +149,7 @@ pub spec fn lacks(sentences: [Text], letter: Letter, line: Text) -> Bool {
 pub spec fn copies(texts: [Text], text: Text) -> Int { texts.count(each => each == text) }
 
 // The message has more copies of the sentence than the letter has word for word.
-spec fn has_extra(sentences: [Text], letter: Letter, sentence: Text) -> Bool {
+spec fn has_unpaired(sentences: [Text], letter: Letter, sentence: Text) -> Bool {
   copies(sentences, sentence) > exact_copies(letter.lines, sentence)
 }
 
@@ -208,22 +211,4 @@ fn number_copies(texts: [Text]) -> List<(Text, Int)> {
   }
 
   found
-}
-
-fn closest(sentence: Str, gaps: [Gap]) -> Resemblance? {
-  resemblances(sentence, gaps).max_by(near => near.likeness)
-}
-
-fn resemblances(sentence: Str, gaps: [Gap]) -> List<Resemblance> {
-  if gaps.is_empty() { return [] }
-  own = words.distinct_in(sentence)
-  gaps
-    .map(gap => Resemblance { line: gap.line, likeness: likeness(own, gap.words) })
-    .filter(near => near.likeness >= min_likeness)
-}
-
-// The Dice coefficient, which runs from 0 to 1.
-fn likeness(first: Set<Text>, second: Set<Text>) -> F64 {
-  shared = first.count(word => second.has(word))
-  if shared == 0 { 0.0 } else { F64(2 * shared) / F64(first.size + second.size) }
 }
