@@ -54,16 +54,16 @@ pub fn sort(
   claim every campaign in result.campaigns { campaign.sender_count >= min_senders }
 
   // Nothing but the labels and the count of senders decides which messages belong together.
-  claim phrases.profiles(messages, ignored) returns _
-  claim grouping.labels(phrases.profiles(messages, ignored), min_senders) returns _
+  claim phrases.phrasings(messages, ignored) returns _
+  claim grouping.labels(phrases.phrasings(messages, ignored), min_senders) returns _
   claim follows_labels(
     result.campaigns,
     messages,
-    grouping.labels(phrases.profiles(messages, ignored), min_senders),
+    grouping.labels(phrases.phrasings(messages, ignored), min_senders),
     min_senders,
   )
 
-  labels = grouping.labels(phrases.profiles(messages, ignored), min_senders)
+  labels = grouping.labels(phrases.phrasings(messages, ignored), min_senders)
   var groups = Map<Size, List<Message>>(), individual = List<Message>()
   for at, message in messages {
     invariant every other: Message {

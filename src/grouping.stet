@@ -3,7 +3,7 @@
 // long personal story doesn't keep a message out of its campaign, and one that has two letters in
 // it doesn't merge their campaigns.
 import ./index { Index }
-import ./phrases { Phrase, Profile }
+import ./phrases { Phrase, Phrasing, Profile }
 
 // The fewest senders that make a campaign. One person's mail is never a form letter.
 pub type MinSenders = Int where it >= 2
@@ -20,9 +20,9 @@ const min_template_phrases = 3
 const form_letter_phrases = 20
 
 // Returns a label for each message's campaign, or none if it's in none. It's given only their
-// profiles, so that it can't see an ignored sentence.
-pub fn labels(take whole_profiles: List<Profile>, min_senders: MinSenders) -> List<Size?> {
-  profiles = phrases.keep_shared(whole_profiles, min_senders)
+// phrasings, so that it can't see an ignored sentence.
+pub fn labels(take phrasings: List<Phrasing>, min_senders: MinSenders) -> List<Size?> {
+  profiles = phrases.keep_shared(phrasings, min_senders)
   var templates = find_templates(profiles, min_senders)
   var found = profiles.map(profile => templates.best_fit(profile))
 
@@ -81,10 +81,10 @@ fn common_phrases(profiles: [Profile], members: [Size]) -> Template {
 fn short_template(profiles: [Profile], members: [Size]) -> Template? {
   var voters = members.filter(at => not is_long(profiles[at], form_letter_phrases - 1))
   loop {
-    longest = profiles[try voters.max_by(at => profiles[at].phrase_count)]
+    longest = profiles[try voters.max_by(at => profiles[at].prose_size)]
     template = common_phrases(profiles, voters)
     if not is_long(longest, template.size) { return template }
-    voters.retain(at => profiles[at].phrase_count < longest.phrase_count)
+    voters.retain(at => profiles[at].prose_size < longest.prose_size)
   }
 }
 
@@ -127,7 +127,7 @@ fn joins(profile: Profile, template: [Phrase], overlap: Int) -> Bool {
 
 fn is_short(text: [Phrase]) -> Bool { text.size < form_letter_phrases }
 
-fn is_long(profile: Profile, text_size: Size) -> Bool { profile.phrase_count > 2 * text_size }
+fn is_long(profile: Profile, text_size: Size) -> Bool { profile.prose_size > 2 * text_size }
 
 // The text is at least half of a message from a third of the members' senders.
 fn is_bulk(text: [Phrase], profiles: [Profile], members: [Size]) -> Bool {

@@ -4,7 +4,7 @@ import ./samples { footer, mailbox, transit, wetlands }
 // appear, and "-" for none.
 fn grouped(texts: [Text], ignored: [Text] = []) -> Text {
   mail = mailbox(List.filled_by(texts.size, at => ("writer {at}", texts[at])))
-  found = labels(phrases.profiles(mail, Set.of(ignored)), 3)
+  found = labels(phrases.phrasings(mail, Set.of(ignored)), 3)
   order = Set.of(found.filter_map(label => label)).keys()
   found
     .map(label => match order.find_where(each => label == each) {
@@ -24,7 +24,7 @@ test "a campaign needs enough senders" {
   expect grouped([wetlands, transit, wetlands, "Where is my passport?", transit, wetlands])
     == "A-A--A"
   repeats = mailbox(List.filled(9, ("ann", wetlands)))
-  expect labels(phrases.profiles(repeats), 2).all(label => label is none)
+  expect labels(phrases.phrasings(repeats), 2).all(label => label is none)
 }
 
 test "edits and a long story keep a message in its campaign" {
@@ -106,7 +106,7 @@ test "the index finds all that comparing every pair does" (lists: List<List<FewP
     Profile {
       sender: "",
       shared: Set.of(list.map(n => u64(n))).keys().sorted(),
-      phrase_count: list.size,
+      prose_size: list.size,
     }
   })
 
@@ -167,7 +167,7 @@ test "a short campaign has just the long messages that have all of it, if they a
   is_campaign = shared >= 3
     and size + added <= 2 * shared
     and kept.count((_, count) => count >= shared) <= 3 * short_count
-  found = labels(phrases.profiles(mailbox(sent)), 3)
+  found = labels(phrases.phrasings(mailbox(sent)), 3)
   expect found.map(label => label is not none)
     == sent.map(((sender, _)) => is_campaign and kept[sender] >= shared)
   expect Set.of(found.filter_map(label => label)).size <= 1

@@ -11,33 +11,47 @@ const phrase_words = 4
 // how messages are grouped, since the queue compares the sentences themselves.
 pub type Phrase = u64
 
-pub data Profile {
+// All of a message's phrases, in ascending order.
+pub data Phrasing {
   sender: Sender,
-  shared: List<Phrase>,  // those that enough senders use, in ascending order
-  phrase_count: Size,    // of all that come before the signature, shared or not
+  phrases: List<Phrase>,
+  prose_size: Size,  // how many of them come before the signature
 }
 
-// These have all of each message's phrases, until `keep_shared` has thinned them out.
-pub fn profiles(messages: [Message], ignored: Set<Text> = Set()) -> List<Profile> {
+// Just those of a message's phrases that enough senders use, in ascending order.
+pub data Profile {
+  sender: Sender,
+  shared: List<Phrase>,
+  prose_size: Size,  // as in its Phrasing, so this counts phrases that aren't shared too
+}
+
+pub fn phrasings(messages: [Message], ignored: Set<Text> = Set()) -> List<Phrasing> {
   messages.map(message => {
-    Profile.of(message.sender, message.sentences.filter(sentence => not ignored.has(sentence)))
+    Phrasing.of(message.sender, message.sentences.filter(sentence => not ignored.has(sentence)))
   })
 }
 
-fn Profile.of(sender: Sender, sentences: [Text]) -> Profile {
+fn Phrasing.of(sender: Sender, sentences: [Text]) -> Phrasing {
   end = prose_end(sentences)
   prose = phrases_of(sentences[..end])
   phrases = sorted_set(prose + phrases_of(sentences[end..]))
-  Profile { sender, phrase_count: prose.size, shared: phrases }
+  Phrasing { sender, phrases, prose_size: prose.size }
 }
 
-pub fn keep_shared(take found: List<Profile>, min_senders: Int) -> List<Profile> {
-  counts = sender_counts(found, List.filled_by(found.size, at => at))
-  for edit profile in found {
-    profile.shared.retain(phrase => counts[phrase] >= min_senders)
+pub fn keep_shared(take found: List<Phrasing>, min_senders: Int) -> List<Profile> {
+  var counts = Map<Phrase, Int>()
+  for _, own in List.filled_by(found.size, at => at).group_by(at => found[at].sender) {
+    count_once(edit counts, own.flat_map(at => found[at].phrases))
   }
 
-  found
+  var profiles = List<Profile>()
+  for phrasing in take found {
+    var shared = take phrasing.phrases
+    shared.retain(phrase => counts[phrase] >= min_senders)
+    profiles.push(Profile { sender: phrasing.sender, shared, prose_size: phrasing.prose_size })
+  }
+
+  profiles
 }
 
 // What follows the last punctuated sentence is taken to be a signature.
@@ -51,10 +65,15 @@ fn prose_end(sentences: [Text]) -> Size {
 pub fn sender_counts(profiles: [Profile], members: [Size]) -> Map<Phrase, Int> {
   var counts = Map<Phrase, Int>()
   for _, own in members.group_by(at => profiles[at].sender) {
-    for phrase in sorted_set(own.flat_map(at => profiles[at].shared)) { counts.increment(phrase) }
+    count_once(edit counts, own.flat_map(at => profiles[at].shared))
   }
 
   counts
+}
+
+// Counts each of one sender's phrases, however often they used it.
+fn count_once(edit counts: Map<Phrase, Int>, take own: List<Phrase>) {
+  for phrase in sorted_set(own) { counts.increment(phrase) }
 }
 
 // Counts the phrases that are in both of two ascending lists.

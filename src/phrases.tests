@@ -5,7 +5,7 @@ expect phrases_of(["Vote no.", "vote NO!", "..."]).size == 1
 
 test "a phrase is shared if enough people use it, however often one of them does" {
   mail = mailbox([("ann", "Vote no. Help me."), ("ann", "Help me."), ("bob", "Vote no. Thanks.")])
-  expect keep_shared(profiles(mail), 2).map(profile => (profile.shared.size, profile.phrase_count))
+  expect keep_shared(phrasings(mail), 2).map(profile => (profile.shared.size, profile.prose_size))
     == [(1, 2), (0, 1), (1, 2)]
 }
 

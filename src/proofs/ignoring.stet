@@ -43,13 +43,13 @@ pub proof fn named_sentences_change_no_campaign(
 
   if sort(mail, min_senders, named) returns sorted
       and sort(other_mail, min_senders, other_named) returns other {
-    prove identical(phrases.profiles(mail, named), phrases.profiles(other_mail, other_named))
+    prove identical(phrases.phrasings(mail, named), phrases.phrasings(other_mail, other_named))
     same_labels_make_same_campaigns(
       mail,
       sorted.campaigns,
       other_mail,
       other.campaigns,
-      grouping.labels(phrases.profiles(mail, named), min_senders),
+      grouping.labels(phrases.phrasings(mail, named), min_senders),
       min_senders,
     )
   }
