@@ -3,21 +3,16 @@
 // long personal story doesn't keep a message out of its campaign, and one that has two letters in
 // it doesn't merge their campaigns.
 import ./index { Index }
-import ./phrases { Phrase, Phrasing, Profile }
+import ./phrases { Phrase, Phrasing, Profile, sender_count }
+import ./templates { Template, fits, is_courtesy, is_footer, joins, shared_text }
 
 // The fewest senders that make a campaign. One person's mail is never a form letter.
 pub type MinSenders = Int where it >= 2
-
-// The phrases that most of a campaign's senders use, in ascending order.
-type Template = List<Phrase>
 
 type Templates { all: List<Template> = [], index: Index = Index.new() }
 
 // "Vote no on this bill, please" has enough for a campaign, and "Sent from my iPhone" doesn't.
 const min_template_phrases = 3
-
-// Greetings and stock sentences don't add up to this many phrases by chance.
-const form_letter_phrases = 20
 
 // Returns a label for each message's campaign, or none if it's in none. It's given only their
 // phrasings, so that it can't see an ignored sentence.
@@ -53,39 +48,28 @@ fn find_templates(profiles: [Profile], min_senders: MinSenders) -> Templates {
       members = similar_to(profiles[seed].shared, profiles, edit index, is_grouped)
       if sender_count(profiles, members) < min_senders { break }
 
-      common = common_phrases(profiles, members)
-      agreed = if is_short(common) { short_template(profiles, members) } else { some(copy common) }
-
-      // Those who are too far from what most of the members wrote may share a letter of their own.
-      fitting = if agreed is some(template) {
-        home = templates.adopt(template, profiles, members)
-        members.filter(at => joins(profiles[at], home, phrases.overlap(profiles[at].shared, home)))
-      } else {
-        members.filter(at => fits(profiles[at].shared, common))
-      }
-
-      for member in if fitting.is_empty() { members } else { fitting } { is_grouped[member] = true }
+      for member in templates.learn_from(profiles, members) { is_grouped[member] = true }
     }
   }
 
   templates
 }
 
-fn common_phrases(profiles: [Profile], members: [Size]) -> Template {
-  senders = sender_count(profiles, members)
-  phrases.sender_counts(profiles, members).filter((_, count) => 2 * count > senders).keys().sorted()
-}
-
-// A long message has no say in a short template. What's long depends on the template, so this
-// leaves out the longest members until none is too long for what they have in common.
-fn short_template(profiles: [Profile], members: [Size]) -> Template? {
-  var voters = members.filter(at => not is_long(profiles[at], form_letter_phrases - 1))
-  loop {
-    longest = profiles[try voters.max_by(at => profiles[at].prose_size)]
-    template = common_phrases(profiles, voters)
-    if not is_long(longest, template.size) { return template }
-    voters.retain(at => profiles[at].prose_size < longest.prose_size)
+// Adopts any letter that the members share, and returns those whose grouping is settled.
+fn Templates.learn_from(edit self, profiles: [Profile], members: [Size]) -> List<Size> {
+  close = match shared_text(profiles, members) {
+    :letter(template) => {
+      adopted = @adopt(template, profiles, members)
+      members.filter(
+        at => joins(profiles[at], adopted, phrases.overlap(profiles[at].shared, adopted))
+      )
+    }
+    :courtesies(text) => members.filter(at => fits(profiles[at].shared, text))
   }
+
+  // Those who are too far from what most of the members wrote may share a letter of their own. But
+  // if that's all of them, trying again would only find the same members.
+  if close.is_empty() { members } else { close }
 }
 
 // Adds the template if it's new. Returns the known one that stands for it, or else itself.
@@ -105,39 +89,12 @@ fn Templates.adopt(
     .sorted()
   if wholes.first_where(at => fits(template, @all[at])) is some(at) { return @all[at] }
 
-  // An excerpt could be just a footer.
-  if wholes.is_empty() or not is_short(template) and is_bulk(template, profiles, members) {
+  if wholes.is_empty() or not is_footer(template, profiles, members) {
     @all.push(template)
     @index.push(template)
   }
 
   template
-}
-
-// Text fits a template if it has more of its phrases than it lacks.
-fn fits(text: [Phrase], template: [Phrase]) -> Bool {
-  2 * phrases.overlap(text, template) > template.size
-}
-
-// A long message may have most of a short template by its courtesies alone, so it needs all of it.
-fn joins(profile: Profile, template: [Phrase], overlap: Int) -> Bool {
-  if is_short(template) and is_long(profile, template.size) { return overlap == template.size }
-  2 * overlap > template.size
-}
-
-fn is_short(text: [Phrase]) -> Bool { text.size < form_letter_phrases }
-
-fn is_long(profile: Profile, text_size: Size) -> Bool { profile.prose_size > 2 * text_size }
-
-// The text is at least half of a message from a third of the members' senders.
-fn is_bulk(text: [Phrase], profiles: [Profile], members: [Size]) -> Bool {
-  brief = members.filter(at => not is_long(profiles[at], text.size))
-  3 * sender_count(profiles, brief) >= sender_count(profiles, members)
-}
-
-// Such text is taken for the greeting and thanks around personal letters.
-fn is_courtesy(text: [Phrase], profiles: [Profile], members: [Size]) -> Bool {
-  is_short(text) and not is_bulk(text, profiles, members)
 }
 
 // Returns one profile for each distinct set of phrases. Those with the most senders come first, as
@@ -184,10 +141,6 @@ fn Templates.best_fit(edit self, profile: Profile, except: Set<Size> = Set()) ->
   })
 
   margins.min_by(((at, margin)) => (-margin, at))?.0
-}
-
-fn sender_count(profiles: [Profile], members: [Size]) -> Size {
-  Set.of(members.map(at => profiles[at].sender)).size
 }
 
 fn positions(count: Size) -> List<Size> { List.filled_by(count, at => at) }

@@ -61,8 +61,12 @@ fn prose_end(sentences: [Text]) -> Size {
   if last is some(at) { at + 1 } else { sentences.size }
 }
 
+pub fn sender_count(profiles: [Profile], members: [Size]) -> Size {
+  Set.of(members.map(at => profiles[at].sender)).size
+}
+
 // Returns how many senders use each phrase, among the profiles at these positions.
-pub fn sender_counts(profiles: [Profile], members: [Size]) -> Map<Phrase, Int> {
+pub fn senders_by_phrase(profiles: [Profile], members: [Size]) -> Map<Phrase, Int> {
   var counts = Map<Phrase, Int>()
   for _, own in members.group_by(at => profiles[at].sender) {
     count_once(edit counts, own.flat_map(at => profiles[at].shared))
