@@ -1,9 +1,9 @@
 // Orders the reading queue, so that the most personal writing comes first.
 import unicode
 import ./alignment { Passage }
+import ./east_asian
 import ./reading_queue { Queue, Reading, Source }
 import ./senders { Tally }
-import ./sentences
 import ./words
 
 // Something that wasn't read may be a whole letter, so it counts as a short paragraph.
@@ -86,7 +86,7 @@ fn is_name_or_address(text: Str) -> Bool {
   text.words().all(word => {
     letters = word.char_list().filter(c => unicode.is_letter(c))
     first = letters.first() else return true
-    if letters.any(sentences.is_unspaced) { return false }
+    if letters.any(east_asian.is_unspaced) { return false }
     is_shouted = letters.size > 3 and letters.all(c => unicode.is_upper(c))
     word.has('@') or word[0].is_digit() or unicode.is_upper(first) and not is_shouted
   })

@@ -1,5 +1,6 @@
 // Splits a text into sentences, in a form that doesn't depend on the program that sent it.
 import unicode
+import ./east_asian { is_unspaced }
 
 // "Dear Senator Mary Van Dyke," is about as long as a greeting gets.
 const max_greeting_words = 5
@@ -89,12 +90,6 @@ fn unwrap(lines: [Text]) -> Text {
   }
 
   text
-}
-
-// Chinese and Japanese need no spaces, so they're wrapped anywhere, and a break isn't a space.
-pub fn is_unspaced(c: Char) -> Bool {
-  c is '\u{3000}'..='\u{30ff}' | '\u{3400}'..='\u{9fff}' | '\u{ff00}'..='\u{ff9f}'
-    | '\u{20000}'..='\u{3ffff}'
 }
 
 // A wrap can put the ">" of "at > 30%" first on a line, while a quote seldom has only one line.

@@ -1,6 +1,7 @@
 // Reads a list of the words and phrases that mean casework.
 import unicode
-import ./words { Word }
+import ./east_asian { is_chinese_or_japanese }
+import ./words { Word, is_letter_or_digit, split_by }
 
 // A starred one stands for any word that begins with it.
 pub data TermWord { folded: Text, is_starred: Bool }
@@ -42,31 +43,15 @@ fn parse_term(written: Str) -> Term {
 // Evens out case, and how accents are encoded.
 pub fn fold(text: Str) -> Text { unicode.name_key(text) }
 
-// Unlike words.split, this ends a word at an apostrophe, and keeps a Korean or a Hindi word whole.
+// Unlike words.split, this ends a word at an apostrophe, but not at an accent or a Hindi vowel
+// sign. And Korean and full-width Latin letters come in runs, while half-width katakana stand
+// alone.
 pub fn split(text: Str) -> List<Word> {
-  var found = List<Word>(), rest = text
-  loop {
-    (_, from_word) = unicode.split_prefix_where(rest, c => not is_in_run(c) and not stands_alone(c))
-    (first, first_size) = from_word.bytes.decode_char(0) else return found
-    size = if stands_alone(first) {
-      first_size
-    } else {
-      unicode.split_prefix_where(from_word, c => is_in_run(c) or is_accent(c)).0.size
-    }
-
-    found.push(Word { offset: text.size - from_word.size, text: from_word[..size] })
-    rest = from_word[size..]
-  }
-}
-
-fn is_in_run(c: Char) -> Bool {
-  (unicode.is_letter(c) or unicode.is_digit(c)) and not stands_alone(c)
-}
-
-// A Chinese or Japanese character. Unicode gives a few of Japanese's to no one script.
-fn stands_alone(c: Char) -> Bool {
-  unicode.script(c) is :han | :hiragana | :katakana | :bopomofo
-    or c is 'ー' | '〆' | '〱'..='〵' | '〼' | 'ｰ' | 'ﾞ' | 'ﾟ'
+  split_by(
+    text,
+    stands_alone: is_chinese_or_japanese,
+    continues_run: c => is_letter_or_digit(c) and not is_chinese_or_japanese(c) or is_accent(c),
+  )
 }
 
 // This includes vowel signs, but not the invisible marks that choose how a character is drawn.

@@ -1,22 +1,32 @@
 // Splits a sentence into words, leaving out its spaces and punctuation.
 import unicode
+import ./east_asian { is_double_width }
 
 pub data Word { offset: Size, text: Str }
 
+// These are the words by which mail is compared and ranked. terms.split has other rules.
 pub fn split(text: Str) -> List<Word> {
+  split_by(
+    text,
+    stands_alone: c => is_letter_or_digit(c) and is_double_width(c),
+    continues_run: c => c == '\'' or is_letter_or_digit(c) and not is_double_width(c),
+  )
+}
+
+// A word is a character that stands alone, or else a run that begins with a letter or a digit.
+pub fn split_by(
+  text: Str,
+  stands_alone: fn(Char) -> Bool,
+  continues_run: fn(Char) -> Bool,
+) -> List<Word> {
   var found = List<Word>(), rest = text
   loop {
-    (_, from_word) = unicode.split_prefix_where(rest, c => not is_word_char(c))
+    (_, from_word) =
+      unicode.split_prefix_where(rest, c => not is_letter_or_digit(c) and not stands_alone(c))
     (first, first_size) = from_word.bytes.decode_char(0) else return found
-
-    // Chinese and Japanese have no spaces, so each of their characters counts as a word.
-    size = if is_wide(first) {
-      first_size
-    } else {
-      unicode.split_prefix_where(
-        from_word,
-        c => c == '\'' or is_word_char(c) and not is_wide(c),
-      ).0.size
+    var size = first_size
+    if not stands_alone(first) {
+      size += unicode.split_prefix_where(from_word[first_size..], continues_run).0.size
     }
 
     found.push(Word { offset: text.size - from_word.size, text: from_word[..size] })
@@ -31,6 +41,4 @@ pub fn distinct_in(text: Str) -> Set<Text> {
   found
 }
 
-fn is_word_char(c: Char) -> Bool { unicode.is_letter(c) or unicode.is_digit(c) }
-
-fn is_wide(c: Char) -> Bool { unicode.char_width(c) == 2 }
+pub fn is_letter_or_digit(c: Char) -> Bool { unicode.is_letter(c) or unicode.is_digit(c) }
