@@ -121,11 +121,17 @@ fn closest_first(sentences: [Text], lines: [MissingLine], letter: Letter) -> Lis
   var found = List<Candidate>()
   for at, text in sentences {
     (own, is_spare) = (words.distinct_in(text), letter.has(text))
-    close = lines
-      .map(line => Candidate { at, line: line.text, likeness: likeness(own, line.words), is_spare })
-      .filter(candidate => candidate.likeness >= min_likeness)
+    var close = lines.map(line => Candidate {
+      at,
+      line: line.text,
+      likeness: likeness(own, line.words),
+      is_spare,
+    })
+
+    close.retain(candidate => candidate.likeness >= min_likeness)
     if is_spare {
-      found.extend(close.filter(candidate => candidate.line != text))
+      close.retain(candidate => candidate.line != text)
+      found.append(close)
     } else if close.max_by(candidate => candidate.likeness) is some(closest) {
       found.push(closest)
     }
