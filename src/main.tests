@@ -7,9 +7,7 @@ const sample_report: [u8] = embed "../testdata/sample.txt"
 with Env = FakeEnv.new(), Stdout, Console = FakeStdout.new(), Fs, Disk = FakeDisk.new()
 
 test "the sample mailbox gives its report" {
-  Env.arguments = ["testdata/sample.mbox"]
-  expect main() == 0
-  expect Stdout.out == sample_report
+  expect output_of(["testdata/sample.mbox"]) == sample_report
 }
 
 const banner = "{caution} {no_links}"
@@ -18,31 +16,33 @@ const names: List<Text> = [
   "Ann", "Bob", "Cy", "Dee", "Eve", "Fay", "Gus", "Hal", "Ida", "Jo", "Kim",
 ]
 
-// Returns the report on a message with each name and body.
-fn report_on(mail: [(Text, Text)]) -> Text {
-  MailReader.read.answer_next(:ok(mail.map(((name, body)) => Mail {
-    address: "{name}@example.org",
-    name,
-    date: "",
-    subject: "",
-    texts: [body],
-    unread: [],
-  })))
-
+// Runs the command, expects it to succeed, and returns what it printed.
+pub fn output_of(arguments: [Text]) -> Text {
+  Env.arguments = arguments
+  Stdout.out.clear()
   expect main() == 0
-  Stdout.out.utf8_lossy()
+  Stdout.out.utf8() else panic("the report isn't UTF-8")
+}
+
+// Runs the command as if Python had read this mail.
+pub fn report_on(mail: [Mail], options: [Text] = []) -> Text {
+  MailReader.read.answer_next(:ok(mail))
+  output_of(options + ["inbox"])
+}
+
+// Saves the text in a new file, and returns the option that names it.
+pub fn file_option(option: Str, text: Str) -> List<Text> {
+  name = "{Fs.files.size}.txt"
+  Fs.write_file(name, text)
+  [option, name]
 }
 
 // Has each of the names in turn send one of the bodies.
-fn one_each(bodies: [Text]) -> List<(Text, Text)> {
-  List.filled_by(bodies.size, at => (names[at], bodies[at]))
+fn one_each(bodies: [Text]) -> List<Mail> {
+  List.filled_by(bodies.size, at => letter_from(names[at], "", bodies[at]))
 }
 
-fn report_ignoring(stamps: Str, bodies: [Text]) -> Text {
-  Fs.write_file("stamps.txt", stamps)
-  Env.arguments = ["--ignore", "stamps.txt", "inbox"]
-  report_on(one_each(bodies))
-}
+fn ignoring(stamps: Str) -> List<Text> { file_option("--ignore", stamps) }
 
 // The queue's entry for a message that's in no campaign.
 fn entry(place: Int, number: Int, wrote: [Text]) -> Text {
@@ -54,23 +54,24 @@ fn entry(place: Int, number: Int, wrote: [Text]) -> Text {
 
 test "a named banner doesn't merge two campaigns" {
   letters: List<Text> = [guns, guns, guns, guns, postal, postal, postal]
-  expect report_ignoring("{banner}\n", letters.map(letter => "{banner}\n\n{letter}")) == """
-    Mailbox: 7 messages from 7 senders
-    Campaigns: 2
-    In no campaign: 0 messages from 0 senders
-    Reading queue: 0 entries
+  expect report_on(one_each(letters.map(letter => "{banner}\n\n{letter}")), ignoring("{banner}\n"))
+    == """
+      Mailbox: 7 messages from 7 senders
+      Campaigns: 2
+      In no campaign: 0 messages from 0 senders
+      Reading queue: 0 entries
 
-    CAMPAIGN 1: 4 messages from 4 senders
-      | {caution}
-      | {no_links}
-      | {guns}
+      CAMPAIGN 1: 4 messages from 4 senders
+        | {caution}
+        | {no_links}
+        | {guns}
 
-    CAMPAIGN 2: 3 messages from 3 senders
-      | {caution}
-      | {no_links}
-      | {postal}
+      CAMPAIGN 2: 3 messages from 3 senders
+        | {caution}
+        | {no_links}
+        | {postal}
 
-    """
+      """
 }
 
 const three_in_no_campaign = """
@@ -89,7 +90,7 @@ test "a named banner doesn't make a campaign of personal letters" {
     "The clinic that treats my father will close soon.",
     "Nobody at the tax office answers.",
   ]
-  expect report_ignoring("{banner}\n", pleas.map(plea => "{banner}\n\n{plea}"))
+  expect report_on(one_each(pleas.map(plea => "{banner}\n\n{plea}")), ignoring("{banner}\n"))
     == three_in_no_campaign
       + entry(1, 2, [caution, no_links, pleas[1]])
       + entry(2, 3, [caution, no_links, pleas[2]])
@@ -133,11 +134,12 @@ test "a named footer doesn't hide a campaign" {
     expected.add(entry(at + 1, number, [letters[number - 1], footer]))
   }
 
-  expect report_ignoring("{footer}\n", letters.map(letter => "{letter}\n\n{footer}")) == expected
+  expect report_on(one_each(letters.map(letter => "{letter}\n\n{footer}")), ignoring("{footer}\n"))
+    == expected
 }
 
 test "a message that has only named sentences is in no campaign" {
-  expect report_ignoring("{banner}\n", [banner, banner, banner])
+  expect report_on(one_each([banner, banner, banner]), ignoring("{banner}\n"))
     == three_in_no_campaign + [1, 2, 3].map(n => entry(n, n, [caution, no_links])).join("")
 }
 
@@ -148,7 +150,10 @@ test "the named text may have a byte-order mark, and be wrapped differently from
     + "sender and know the content is safe.\r\n\r\n{footer}\r\n"
   wrapped = banner.replace("not click", "not\nclick").replace("know the", "know\nthe")
   letters: List<Text> = [guns, guns, guns, "Where is my passport?"]
-  expect report_ignoring(stamps, letters.map(letter => "{wrapped}\n\n{letter}\n\n{footer}")) == """
+  expect report_on(
+    one_each(letters.map(letter => "{wrapped}\n\n{letter}\n\n{footer}")),
+    ignoring(stamps),
+  ) == """
     Mailbox: 4 messages from 4 senders
     Campaigns: 1
     In no campaign: 1 message from 1 sender
@@ -172,7 +177,7 @@ const gun_campaign = """
   """
 
 test "a named sentence that only one sender has is queued" {
-  expect report_ignoring("{footer}\n", [guns, guns, "{guns}\n\n{footer}"]) == """
+  expect report_on(one_each([guns, guns, "{guns}\n\n{footer}"]), ignoring("{footer}\n")) == """
     Mailbox: 3 messages from 3 senders
     Campaigns: 1
     In no campaign: 0 messages from 0 senders
@@ -189,7 +194,7 @@ test "a named sentence that only one sender has is queued" {
 }
 
 test "a file with no sentences changes nothing" {
-  expect report_ignoring(each("", "\u{feff}", " \r\n"), [guns, guns, guns]) == """
+  expect report_on(one_each([guns, guns, guns]), ignoring(each("", "\u{feff}", " \r\n"))) == """
     Mailbox: 3 messages from 3 senders
     Campaigns: 1
     In no campaign: 0 messages from 0 senders
@@ -218,12 +223,11 @@ fn heading(place: Int, name: Str, numbers: [Int]) -> Text {
 fn changed(text: Str, marked: Str) -> Text { "  Changed:  {text}\n            {marked}\n" }
 
 test "a change that enough senders made is counted below the letter" {
-  Env.arguments = ["inbox"]
   bodies = List.filled(4, "{supporting}") + List.filled(3, "{opposing}")
   entries = [heading(1, "Eve", [5, 8]), heading(2, "Fay", [6]), heading(3, "Gus", [7])].map(
     start => start + changed(oppose, reversal)
   )
-  expect report_on(one_each(bodies) + [("Eve", opposing)]) == """
+  expect report_on(one_each(bodies) + [letter_from("Eve", "", opposing)]) == """
     Mailbox: 8 messages from 7 senders
     Campaigns: 1
     In no campaign: 0 messages from 0 senders
@@ -241,10 +245,9 @@ test "a change that enough senders made is counted below the letter" {
 }
 
 test "sending a change again doesn't get it counted" {
-  Env.arguments = ["inbox"]
   bodies = List.filled(4, "{supporting}") + List.filled(2, "{opposing}")
   change = changed(oppose, reversal)
-  expect report_on(one_each(bodies) + [("Eve", opposing), ("Eve", opposing)]) == """
+  expect report_on(one_each(bodies) + List.filled(2, letter_from("Eve", "", opposing))) == """
     Mailbox: 8 messages from 6 senders
     Campaigns: 1
     In no campaign: 0 messages from 0 senders
@@ -265,7 +268,6 @@ fn lived_in(town: Str) -> Text {
 }
 
 test "each line gets its three commonest changes, and a tie goes to the earliest message" {
-  Env.arguments = ["--min-senders", "2", "inbox"]
   towns = ["Utica", "Troy", "Rome", "Olean", "Rome", "Troy", "Olean", "Utica", "Rome"]
   bodies = List.filled_by(9, at => {
     "{if at < 2 { opposing } else { supporting }} {recess} {lived_in(towns[at])}"
@@ -298,11 +300,10 @@ test "each line gets its three commonest changes, and a tie goes to the earliest
     expected.add(changed(lived_in(town), lived_in("[-___-][+{town}+]")))
   }
 
-  expect report_on(one_each(bodies)) == expected
+  expect report_on(one_each(bodies), ["--min-senders", "2"]) == expected
 }
 
 test "an even split is counted on both sides" {
-  Env.arguments = ["inbox"]
   marked = ["oppose", "support"].map(verb => support.replace("support", "[-___-][+{verb}+]"))
   var expected = """
     Mailbox: 6 messages from 6 senders
@@ -332,7 +333,6 @@ test "an even split is counted on both sides" {
 const order = "  Order:    differs from the letter (open the original)\n"
 
 test "a message that swaps two of the letter's lines is queued" {
-  Env.arguments = ["inbox"]
   opening = "I am writing about the two water bills before you this week."
   (rivers, drainage) = ("S. 12, the Clean Rivers Act.", "S. 34, the Drainage Permits Act.")
   letter = "{opening}\n\nVote yes on:\n\n{rivers}\n\nVote no on:\n\n{drainage}"
@@ -356,7 +356,6 @@ test "a message that swaps two of the letter's lines is queued" {
 }
 
 test "another order counts as one shared word, and repeating a line isn't another order" {
-  Env.arguments = ["inbox"]
   letter = "{supporting} {recess}"
   bodies = [
     letter,
@@ -391,7 +390,6 @@ test "another order counts as one shared word, and repeating a line isn't anothe
 }
 
 test "a writer's greater-than sign isn't lost to a wrap, and a quote mark isn't taken for one" {
-  Env.arguments = ["inbox"]
   start = "Please keep the tax credit for small farms at"
   (end, farms) = ("30% for another year.", "Family farms feed every county in our state.")
   letter = "{start} {end} {farms}"
@@ -412,9 +410,7 @@ test "a writer's greater-than sign isn't lost to a wrap, and a quote mark isn't 
 }
 
 test "a plea that only looks like a tag is queued, and real markup stays hidden" {
-  Env.arguments = ["testdata/false_tags.mbox"]
-  expect main() == 0
-  expect Stdout.out.utf8_lossy() == """
+  expect output_of(["testdata/false_tags.mbox"]) == """
     Mailbox: 5 messages from 5 senders
     Campaigns: 1
     In no campaign: 0 messages from 0 senders
@@ -447,14 +443,7 @@ fn wetlands_from(name: Str, added: Str = "") -> Mail {
 
 const wetlands_letter = "  Subject: Save our wetlands\n  | {support}\n  | {marshes}\n  | {drained}"
 
-fn urgent_report(list: Str, mail: [Mail], options: [Text] = []) -> Text {
-  Fs.write_file("terms.txt", list)
-  Env.arguments = ["--urgent", "terms.txt", "inbox"]
-  Env.arguments.extend(options)
-  MailReader.read.answer_next(:ok(mail))
-  expect main() == 0
-  Stdout.out.utf8_lossy()
-}
+fn urgent(list: Str) -> List<Text> { file_option("--urgent", list) }
 
 test "urgent entries come first, and each kind keeps its order" {
   fished = "I have fished these marshes with my father and my sons for forty years."
@@ -466,7 +455,7 @@ test "urgent entries come first, and each kind keeps its order" {
     wetlands_from("Eve", "We moved here from Nevada."),
     wetlands_from("Fay"),
   ]
-  expect urgent_report("# Casework\nevict*\n\npassport\nVA\n", mail) == """
+  expect report_on(mail, urgent("# Casework\nevict*\n\npassport\nVA\n")) == """
     Mailbox: 6 messages from 6 senders
     Campaigns: 1
     In no campaign: 0 messages from 0 senders
@@ -506,7 +495,7 @@ fn urgent_terms(report: Str) -> List<Text> {
 fn overview_of(report: Str) -> Text { report.split_text("\n\n")[1] }
 
 test "several lists are one, and a term matches whole words within a sentence" {
-  Fs.write_file("more.txt", "social-security\nva\nbenefit* stop*\ndeportaci\u{f3}n\n护照")
+  more = "social-security\nva\nbenefit* stop*\ndeportaci\u{f3}n\n护照"
   mail = [
     letter_from("Ann", "One", "My SOCIAL-\nSECURITY check never came."),
     letter_from("Bob", "Two", "This is social. Security is another matter."),
@@ -516,9 +505,8 @@ test "several lists are one, and a term matches whole words within a sentence" {
     letter_from("Fay", "Six", "Tengo una orden de DEPORTACIO\u{301}N."),
     letter_from("Gus", "Seven", "我的护照丢了。"),
   ]
-  report = urgent_report("\u{feff}VA\r\n  Social Security  \r\npassport\r\n", mail, [
-    "--urgent", "more.txt",
-  ])
+  report =
+    report_on(mail, urgent("\u{feff}VA\r\n  Social Security  \r\npassport\r\n") + urgent(more))
   expect urgent_terms(report) == [
     "Ann: Social Security",
     "Cy: VA",
@@ -549,7 +537,7 @@ test "a change isn't urgent for a term of the line that it replaces, and nor is 
     )
   })
 
-  report = urgent_report("shelter\nevict*\nhousing\nin and\n", mail)
+  report = report_on(mail, urgent("shelter\nevict*\nhousing\nin and\n"))
   expect urgent_terms(report) == ["Dee: evict*", "Cy: shelter", "Bob", "Eve", "Ann"]
   expect overview_of(report) == """
     URGENT: 2 entries from 2 senders
@@ -561,7 +549,6 @@ test "a change isn't urgent for a term of the line that it replaces, and nor is 
 
 test "subjects and attachments' names are searched, but not senders or named sentences" {
   desk = "If you need help with this message, call the service desk."
-  Fs.write_file("stamps.txt", desk)
   mail = [
     letter_from("Ann", "Save our wetlands", "{desk}\n\n{supporting}"),
     letter_from("Bob", "Save our wetlands", "{desk}\n\n{supporting} I need help."),
@@ -570,8 +557,7 @@ test "subjects and attachments' names are searched, but not senders or named sen
     wetlands_from("Passport", "Herons nest behind our barn."),
     wetlands_from("Fay"),
   ]
-  report =
-    urgent_report("need help\npassport\nevict*\noriginal\n", mail, ["--ignore", "stamps.txt"])
+  report = report_on(mail, urgent("need help\npassport\nevict*\noriginal\n") + ignoring(desk))
   expect urgent_terms(report)
     == ["Dee: evict*", "Bob: need help", "Cy: passport", "Ann", "Passport"]
 }
@@ -581,7 +567,7 @@ test "a family's plea that became a campaign is in the overview, and queues no m
     + "He is getting weaker each week and nobody returns our calls."
   mail = names[..4].map(name => wetlands_from(name))
     + names[4..7].map(name => letter_from(name, "Luis", plea))
-  report = urgent_report("insulin\nevict*\njail\n", mail)
+  report = report_on(mail, urgent("insulin\nevict*\njail\n"))
   expect overview_of(report)
     == "URGENT: 0 entries from 0 senders\n  Letter of campaign 2: insulin, jail"
   expect not report.contains("READING QUEUE")
@@ -589,7 +575,7 @@ test "a family's plea that became a campaign is in the overview, and queues no m
 
 test "a list that has no terms still gives an overview" {
   plea = "I am being evicted on Friday."
-  expect urgent_report(each("", "\u{feff}", "\n  # evict*\n"), [letter_from("Ann", "", plea)])
+  expect report_on([letter_from("Ann", "", plea)], urgent(each("", "\u{feff}", "\n  # evict*\n")))
     == """
       Mailbox: 1 message from 1 sender
       Campaigns: 0
@@ -619,7 +605,7 @@ test "an urgent entry points to its sender's other messages, and a sender counts
     letter_from("", "Rent", "They will evict us."),
     letter_from("", "Roads", "Fix the roads."),
   ]
-  expect urgent_report("evict*\nVA\n", mail) == """
+  expect report_on(mail, urgent("evict*\nVA\n")) == """
     Mailbox: 12 messages from 4 senders
     Campaigns: 1
     In no campaign: 4 messages from 2 senders
@@ -669,7 +655,7 @@ test "an urgent entry points to its sender's other messages, and a sender counts
 test "other messages are found past many repeats, and only their count has commas" {
   mail = List.filled(1000, letter_from("Ann", "", "Help."))
     + List.filled(1005, letter_from("Ann", "", "Thanks."))
-  expect urgent_report("help", mail)
+  expect report_on(mail, urgent("help"))
     .contains("  See also: messages 1001, 1002, 1003, 1004, 1005 and 1,000 more\n")
 }
 
@@ -679,14 +665,7 @@ const green = "act@green.example"
 // The same mail as a site would send it.
 fn Mail.via(self, site: Str) -> Mail { Mail { ..self, address: site, reply_address: @address } }
 
-fn relay_report(sites: [Text], mail: [Mail]) -> Text {
-  Env.arguments = ["inbox"]
-  for site in sites { Env.arguments.extend(["--relay", site]) }
-  MailReader.read.answer_next(:ok(mail))
-  Stdout.out.clear()
-  expect main() == 0
-  Stdout.out.utf8_lossy()
-}
+fn relaying(sites: [Text]) -> List<Text> { sites.flat_map(site => ["--relay", site]) }
 
 test "the writers behind a relay make a campaign" {
   mail = [
@@ -699,7 +678,7 @@ test "the writers behind a relay make a campaign" {
     },
     wetlands_from("Dee").via(civic),
   ]
-  expect relay_report([civic], mail) == """
+  expect report_on(mail, relaying([civic])) == """
     Mailbox: 4 messages from 4 senders
     Campaigns: 1
     In no campaign: 0 messages from 0 senders
@@ -721,9 +700,9 @@ test "the writers behind a relay make a campaign" {
 
 test "mail from an address that only contains a relay's is one sender's" {
   mail = names[..3].map(name => wetlands_from(name).via("x{civic}"))
-  report = relay_report([civic], mail)
+  report = report_on(mail, relaying([civic]))
   expect report.starts_with("Mailbox: 3 messages from 1 sender\nCampaigns: 0\n")
-  expect report == relay_report([], mail)
+  expect report == report_on(mail)
 }
 
 test "relayed messages that have no address in Reply-To are the relay's own" {
@@ -734,7 +713,7 @@ test "relayed messages that have no address in Reply-To are the relay's own" {
     Mail { ..wetlands_from("Cy", "My well went dry."), address: civic },
     Mail { ..tour, address: civic, reply_name: "not given" },
   ]
-  expect relay_report([civic], mail) == """
+  expect report_on(mail, relaying([civic])) == """
     Mailbox: 4 messages from 3 senders
     Campaigns: 1
     In no campaign: 1 message from 1 sender
@@ -765,7 +744,7 @@ test "an urgent entry that came via a relay points only to its own writer's mess
     wetlands_from("Cy", "We face eviction."),
     letter_from("Ann", "My phone", "Call me after noon."),
   ]
-  expect urgent_report("evict*\n", mail.map(each => each.via(civic)), ["--relay", civic]) == """
+  expect report_on(mail.map(each => each.via(civic)), urgent("evict*\n") + relaying([civic])) == """
     Mailbox: 4 messages from 3 senders
     Campaigns: 1
     In no campaign: 1 message from 1 sender
@@ -795,7 +774,7 @@ test "an urgent entry that came via a relay points only to its own writer's mess
 
 test "one writer's plea isn't a campaign, however many ways it came" {
   plea = wetlands_from("Ann")
-  expect relay_report([civic, green], [plea, plea.via(civic), plea.via(green)])
+  expect report_on([plea, plea.via(civic), plea.via(green)], relaying([civic, green]))
     .starts_with("Mailbox: 3 messages from 1 sender\nCampaigns: 0\n")
 }
 
@@ -812,7 +791,7 @@ test "a campaign that has relayed mail splits its senders, in the order that rel
   others =
     names[6..9].map(name => letter_from(name, "Keep our post office", "{post_office} {postal}"))
   sites: List<Text> = ["NoReply@Civic.example", "idle@quiet.example", green, civic]
-  expect relay_report(sites, mail + others) == """
+  expect report_on(mail + others, relaying(sites)) == """
     Mailbox: 9 messages from 9 senders
     Campaigns: 2
     In no campaign: 0 messages from 0 senders
@@ -837,7 +816,7 @@ test "a change is counted for each writer behind a relay" {
   mail = names[..4].map(name => wetlands_from(name))
     + names[4..7].map(name => letter_from(name, "Save our wetlands", opposing).via(civic))
   entries = [1, 2, 3].map(n => heading(n, names[n + 3], [n + 4]) + changed(oppose, reversal))
-  expect relay_report([civic], mail) == """
+  expect report_on(mail, relaying([civic])) == """
     Mailbox: 7 messages from 7 senders
     Campaigns: 1
     In no campaign: 0 messages from 0 senders
@@ -856,18 +835,18 @@ test "a change is counted for each writer behind a relay" {
 test "a sender whose mail came in two ways counts once, by their first message in the campaign" {
   [ann, bob, cy] = ["Ann", "Bob", "Cy"].map(name => wetlands_from(name)) else panic("not three")
   tour = letter_from("Cy", "Capitol tour", "May my class visit you in April?")
-  expect relay_report(
-    [civic, green],
-    [tour.via(civic), ann.via(green), ann, bob, bob.via(civic), cy],
-  ).contains("CAMPAIGN 1: 5 messages from 3 senders\n  Senders: 2 direct, 1 via {green}\n")
-  expect relay_report([civic], [ann, bob, cy, ann.via(civic)])
+  expect report_on([tour.via(civic), ann.via(green), ann, bob, bob.via(civic), cy], relaying([
+    civic,
+    green,
+  ])).contains("CAMPAIGN 1: 5 messages from 3 senders\n  Senders: 2 direct, 1 via {green}\n")
+  expect report_on([ann, bob, cy, ann.via(civic)], relaying([civic]))
     .contains("CAMPAIGN 1: 4 messages from 3 senders\n  Senders: 3 direct\n")
 }
 
 test "the split's counts have commas, as the heading's do" {
   mail = List.filled_by(1000, at => wetlands_from("a{at}"))
     + List.filled_by(1001, at => wetlands_from("b{at}").via(civic))
-  expect relay_report([civic], mail).contains("  Senders: 1,000 direct, 1,001 via {civic}\n")
+  expect report_on(mail, relaying([civic])).contains("  Senders: 1,000 direct, 1,001 via {civic}\n")
 }
 
 // What a drawn message may have in From or in Reply-To.
@@ -918,8 +897,8 @@ test "apart from the split, the report is as if writers had sent their own mail"
 ) {
   mail = drawn.map(each => each.mail())
   sites = addresses(named)
-  report = relay_report(sites, mail)
-  direct = relay_report([], mail.map(each => each.sent_directly(sites)))
+  report = report_on(mail, relaying(sites))
+  direct = report_on(mail.map(each => each.sent_directly(sites)))
   expect report.lines().filter(line => not line.starts_with("  Senders: ")) == direct.lines()
 }
 
@@ -927,7 +906,7 @@ test "naming relays that sent nothing changes nothing" (drawn: List<Drawn>, name
   mail = drawn.map(each => each.mail())
   sites = addresses(named)
   active = sites.filter(site => mail.any(each => each.is_from([site])))
-  expect relay_report(sites, mail) == relay_report(active, mail)
+  expect report_on(mail, relaying(sites)) == report_on(mail, relaying(active))
 }
 
 test "a campaign has a split if it has relayed mail, and the parts add up to its senders" (
@@ -937,7 +916,7 @@ test "a campaign has a split if it has relayed mail, and the parts add up to its
   mail = drawn.map(each => Drawn { ..each, is_opposed: false }.mail())
     + names[..3].map(name => wetlands_from(name))
   sites = addresses(named)
-  report = relay_report(sites, mail)
+  report = report_on(mail, relaying(sites))
   [title, below, ..] = report.split_text("\n\n").list()[1].lines() else panic("no campaign")
   expect below.starts_with("  Senders: ") == mail.any(each => each.is_from(sites))
   if below.strip_prefix("  Senders: ") is some(split) {
@@ -962,7 +941,6 @@ fn voting(votes: [Text], separator: Str = " ") -> Text {
 }
 
 test "a vote that's reversed or dropped is queued, though the letter has both votes elsewhere" {
-  Env.arguments = ["inbox"]
   bodies = List.filled(4, voting([yes, no, yes]))
     + List.filled(3, voting([yes, no, no]))
     + [voting([yes, no, ""])]
@@ -989,7 +967,6 @@ test "a vote that's reversed or dropped is queued, though the letter has both vo
 }
 
 test "swapping two repeated votes is another order, and a spare copy of one isn't shown" {
-  Env.arguments = ["inbox"]
   letter = voting([yes, no, yes, no])
   bodies = [letter, letter, letter, voting([yes, no, no, yes]), "{letter} {no}"]
   expect report_on(one_each(bodies)) == """
@@ -1058,7 +1035,6 @@ fn courteous(body: [Text]) -> List<Text> {
 
 // Returns the report on these bodies and then the personal letters, all with the same courtesies.
 fn among_personal_letters(bodies: [List<Text>]) -> Text {
-  Env.arguments = ["inbox"]
   report_on(one_each((bodies + personal_letters).map(body => courteous(body).join("\n\n"))))
 }
 
@@ -1111,11 +1087,10 @@ test "courtesies in personal letters don't erase a shorter campaign" {
 }
 
 test "one sender's repeats don't reverse the letter" {
-  Env.arguments = ["inbox"]
   (good, bad) = ("The Wetlands Protection Act.", "The Coastal Drilling Act.")
   letter = "Dear Senator,\n\nVote yes on:\n\n{good}\n\nVote no on:\n\n{bad}"
   swapped = "Dear Senator,\n\nVote yes on:\n\n{bad}\n\nVote no on:\n\n{good}"
-  repeats: List<(Text, Text)> = List.filled(4, ("Eve", swapped))
+  repeats = List.filled(4, letter_from("Eve", "", swapped))
   expect report_on(repeats + one_each([letter, letter, letter])) == """
     Mailbox: 7 messages from 4 senders
     Campaigns: 1
@@ -1137,46 +1112,35 @@ test "one sender's repeats don't reverse the letter" {
 const attachments_report: [u8] = embed "../testdata/attachments.txt"
 
 test "an attachment's name is printed and searched, though it's folded, in UTF-8 or a text's" {
-  Fs.write_file("terms.txt", "evict*\ndeportación\n")
-  Env.arguments = ["--urgent", "terms.txt", "testdata/attachments.mbox"]
-  expect main() == 0
-  expect Stdout.out == attachments_report
+  expect output_of(urgent("evict*\ndeportación\n") + ["testdata/attachments.mbox"])
+    == attachments_report
 }
 
 const reply_lists_report: [u8] = embed "../testdata/reply_lists.txt"
 
 test "the first address in a Reply-To list counts, and a punctuation mark isn't a name" {
-  Env.arguments = ["--relay", civic, "testdata/reply_lists.mbox"]
-  expect main() == 0
-  expect Stdout.out == reply_lists_report
+  expect output_of(["--relay", civic, "testdata/reply_lists.mbox"]) == reply_lists_report
 }
 
 const alternatives_report: [u8] = embed "../testdata/alternatives.txt"
 
 test "a note in either version of a message is queued, and so is what's struck out" {
-  Env.arguments = ["testdata/alternatives.mbox"]
-  expect main() == 0
-  expect Stdout.out == alternatives_report
+  expect output_of(["testdata/alternatives.mbox"]) == alternatives_report
 }
 
 const odd_parts_report: [u8] = embed "../testdata/odd_parts.txt"
 
 test "a line that begins with From, a forwarded message and an unknown character set are queued" {
-  Env.arguments = ["testdata/odd_parts.mbox"]
-  expect main() == 0
-  expect Stdout.out == odd_parts_report
+  expect output_of(["testdata/odd_parts.mbox"]) == odd_parts_report
 }
 
 const relayed_report: [u8] = embed "../testdata/relayed.txt"
 
 test "a Reply-To list may be a group, or wholly encoded" {
-  Env.arguments = ["--relay", civic, "testdata/relayed.mbox"]
-  expect main() == 0
-  expect Stdout.out == relayed_report
+  expect output_of(["--relay", civic, "testdata/relayed.mbox"]) == relayed_report
 }
 
 test "of a spare copy and a new sentence that are as close to a line, the earlier replaces it" {
-  Env.arguments = ["inbox"]
   (letter, present) = (voting([yes, no, yes]), "Please vote present.")
   bodies = List.filled(3, letter)
     + [voting([yes, no, "{present} {no}"]), voting([yes, no, "{no} {present}"])]
@@ -1204,7 +1168,7 @@ test "a Korean word is whole for a term, but each of its syllables counts in the
     "여권을 잃어버렸어요.",
   ]
   mail = List.filled_by(4, at => letter_from(names[at], "", bodies[at]))
-  expect urgent_report("여권\n여권*\n권\n", mail) == """
+  expect report_on(mail, urgent("여권\n여권*\n권\n")) == """
     Mailbox: 4 messages from 4 senders
     Campaigns: 0
     In no campaign: 4 messages from 4 senders
@@ -1224,7 +1188,6 @@ test "a Korean word is whole for a term, but each of its syllables counts in the
 }
 
 test "a long message joins a short campaign only if it has all of the letter" {
-  Env.arguments = ["inbox"]
   week = "Please vote no on the Coastal Drilling Act this week."
   month = week.replace("week", "month")
   motel = "Our motel stood empty for two whole summers while tar kept washing up along the beach."
