@@ -1,23 +1,16 @@
+// Runs the whole command. The tests in end_to_end/ use these helpers, with the same fakes.
 import system { FakeDisk, FakeEnv, FakeStdout }
+import ./end_to_end/helpers {
+  changed, drained, entry, heading, letter_from, marshes, names, one_each, oppose, opposing, recess,
+  reversal, support, supporting, wetlands_from, wetlands_letter,
+}
 import ./mail_reader { Mail }
 import ./samples { Writer, caution, footer, guns, no_links, postal }
 
-const sample_report: [u8] = embed "../testdata/sample.txt"
-
 with Env = FakeEnv.new(), Stdout, Console = FakeStdout.new(), Fs, Disk = FakeDisk.new()
 
-test "the sample mailbox gives its report" {
-  expect output_of(["testdata/sample.mbox"]) == sample_report
-}
-
-const banner = "{caution} {no_links}"
-
-const names: List<Text> = [
-  "Ann", "Bob", "Cy", "Dee", "Eve", "Fay", "Gus", "Hal", "Ida", "Jo", "Kim",
-]
-
 // Runs the command, expects it to succeed, and returns what it printed.
-pub fn output_of(arguments: [Text]) -> Text {
+fn output_of(arguments: [Text]) -> Text {
   Env.arguments = arguments
   Stdout.out.clear()
   expect main() == 0
@@ -30,27 +23,26 @@ pub fn report_on(mail: [Mail], options: [Text] = []) -> Text {
   output_of(options + ["inbox"])
 }
 
+pub fn ignoring(stamps: Str) -> List<Text> { file_option("--ignore", stamps) }
+
+pub fn urgent(list: Str) -> List<Text> { file_option("--urgent", list) }
+
+pub fn relaying(sites: [Text]) -> List<Text> { sites.flat_map(site => ["--relay", site]) }
+
 // Saves the text in a new file, and returns the option that names it.
-pub fn file_option(option: Str, text: Str) -> List<Text> {
+fn file_option(option: Str, text: Str) -> List<Text> {
   name = "{Fs.files.size}.txt"
   Fs.write_file(name, text)
   [option, name]
 }
 
-// Has each of the names in turn send one of the bodies.
-fn one_each(bodies: [Text]) -> List<Mail> {
-  List.filled_by(bodies.size, at => letter_from(names[at], "", bodies[at]))
+const sample_report: [u8] = embed "../testdata/sample.txt"
+
+test "the sample mailbox gives its report" {
+  expect output_of(["testdata/sample.mbox"]) == sample_report
 }
 
-fn ignoring(stamps: Str) -> List<Text> { file_option("--ignore", stamps) }
-
-// The queue's entry for a message that's in no campaign.
-fn entry(place: Int, number: Int, wrote: [Text]) -> Text {
-  name = names[number - 1]
-  "\n{place}. {name} <{name.lower_ascii()}@example.org>, no campaign\n"
-    + "  Message {number}, undated\n"
-    + wrote.map(sentence => "  Wrote:    {sentence}\n").join("")
-}
+const banner = "{caution} {no_links}"
 
 test "a named banner doesn't merge two campaigns" {
   letters: List<Text> = [guns, guns, guns, guns, postal, postal, postal]
@@ -203,24 +195,6 @@ test "a file with no sentences changes nothing" {
     {gun_campaign}
     """
 }
-
-const support = "I urge you to support the Wetlands Protection Act."
-const oppose = "I urge you to oppose the Wetlands Protection Act."
-const marshes = "Marshes shield our towns from floods and filter the water that we drink."
-const drained = "Half of our wetlands have already been drained or paved."
-const recess = "Please vote on the bill before the spring recess."
-
-const supporting = "{support} {marshes} {drained}"
-const opposing = "{oppose} {marshes} {drained}"
-const reversal = "I urge you to [-support-][+oppose+] the Wetlands Protection Act."
-
-// The start of the queue's entry for messages in the first campaign.
-fn heading(place: Int, name: Str, numbers: [Int]) -> Text {
-  "\n{place}. {name} <{name.lower_ascii()}@example.org>, campaign 1\n"
-    + numbers.map(number => "  Message {number}, undated\n").join("")
-}
-
-fn changed(text: Str, marked: Str) -> Text { "  Changed:  {text}\n            {marked}\n" }
 
 test "a change that enough senders made is counted below the letter" {
   bodies = List.filled(4, "{supporting}") + List.filled(3, "{opposing}")
@@ -430,20 +404,6 @@ test "a plea that only looks like a tag is queued, and real markup stays hidden"
 
     """
 }
-
-fn letter_from(name: Str, subject: Str, body: Str) -> Mail {
-  address = if name.is_empty() { "" } else { "{name}@example.org" }
-  Mail { address, name, date: "", subject, texts: [body], unread: [] }
-}
-
-// A copy of the wetlands letter, with what its writer added.
-fn wetlands_from(name: Str, added: Str = "") -> Mail {
-  letter_from(name, "Save our wetlands", "{supporting} {added}")
-}
-
-const wetlands_letter = "  Subject: Save our wetlands\n  | {support}\n  | {marshes}\n  | {drained}"
-
-fn urgent(list: Str) -> List<Text> { file_option("--urgent", list) }
 
 test "urgent entries come first, and each kind keeps its order" {
   fished = "I have fished these marshes with my father and my sons for forty years."
@@ -664,8 +624,6 @@ const green = "act@green.example"
 
 // The same mail as a site would send it.
 fn Mail.via(self, site: Str) -> Mail { Mail { ..self, address: site, reply_address: @address } }
-
-fn relaying(sites: [Text]) -> List<Text> { sites.flat_map(site => ["--relay", site]) }
 
 test "the writers behind a relay make a campaign" {
   mail = [
