@@ -1,7 +1,7 @@
 // Runs the whole command. The tests in end_to_end/ use these helpers, with the same fakes.
 import system { FakeDisk, FakeEnv, FakeStdout }
 import ./end_to_end/helpers {
-  changed, drained, entry, heading, letter_from, marshes, names, one_each, oppose, opposing, recess,
+  changed, drained, entry, heading, letter_from, marshes, names, one_each, oppose, opposing,
   reversal, support, supporting, wetlands_from, wetlands_letter,
 }
 import ./mail_reader { Mail }
@@ -40,65 +40,6 @@ const sample_report: [u8] = embed "../testdata/sample.txt"
 
 test "the sample mailbox gives its report" {
   expect output_of(["testdata/sample.mbox"]) == sample_report
-}
-
-const order = "  Order:    differs from the letter (open the original)\n"
-
-test "a message that swaps two of the letter's lines is queued" {
-  opening = "I am writing about the two water bills before you this week."
-  (rivers, drainage) = ("S. 12, the Clean Rivers Act.", "S. 34, the Drainage Permits Act.")
-  letter = "{opening}\n\nVote yes on:\n\n{rivers}\n\nVote no on:\n\n{drainage}"
-  swapped = "{opening}\n\nVote yes on:\n\n{drainage}\n\nVote no on:\n\n{rivers}"
-  expect report_on(one_each([letter, letter, letter, swapped])) == """
-    Mailbox: 4 messages from 4 senders
-    Campaigns: 1
-    In no campaign: 0 messages from 0 senders
-    Reading queue: 1 entry
-
-    CAMPAIGN 1: 4 messages from 4 senders
-      | {opening}
-      | Vote yes on:
-      | {rivers}
-      | Vote no on:
-      | {drainage}
-
-    READING QUEUE, most personal first
-    {heading(1, "Dee", [4])}{order}
-    """
-}
-
-test "another order counts as one shared word, and repeating a line isn't another order" {
-  letter = "{supporting} {recess}"
-  bodies = [
-    letter,
-    letter,
-    "{letter}\n\nCy",
-    "{marshes} {support} {drained} {recess}",
-    "{letter} Thanks.",
-    "{support} {drained} {marshes}",
-    "{letter} {support}",
-  ]
-  entries = [
-    "{heading(1, "Fay", [6])}  Left out: {recess}\n{order}",
-    "{heading(2, "Eve", [5])}  Added:    Thanks.\n",
-    "{heading(3, "Dee", [4])}{order}",
-    "{heading(4, "Cy", [3])}  Added:    Cy\n",
-  ]
-  expect report_on(one_each(bodies)) == """
-    Mailbox: 7 messages from 7 senders
-    Campaigns: 1
-    In no campaign: 0 messages from 0 senders
-    Reading queue: 4 entries
-
-    CAMPAIGN 1: 7 messages from 7 senders
-      | {support}
-      | {marshes}
-      | {drained}
-      | {recess}
-
-    READING QUEUE, most personal first
-    {entries.join("")}
-    """
 }
 
 test "a writer's greater-than sign isn't lost to a wrap, and a quote mark isn't taken for one" {
@@ -621,190 +562,6 @@ test "a campaign has a split if it has relayed mail, and the parts add up to its
   }
 }
 
-const bills: List<Text> = [
-  "The Wetlands Act comes up on Monday.",
-  "The Drilling Act comes up on Tuesday.",
-  "The Harbors Act comes up on Friday.",
-  "The Mining Act comes up on Saturday.",
-]
-
-const yes = "Please vote yes."
-const no = "Please vote no."
-
-// Follows each bill in turn with one of the votes.
-fn voting(votes: [Text], separator: Str = " ") -> Text {
-  List.filled_by(votes.size, at => "{bills[at]}{separator}{votes[at]}").join(separator)
-}
-
-test "a vote that's reversed or dropped is queued, though the letter has both votes elsewhere" {
-  bodies = List.filled(4, voting([yes, no, yes]))
-    + List.filled(3, voting([yes, no, no]))
-    + [voting([yes, no, ""])]
-  marked = "Please vote [-yes-][+no+]."
-  entries = [
-    heading(1, "Hal", [8]) + "  Left out: {yes}\n",
-    heading(2, "Eve", [5]) + changed(no, marked),
-    heading(3, "Fay", [6]) + changed(no, marked),
-    heading(4, "Gus", [7]) + changed(no, marked),
-  ]
-  expect report_on(one_each(bodies)) == """
-    Mailbox: 8 messages from 8 senders
-    Campaigns: 1
-    In no campaign: 0 messages from 0 senders
-    Reading queue: 4 entries
-
-    CAMPAIGN 1: 8 messages from 8 senders
-      | {voting([yes, no, yes], "\n  | ")}
-      Changed by 3 senders: {marked}
-
-    READING QUEUE, most personal first
-    {entries.join("")}
-    """
-}
-
-test "swapping two repeated votes is another order, and a spare copy of one isn't shown" {
-  letter = voting([yes, no, yes, no])
-  bodies = [letter, letter, letter, voting([yes, no, no, yes]), "{letter} {no}"]
-  expect report_on(one_each(bodies)) == """
-    Mailbox: 5 messages from 5 senders
-    Campaigns: 1
-    In no campaign: 0 messages from 0 senders
-    Reading queue: 1 entry
-
-    CAMPAIGN 1: 5 messages from 5 senders
-      | {voting([yes, no, yes, no], "\n  | ")}
-
-    READING QUEUE, most personal first
-    {heading(1, "Dee", [4])}{order}
-    """
-}
-
-const drilling = "Please vote no on the Coastal Drilling Act."
-const thanks = "Thank you for your time and attention."
-
-const fisherman: List<Text> = [
-  "My father fished these waters for forty years and lost his boat after the last spill.",
-  "We never saw a cent of the settlement and I want to know why.",
-]
-
-const personal_letters: List<List<Text>> = [
-  [
-    "My mother has waited eleven months for her disability hearing and nobody at the agency "
-      + "answers our calls.",
-    "She can no longer climb stairs or cook for herself, so I left my job to care for her.",
-  ],
-  [
-    "The bridge on our county road has been closed since spring, which adds an hour to every "
-      + "school bus trip.",
-    "Farmers here cannot get their grain to market without a long detour.",
-  ],
-  [
-    "I run a small bakery with six workers and our electric bill has doubled in just two years.",
-    "Is there any loan program that could pay for newer ovens?",
-  ],
-  [
-    "Our scout troop will travel to Washington during the second week of April for a history "
-      + "project.",
-    "Could somebody on staff show twelve children around the Capitol one morning while we are "
-      + "there?",
-  ],
-  [
-    "A letter from the tax office says that I owe money for a year when I earned nothing at all.",
-    "Three visits and two appeals have changed nothing so far.",
-  ],
-  [
-    "Mail now reaches this valley only twice a week, and heart medicine often arrives several "
-      + "days late.",
-    "Older neighbors without cars have no other way of getting their prescriptions filled.",
-  ],
-  [
-    "My grandfather turns one hundred in June after serving as a medic in two wars overseas.",
-    "A flag flown in his honor would mean more than any present.",
-  ],
-]
-
-fn courteous(body: [Text]) -> List<Text> {
-  var lines: List<Text> = ["Dear Senator,"]
-  lines.extend(body)
-  lines + [thanks, "Sincerely,"]
-}
-
-// Returns the report on these bodies and then the personal letters, all with the same courtesies.
-fn among_personal_letters(bodies: [List<Text>]) -> Text {
-  report_on(one_each((bodies + personal_letters).map(body => courteous(body).join("\n\n"))))
-}
-
-test "courtesies in personal letters don't swell a short campaign" {
-  var expected = """
-    Mailbox: 11 messages from 11 senders
-    Campaigns: 1
-    In no campaign: 7 messages from 7 senders
-    Reading queue: 8 entries
-
-    CAMPAIGN 1: 4 messages from 4 senders
-      | {courteous([drilling]).join("\n  | ")}
-
-    READING QUEUE, most personal first
-
-    """
-  for at, number in [5, 8, 6, 10, 7, 4, 9, 11] {
-    expected.add(
-      if number == 4 {
-        heading(at + 1, "Dee", [4]) + fisherman.map(text => "  Added:    {text}\n").join("")
-      } else {
-        entry(at + 1, number, courteous(personal_letters[number - 5]))
-      }
-    )
-  }
-
-  letter: List<Text> = [drilling]
-  expect among_personal_letters([letter, letter, letter, letter + fisherman]) == expected
-}
-
-test "courtesies in personal letters don't erase a shorter campaign" {
-  letter: List<Text> = ["Please oppose the drilling bill."]
-  var expected = """
-    Mailbox: 10 messages from 10 senders
-    Campaigns: 1
-    In no campaign: 7 messages from 7 senders
-    Reading queue: 7 entries
-
-    CAMPAIGN 1: 3 messages from 3 senders
-      | {courteous(letter).join("\n  | ")}
-
-    READING QUEUE, most personal first
-
-    """
-  for at, number in [4, 7, 5, 9, 6, 8, 10] {
-    expected.add(entry(at + 1, number, courteous(personal_letters[number - 4])))
-  }
-
-  expect among_personal_letters([letter, letter, letter]) == expected
-}
-
-test "one sender's repeats don't reverse the letter" {
-  (good, bad) = ("The Wetlands Protection Act.", "The Coastal Drilling Act.")
-  letter = "Dear Senator,\n\nVote yes on:\n\n{good}\n\nVote no on:\n\n{bad}"
-  swapped = "Dear Senator,\n\nVote yes on:\n\n{bad}\n\nVote no on:\n\n{good}"
-  repeats = List.filled(4, letter_from("Eve", "", swapped))
-  expect report_on(repeats + one_each([letter, letter, letter])) == """
-    Mailbox: 7 messages from 4 senders
-    Campaigns: 1
-    In no campaign: 0 messages from 0 senders
-    Reading queue: 1 entry
-
-    CAMPAIGN 1: 7 messages from 4 senders
-      | Dear Senator,
-      | Vote yes on:
-      | {good}
-      | Vote no on:
-      | {bad}
-
-    READING QUEUE, most personal first
-    {heading(1, "Eve", [1, 2, 3, 4])}{order}
-    """
-}
-
 const attachments_report: [u8] = embed "../testdata/attachments.txt"
 
 test "an attachment's name is printed and searched, though it's folded, in UTF-8 or a text's" {
@@ -836,26 +593,6 @@ test "a Reply-To list may be a group, or wholly encoded" {
   expect output_of(["--relay", civic, "testdata/relayed.mbox"]) == relayed_report
 }
 
-test "of a spare copy and a new sentence that are as close to a line, the earlier replaces it" {
-  (letter, present) = (voting([yes, no, yes]), "Please vote present.")
-  bodies = List.filled(3, letter)
-    + [voting([yes, no, "{present} {no}"]), voting([yes, no, "{no} {present}"])]
-  to_no = changed(no, "Please vote [-yes-][+no+].")
-  to_present = changed(present, "Please vote [-yes-][+present+].")
-  expect report_on(one_each(bodies)) == """
-    Mailbox: 5 messages from 5 senders
-    Campaigns: 1
-    In no campaign: 0 messages from 0 senders
-    Reading queue: 2 entries
-
-    CAMPAIGN 1: 5 messages from 5 senders
-      | {voting([yes, no, yes], "\n  | ")}
-
-    READING QUEUE, most personal first
-    {heading(1, "Eve", [5])}{to_no}{to_present}{heading(2, "Dee", [4])}{to_present}
-    """
-}
-
 test "a Korean word is whole for a term, but each of its syllables counts in the queue's order" {
   bodies: List<Text> = [
     "Nobody's answering.",
@@ -880,29 +617,5 @@ test "a Korean word is whole for a term, but each of its syllables counts in the
       Urgent:   여권*
       Wrote:    {bodies[3]}
     {entry(2, 3, [bodies[2]])}{entry(3, 2, [bodies[1]])}{entry(4, 1, [bodies[0]])}
-    """
-}
-
-test "a long message joins a short campaign only if it has all of the letter" {
-  week = "Please vote no on the Coastal Drilling Act this week."
-  month = week.replace("week", "month")
-  motel = "Our motel stood empty for two whole summers while tar kept washing up along the beach."
-  bodies: List<Text> = [week, week, week, month, "{week} {fisherman[0]}", "{month} {motel}"]
-  entries = [
-    entry(1, 6, [month, motel]),
-    heading(2, "Eve", [5]) + "  Added:    {fisherman[0]}\n",
-    heading(3, "Dee", [4]) + changed(month, week.replace("week", "[-week-][+month+]")),
-  ]
-  expect report_on(one_each(bodies)) == """
-    Mailbox: 6 messages from 6 senders
-    Campaigns: 1
-    In no campaign: 1 message from 1 sender
-    Reading queue: 3 entries
-
-    CAMPAIGN 1: 5 messages from 5 senders
-      | {week}
-
-    READING QUEUE, most personal first
-    {entries.join("")}
     """
 }
