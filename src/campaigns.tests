@@ -1,4 +1,6 @@
-import ./samples { Writer, caution, footer, guns, mailbox, no_links, postal, transit, wetlands }
+import ./samples {
+  Writer, caution, footer, guns, mailbox, no_links, postal, transit, wetlands, with_senders,
+}
 import ./sentences
 
 test "the campaign with the most senders comes first, and not the one with the most messages" {
@@ -80,7 +82,7 @@ fn versions_mailbox(versions: [(Topics, SenderCount)]) -> List<Message> {
   texts =
     versions.flat_map(((topics, count)) => { List.filled(count, topics.map(paragraph).join(" ")) })
 
-  mailbox(List.filled_by(texts.size, at => ("writer {at}", texts[at])))
+  mailbox(with_senders(texts))
 }
 
 test "a letter that enough people sent word for word is never in no campaign" (

@@ -1,9 +1,9 @@
-import ./samples { footer, mailbox, transit, wetlands }
+import ./samples { footer, mailbox, transit, wetlands, with_senders }
 
 // Each text is from a different sender. Returns a letter for each campaign, in the order that they
 // appear, and "-" for none.
 fn grouped(texts: [Text], ignored: [Text] = []) -> Text {
-  mail = mailbox(List.filled_by(texts.size, at => ("writer {at}", texts[at])))
+  mail = mailbox(with_senders(texts))
   found = labels(phrases.phrasings(mail, Set.of(ignored)), 3)
   order = Set.of(found.filter_map(label => label)).keys()
   found

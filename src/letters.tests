@@ -1,10 +1,8 @@
-import ./samples { mailbox }
+import ./samples { mailbox, with_senders }
 
 // Each text is from a different sender.
 fn letter_from(texts: [Text]) -> Text {
-  Letter.of(mailbox(List.filled_by(texts.size, at => ("writer {at}", texts[at])))).lines
-    .map(line => line.text)
-    .join(" ")
+  Letter.of(mailbox(with_senders(texts))).lines.map(line => line.text).join(" ")
 }
 
 test "the letter is rebuilt though nobody sent all of it" {

@@ -1,4 +1,4 @@
-import ./samples { Writer, mailbox, transit, wetlands }
+import ./samples { Writer, ending_in, entry_for, mailbox, transit, wetlands, with_senders }
 import ./sentences
 
 expect write([], 3) == """
@@ -106,9 +106,7 @@ test "the printed report accounts for every sentence, named or not" (
   letters =
     blocks.filter(block => block.starts_with("CAMPAIGN")).map(block => labeled(block, ["|"]))
   for message in mail {
-    entries = blocks.filter(block => block.contains("  Message {message.number},"))
-    expect entries.size <= 1
-    entry = entries.first() else {
+    entry = entry_for(message, report) else {
       expect letters.any(letter => Set.of(letter) == Set.of(message.sentences))
       continue
     }
@@ -143,8 +141,7 @@ test "any text at all can be sorted" (texts: List<(Writer, Text)>) {
 // Returns the letter's lines after the wetlands text, when each sender ends it in one of these
 // ways.
 fn common_ending(endings: [Text]) -> List<Text> {
-  mail = mailbox(List.filled_by(endings.size, at => ("writer {at}", "{wetlands} {endings[at]}")))
-  labeled(write(mail, 3), ["|"])[sentences.split(wetlands).size..]
+  labeled(write(ending_in(endings), 3), ["|"])[sentences.split(wetlands).size..]
 }
 
 test "one sender's wording isn't printed as the campaign's, even if most use each of its words" {
@@ -226,10 +223,10 @@ fn unmarked(marked: Str) -> Text {
 
 // Counts by hand, as staff would: returns who made each change that a campaign's entries show, with
 // the change of the earliest message first.
-fn changers(blocks: [Str], campaign: Int, mail: [Message]) -> Map<Text, Set<Text>> {
+fn changers(report: Str, campaign: Int, mail: [Message]) -> Map<Text, Set<Text>> {
   var found = Map<Text, Set<Text>>()
   for message in mail {
-    entry = blocks.first_where(block => block.contains("  Message {message.number},")) else continue
+    entry = entry_for(message, report) else continue
     if not entry.lines()[0].ends_with(", campaign {campaign}") { continue }
     for line in entry.lines() {
       marked = line.strip_prefix(" ".repeat(12)) else continue
@@ -253,16 +250,18 @@ test "below each letter are the commonest changes in its entries, and nothing el
       town: none,
     }
 
-    ("writer {at}", plain.text())
+    plain.text()
   })
 
-  mail = mailbox(variations.map(variation => ("{variation.writer}", variation.text())) + copies)
+  mail = mailbox(
+    variations.map(variation => ("{variation.writer}", variation.text())) + with_senders(copies)
+  )
   min_senders = each(2, 3)
   report = write(mail, min_senders)
   blocks = report.split_text("\n\n").list()
   for at, block in blocks.filter(block => block.starts_with("CAMPAIGN")) {
     letter = labeled(block, ["|"])
-    common = changers(blocks, at + 1, mail)
+    common = changers(report, at + 1, mail)
       .map((marked, writers) => (marked, writers.size))
       .filter(((_, count)) => count >= min_senders)
       .sorted_by(((_, count)) => -count)
@@ -314,7 +313,7 @@ test "exactly the messages that have the printed letter's lines in another order
   for at, campaign in campaigns.sort(mail, 2).campaigns {
     letter = labeled(letters[at], ["|"])
     for message in campaign.messages {
-      entry = blocks.first_where(block => block.contains("  Message {message.number},")) else ""
+      entry = entry_for(message, report) else ""
       expect entry.trim_end().ends_with("\n  Order:    differs from the letter (open the original)")
         == (in_both(message.sentences, letter) != in_both(letter, message.sentences))
     }

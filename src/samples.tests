@@ -1,4 +1,4 @@
-// Mail that several modules' tests use.
+// The mail and the helpers that several modules' tests use.
 import ./messages { Message }
 import ./sentences
 
@@ -7,6 +7,23 @@ pub fn mailbox(mail: [(Text, Text)]) -> List<Message> {
   List.filled_by(mail.size, at => {
     Message { number: at + 1, sender: mail[at].0, sentences: sentences.split(mail[at].1) }
   })
+}
+
+// Gives each text a sender of its own.
+pub fn with_senders(texts: [Text]) -> List<(Text, Text)> {
+  List.filled_by(texts.size, at => ("writer {at}", texts[at]))
+}
+
+// Each copy of the wetlands letter is from another sender, and has one of these endings.
+pub fn ending_in(endings: [Text]) -> List<Message> {
+  mailbox(with_senders(endings.map(ending => "{wetlands} {ending}")))
+}
+
+// Finds the message's entry in a report's queue, and expects that there's no second one.
+pub fn entry_for(message: Message, report: Str) -> Str? {
+  entries = report.split_text("\n\n").filter(block => block.contains("  Message {message.number},"))
+  expect entries.size <= 1
+  entries.first()
 }
 
 pub type Writer = ann | bob | cy | dee | eve

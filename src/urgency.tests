@@ -1,16 +1,11 @@
 import ./messages { Message }
 import ./report
-import ./samples { Writer, mailbox, transit, wetlands }
+import ./samples { Writer, ending_in, entry_for, mailbox, transit, wetlands }
 import ./sentences
 import ./terms
 
 fn report_with(list: Str, mail: [Message], named: [Text] = []) -> Text {
   report.write(mail, 3, Set.of(named), Matcher.of(terms.parse(list)))
-}
-
-// Each copy of the letter is from another sender, and has one of these endings.
-fn ending_in(endings: [Text]) -> List<Message> {
-  mailbox(List.filled_by(endings.size, at => ("writer {at}", "{wetlands} {endings[at]}")))
 }
 
 const desk = "If you need help, call the service desk."
@@ -116,7 +111,7 @@ test "a term that matches in a message is reported, and an entry has no others" 
   matcher = Matcher.of(terms.parse(list))
   named: List<Text> = if each(true, false) { [desk] } else { [] }
   text = report_with(list, mail, named)
-  blocks = text.split_text("\n\n")
+  overview = text.split_text("\n\n")[1]
   sorted = campaigns.sort(mail, 3, Set.of(named))
   for message in mail {
     var searched = message.sentences.filter(sentence => not named.has(sentence))
@@ -124,10 +119,10 @@ test "a term that matches in a message is reported, and an entry has no others" 
     if message.unread is [:attachment(name, _)] { searched.push(name) }
     matched = searched.flat_map(piece => matcher.written(matcher.find(piece)))
 
-    entry = blocks.first_where(block => block.contains("  Message {message.number},")) else ""
+    entry = entry_for(message, text) else ""
     own = terms_after("  Urgent:   ", entry)
     place = sorted.campaigns.find_where(campaign => campaign.messages.has(message))
-    shared = place.map(at => terms_after("  Letter of campaign {at + 1}: ", blocks[1])) else []
+    shared = place.map(at => terms_after("  Letter of campaign {at + 1}: ", overview)) else []
     expect matched.all(term => own.has(term) or shared.has(term))
     expect own.all(term => matched.has(term))
   }
