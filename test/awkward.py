@@ -1,9 +1,9 @@
 #!/usr/bin/env python3
 """Sorts mail of an awkward shape, which mustn't take far longer than plain form letters do."""
-import os
 import random
-import subprocess
 import time
+
+from harness import report_of, write_mbox
 
 MESSAGES = 15_000
 rng = random.Random(1)
@@ -20,12 +20,9 @@ def sentences(count):
 
 def seconds_to_sort(name, mail, limit=None):
     """Each piece of mail is any headers, a blank line and a body."""
-    with open(name, "w") as file:
-        for number, source in enumerate(mail):
-            file.write("From x Thu Jan  7 09:30:00 2027\n")
-            file.write(f"From: w{number}@example.org\n{source}\n\n")
+    write_mbox(name, (f"From: w{at}@example.org\n{source}" for at, source in enumerate(mail)))
     start = time.monotonic()
-    report = subprocess.check_output([os.environ["PROGRAM"], name], text=True, timeout=limit)
+    report = report_of(name, timeout=limit)
     assert report.startswith(f"Mailbox: {len(mail):,} message"), name
     return time.monotonic() - start
 

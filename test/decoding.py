@@ -7,17 +7,16 @@ An argument sets the seed.
 """
 import base64
 import html
-import os
 import quopri
 import random
 import re
-import subprocess
-import sys
 from dataclasses import dataclass, field, replace
 from urllib.parse import quote
 
+from harness import argument, report_of, write_maildir
+
 MESSAGES = 3000
-rng = random.Random(int(sys.argv[1]) if len(sys.argv) > 1 else 1)
+rng = random.Random(argument(default=1))
 
 SENTENCES = [
     "I support the bill.",
@@ -456,7 +455,8 @@ def draw_message(number):
     return part
 
 
-def write_mbox(path, mail, is_escaped, line_end):
+def write_odd_mbox(path, mail, is_escaped, line_end):
+    """Unlike the harness's mbox, this has every kind of envelope and gap between messages."""
     with open(path, "wb") as file:
         for message in mail:
             source = message.source
@@ -466,19 +466,15 @@ def write_mbox(path, mail, is_escaped, line_end):
             file.write(whole.replace(b"\n", line_end))
 
 
-def write_maildir(path, mail):
-    for folder in "cur", "new":
-        os.makedirs(f"{path}/{folder}")
-    for at, message in enumerate(mail):
-        with open(path + rng.choice([f"/new/{at:05}", f"/cur/{at:05}:2,S"]), "wb") as file:
-            file.write(message.source)
+def draw_maildir_name(at):
+    return rng.choice([f"new/{at:05}", f"cur/{at:05}:2,S"])
 
 
 def check(path, mail):
     # With no campaigns, every message is printed in full.
-    command = [os.environ["PROGRAM"], "--min-senders", str(len(mail) + 1), path]
+    report = report_of("--min-senders", str(len(mail) + 1), path)
     entries = {}
-    for block in subprocess.check_output(command, encoding="utf-8").split("\n\n"):
+    for block in report.split("\n\n"):
         for number in re.findall(r"^  Message (\d+)", block, re.M):
             entries[int(number)] = block.partition(". ")[2].splitlines()
 
@@ -498,10 +494,10 @@ def check(path, mail):
 
 
 mail = [draw_message(number) for number in range(1, MESSAGES + 1)]
-write_maildir("maildir", mail)
+write_maildir("maildir", ((draw_maildir_name(at), each.source) for at, each in enumerate(mail)))
 check("maildir", mail)
 for is_escaped in True, False:
     for line_end in b"\n", b"\r\n":
         path = f"{'escaped' if is_escaped else 'unescaped'}-{line_end.hex()}.mbox"
-        write_mbox(path, mail, is_escaped, line_end)
+        write_odd_mbox(path, mail, is_escaped, line_end)
         check(path, mail)

@@ -7,15 +7,14 @@ An argument sets the number of messages.
 """
 import html
 import itertools
-import os
 import random
 import re
-import subprocess
-import sys
 import textwrap
 from collections import defaultdict
 
-MESSAGES = int(sys.argv[1]) if len(sys.argv) > 1 else 10_000
+from harness import argument, report_of, write_mbox
+
+MESSAGES = argument(default=10_000)
 CAMPAIGNS = 25
 FOOTER = "This message was sent through Civic Voice on behalf of a voter in your state."
 
@@ -44,7 +43,7 @@ def personalize(letter):
     return text
 
 
-def mail(sender, text):
+def draw_source(sender, text):
     paragraphs = ["Dear Senator,", " ".join(text), f"Sincerely,\nWriter {sender}", FOOTER]
     if rng.random() < 0.2:
         kind = "html"
@@ -53,29 +52,25 @@ def mail(sender, text):
         kind = "plain"
         paragraphs[1] = textwrap.fill(paragraphs[1], rng.randint(50, 90))
         body = "\n\n".join(paragraphs)
-    return (
-        f"From x Thu Jan  7 09:30:00 2027\nFrom: Writer {sender} <w{sender}@example.org>\n"
-        f"Content-Type: text/{kind}\n\n{body}\n\n"
-    )
+    return f"From: Writer {sender} <w{sender}@example.org>\nContent-Type: text/{kind}\n\n{body}"
 
 
 letters = [tuple(sentences(6, 16)) for _ in range(CAMPAIGNS)]
-senders_of, personal = defaultdict(list), {}
-with open("inbox", "w") as inbox:
-    for number in range(1, MESSAGES + 1):
-        sender = rng.randrange(MESSAGES)
-        if rng.random() < 0.1:
-            letter, text = (), sentences(1, 20)
-        else:
-            [letter] = rng.choices(letters, cum_weights=ZIPF[:CAMPAIGNS])
-            text = personalize(letter)
-            senders_of[letter].append(sender)
-        personal[number] = set(text) - set(letter)
-        inbox.write(mail(sender, text))
+mail, senders_of, personal = [], defaultdict(list), {}
+for number in range(1, MESSAGES + 1):
+    sender = rng.randrange(MESSAGES)
+    if rng.random() < 0.1:
+        letter, text = (), sentences(1, 20)
+    else:
+        [letter] = rng.choices(letters, cum_weights=ZIPF[:CAMPAIGNS])
+        text = personalize(letter)
+        senders_of[letter].append(sender)
+    personal[number] = set(text) - set(letter)
+    mail.append(draw_source(sender, text))
 
 
 def check(args, banner):
-    report = subprocess.check_output([os.environ["PROGRAM"], *args], text=True)
+    report = report_of(*args)
 
     campaigns, queued = [], defaultdict(set)
     for block in report.split("\n\n"):
@@ -98,13 +93,14 @@ def check(args, banner):
     return report
 
 
+write_mbox("inbox", mail)
 check(["inbox"], [])
 
 banner = sentences(30, 30)
 with open("banner", "w") as file:
     file.write(textwrap.fill(" ".join(banner)))
-with open("inbox") as inbox, open("stamped", "w") as stamped:
-    stamped.write(re.sub(r"(?:<p>)?Dear Senator,", " ".join(banner) + r"\n\n\g<0>", inbox.read()))
+below_banner = " ".join(banner) + r"\n\n\g<0>"
+write_mbox("stamped", (re.sub(r"(?:<p>)?Dear Senator,", below_banner, source) for source in mail))
 check(["--ignore", "banner", "stamped"], banner)
 
 sites = [f"site{number}@relay.example" for number in range(100)]
@@ -116,8 +112,7 @@ def relay(header):
     return f"From: Civic Voice <{rng.choice(sites)}>\nReply-To: "
 
 
-with open("inbox") as inbox, open("relayed", "w") as relayed:
-    relayed.write(re.sub(r"^From: ", relay, inbox.read(), flags=re.M))
+write_mbox("relayed", (re.sub(r"^From: ", relay, source) for source in mail))
 report = check([*(f"--relay={site}" for site in sites), "relayed"], [])
 splits = re.findall(r"from (\d+) senders\n  Senders:(.*)", report.replace(",", ""))
 assert len(splits) == CAMPAIGNS

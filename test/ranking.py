@@ -5,15 +5,14 @@ routine. Every plea has to be queued above all of the rest.
 An argument sets the seed.
 """
 import base64
-import os
 import random
 import re
 import string
-import subprocess
-import sys
+
+from harness import argument, report_of, write_mbox
 
 MESSAGES = 600
-rng = random.Random(int(sys.argv[1]) if len(sys.argv) > 1 else 1)
+rng = random.Random(argument(default=1))
 
 LETTER = """I urge you to support the Wetlands Protection Act. Marshes shield our towns from floods.
 They also filter the water that children drink. Please vote for the bill when it comes up."""
@@ -62,17 +61,15 @@ def draw_message(number, has_plea):
 
     body = "".join(f"--b\n{part}\n" for part in ["\n" + "\n\n".join(paragraphs), *parts])
     return (
-        f"From x Thu Jan  7 09:30:00 2027\nFrom: {name} <w{number}@example.org>\n"
-        f"Content-Type: multipart/mixed; boundary=b\n\n{body}--b--\n\n"
+        f"From: {name} <w{number}@example.org>\n"
+        f"Content-Type: multipart/mixed; boundary=b\n\n{body}--b--"
     )
 
 
 pleas = set(rng.sample(range(1, MESSAGES + 1), MESSAGES // 10))
-with open("inbox", "w") as inbox:
-    for number in range(1, MESSAGES + 1):
-        inbox.write(draw_message(number, number in pleas))
+write_mbox("inbox", (draw_message(number, number in pleas) for number in range(1, MESSAGES + 1)))
 
-report = subprocess.check_output([os.environ["PROGRAM"], "inbox"], text=True)
+report = report_of("inbox")
 order = [int(number) for number in re.findall(r"^  Message (\d+)", report, re.M)]
 buried = pleas - set(order[: len(pleas)])
 assert not buried, f"{len(buried)} of {len(pleas)} pleas are below routine mail: {sorted(buried)}"

@@ -5,15 +5,14 @@ report to have exactly their address and their own name.
 An argument sets the seed.
 """
 import base64
-import os
 import random
 import re
-import subprocess
-import sys
+
+from harness import argument, report_of, write_mbox
 
 MESSAGES = 3000
 RELAY = "noreply@civic.example"
-rng = random.Random(int(sys.argv[1]) if len(sys.argv) > 1 else 1)
+rng = random.Random(argument(default=1))
 
 # Ways to write an address, and the name that each gives it.
 FORMS = [
@@ -56,12 +55,9 @@ def draw_headers(address):
 
 
 mail = {number: draw_headers(f"w{number}@example.org") for number in range(1, MESSAGES + 1)}
-with open("inbox", "w", encoding="utf-8") as inbox:
-    for headers, _ in mail.values():
-        inbox.write(f"From x Thu Jan  7 09:30:00 2027\n{headers}\n\nHelp.\n\n")
+write_mbox("inbox", (f"{headers}\n\nHelp." for headers, _ in mail.values()))
 
-command = [os.environ["PROGRAM"], "--relay", RELAY, "inbox"]
-report = subprocess.check_output(command, encoding="utf-8")
+report = report_of("--relay", RELAY, "inbox")
 entries = re.findall(r"^\d+\. (.*), no campaign\n  Message (\d+)", report, re.M)
 for writer, number in entries:
     headers, name = mail[int(number)]

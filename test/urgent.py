@@ -6,10 +6,10 @@ An argument sets the number of messages.
 import os
 import random
 import re
-import subprocess
-import sys
 
-MESSAGES = int(sys.argv[1]) if len(sys.argv) > 1 else 30_000
+from harness import argument, report_of, write_mbox
+
+MESSAGES = argument(default=30_000)
 rng = random.Random(1)
 ALPHABET = "abcdefghilmnoprstu"
 WORDS = sorted({"".join(rng.choices(ALPHABET, k=rng.randint(4, 12))) for _ in range(9000)})
@@ -28,29 +28,28 @@ matching = whole | {word for word in WORDS if word.startswith(stems)}
 
 # A site sends a third of the mail from one address, which gives each entry many others to point to.
 letters = [sentences(8) for _ in range(5)]
-expected = set()
-with open("inbox", "w") as file:
-    for number in range(1, MESSAGES + 1):
-        sender = "site" if number % 3 == 0 else f"w{number}"
-        own = sentences(rng.randint(0, 4))
-        file.write(f"From x Thu Jan  7 09:30:00 2027\nFrom: {sender}@example.org\n\n")
-        file.write(f"{rng.choice(letters)} {own}\n\n")
-        if matching & set(re.findall(r"\w+", own)) or after_my & set(re.findall(r"My (\w+)", own)):
-            expected.add(number)
+mail, expected = [], set()
+for number in range(1, MESSAGES + 1):
+    sender = "site" if number % 3 == 0 else f"w{number}"
+    own = sentences(rng.randint(0, 4))
+    mail.append(f"From: {sender}@example.org\n\n{rng.choice(letters)} {own}")
+    if matching & set(re.findall(r"\w+", own)) or after_my & set(re.findall(r"My (\w+)", own)):
+        expected.add(number)
+write_mbox("inbox", mail)
 
 
-def run(*args):
+def timed_report(*args):
     """Returns the report and the processor time, since other scripts run beside this one."""
     start = os.times()
-    report = subprocess.check_output([os.environ["PROGRAM"], *args, "inbox"], text=True)
+    report = report_of(*args, "inbox")
     return report, os.times().children_user - start.children_user
 
 
 # One run can take half as long again as the next, so the best of three counts on each side.
 plain_seconds = seconds = float("inf")
 for _ in range(3):
-    plain_seconds = min(plain_seconds, run()[1])
-    report, taken = run("--urgent", "terms")
+    plain_seconds = min(plain_seconds, timed_report()[1])
+    report, taken = timed_report("--urgent", "terms")
     seconds = min(seconds, taken)
 print(f"{plain_seconds:.1f} s without the terms, and {seconds:.1f} s with them")
 assert seconds <= 2 * plain_seconds
