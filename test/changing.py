@@ -11,14 +11,14 @@ import fcntl
 import os
 import random
 import re
-import subprocess
-import sys
 import time
 from contextlib import contextmanager
 from pathlib import Path
 
+from harness import argument, mbox, run, write_maildir, write_mbox
+
 MESSAGES = 5000
-rng = random.Random(int(sys.argv[1]) if len(sys.argv) > 1 else 1)
+rng = random.Random(argument(default=1))
 
 
 def body(number):
@@ -26,26 +26,27 @@ def body(number):
 
 
 def source(number):
-    return f"From: w{number}@example.org\n\n{body(number)}\n"
+    return f"From: w{number}@example.org\n\n{body(number)}"
 
 
-def mbox(numbers):
-    return "".join(f"From x Thu Jan  7 09:30:00 2027\n{source(n)}\n" for n in numbers).encode()
+def maildir_file(number):
+    return f"{source(number)}\n".encode()
 
 
-def check(path, change, removed=(), may_be_locked=False):
-    with open("report", "w") as report:
-        command = [os.environ["PROGRAM"], "--min-senders", "1000000", path]
-        run = subprocess.Popen(command, stdout=report, stderr=subprocess.PIPE, text=True)
-    change()
-    error, report = run.communicate()[1], Path("report").read_text()
-    if removed and run.returncode == 2:
+def refill_inbox():
+    write_mbox("inbox", map(source, range(MESSAGES)))
+
+
+def check(path, change, *args, removed=(), may_be_locked=False):
+    """Sorts the mailbox while `change(*args)` runs."""
+    code, report, error = run("--min-senders", "1000000", path, meanwhile=lambda: change(*args))
+    if removed and code == 2:
         assert f"can't read {path}" in error and not report, error
         return
-    if may_be_locked and run.returncode == 2:
+    if may_be_locked and code == 2:
         assert "locked" in error and not report, error
         return
-    assert run.returncode == 0, error
+    assert code == 0, error
 
     entries = report.rstrip("\n").split("\n\n")[2:]
     numbers = set()
@@ -64,31 +65,31 @@ def slowly(numbers):
         time.sleep(0.0005)
 
 
-def mark_seen():
-    for number in slowly(chosen):
+def mark_seen(numbers):
+    for number in slowly(numbers):
         os.rename(f"maildir/new/{number:05}", f"maildir/cur/{number:05}:2,S")
 
 
-def mark_answered():
-    for number in slowly(chosen):
+def mark_answered(numbers):
+    for number in slowly(numbers):
         os.rename(f"maildir/cur/{number:05}:2,S", f"maildir/cur/{number:05}:2,RS")
 
 
 def deliver():
     for number in slowly(range(MESSAGES, MESSAGES + 1000)):
-        Path("maildir/tmp/next").write_text(source(number))
+        Path("maildir/tmp/next").write_bytes(maildir_file(number))
         os.rename("maildir/tmp/next", f"maildir/new/{number:05}")
 
 
-def remove():
-    for number in slowly(chosen):
+def remove(numbers):
+    for number in slowly(numbers):
         os.remove(f"maildir/cur/{number:05}:2,RS")
 
 
-def append():
+def append(delay):
     time.sleep(delay)
     with open("inbox", "ab", buffering=0) as file:
-        file.write(mbox([MESSAGES]))
+        file.write(mbox([source(MESSAGES)]))
 
 
 @contextmanager
@@ -105,9 +106,9 @@ def locked(kind):
         Path("inbox.lock").unlink(missing_ok=True)
 
 
-def append_in_pieces():
+def append_in_pieces(lock, delay):
     time.sleep(delay)
-    message = mbox([MESSAGES])
+    message = mbox([source(MESSAGES)])
     cut = rng.randrange(len(message))
     with locked(lock) as file:
         file.write(message[:cut])
@@ -115,53 +116,52 @@ def append_in_pieces():
         file.write(message[cut:])
 
 
-def check_refusal(path):
+def check_refusal(path, lock):
     # Closing any handle on the mbox would give up a lockf lock, so it's read outside the lock.
     contents = Path("inbox").read_bytes()
     with locked(lock):
         modified = os.stat(".").st_mtime_ns
-        run = subprocess.run([os.environ["PROGRAM"], path], capture_output=True, text=True)
+        code, report, error = run(path)
         assert os.stat(".").st_mtime_ns == modified, f"{lock}: a file was written beside the mbox"
     assert Path("inbox").read_bytes() == contents, f"{lock}: the mbox was changed"
-    assert run.returncode == 2 and not run.stdout, f"{lock}: {path} gave a report"
-    assert "locked" in run.stderr, run.stderr
-    assert ("inbox.lock" in run.stderr) == (lock in ("file", "link")), run.stderr
+    assert code == 2 and not report, f"{lock}: {path} gave a report"
+    assert "locked" in error, error
+    assert ("inbox.lock" in error) == (lock in ("file", "link")), error
 
 
-def compact():
+def compact(contents, delay):
     time.sleep(delay)
     with open("inbox", "r+b", buffering=0) as file:
-        file.write(compacted)
+        file.write(contents)
         file.truncate()
 
 
-def replace():
-    Path("next").write_bytes(compacted)
+def replace(contents, delay):
+    Path("next").write_bytes(contents)
     time.sleep(delay)
     os.rename("next", "inbox")
 
 
 chosen = rng.sample(range(MESSAGES), 1000)
-for folder in "cur", "new", "tmp":
-    os.makedirs(f"maildir/{folder}")
-for number in range(MESSAGES):
-    Path(f"maildir/new/{number:05}").write_text(source(number))
+write_maildir("maildir", ((f"new/{number:05}", maildir_file(number)) for number in range(MESSAGES)))
+os.mkdir("maildir/tmp")
 
-compacted = mbox(sorted(set(range(MESSAGES)) - set(chosen)))
-for change, removed in (append, ()), (compact, chosen), (replace, chosen):
+compacted = mbox(map(source, sorted(set(range(MESSAGES)) - set(chosen))))
+for _ in range(4):
+    refill_inbox()
+    check("inbox", append, rng.uniform(0, 0.3))
+for rewrite in compact, replace:
     for _ in range(4):
-        delay = rng.uniform(0, 0.3)
-        Path("inbox").write_bytes(mbox(range(MESSAGES)))
-        check("inbox", change, removed)
+        refill_inbox()
+        check("inbox", rewrite, compacted, rng.uniform(0, 0.3), removed=chosen)
 
 os.symlink("inbox", "shortcut")
-for lock in "lockf", "flock", "file", "link":
+for kind in "lockf", "flock", "file", "link":
     for _ in range(8):
-        delay = rng.uniform(0, 0.15)
-        Path("inbox").write_bytes(mbox(range(MESSAGES)))
-        check("inbox", append_in_pieces, may_be_locked=True)
-    check_refusal("inbox")
-    check_refusal("shortcut")
+        refill_inbox()
+        check("inbox", append_in_pieces, kind, rng.uniform(0, 0.15), may_be_locked=True)
+    check_refusal("inbox", kind)
+    check_refusal("shortcut", kind)
 
 # Neither another reader's locks nor a file beside a Maildir stops a run.
 with open("inbox", "rb") as reader:
@@ -170,6 +170,7 @@ with open("inbox", "rb") as reader:
     check("inbox", lambda: None)
 Path("maildir.lock").touch()
 
-for change in mark_seen, mark_answered, deliver:
-    check("maildir", change)
-check("maildir", remove, chosen)
+check("maildir", mark_seen, chosen)
+check("maildir", mark_answered, chosen)
+check("maildir", deliver)
+check("maildir", remove, chosen, removed=chosen)
