@@ -1,6 +1,5 @@
 // Short letters among long personal mail.
 import system { FakeDisk, FakeEnv, FakeStdout }
-import ../mail_reader { Mail }
 import ../main { report_on }
 import ./helpers { changed, entry, heading, one_each }
 
