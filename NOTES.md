@@ -50,8 +50,8 @@
   and a line, and end a line with a comma or a colon, unless the next line begins in lower case.
 - Plain text, HTML and forwarded messages with their subjects are read, and so is text outside a
   message's parts, apart from well-known notices about MIME. Any other attachment is only named.
-- Every part that has a name gets an "Attached:" line, even if it's inline or its text is read too.
-  Spacing in a name is evened out, and a name that breaks the decoder is flagged as damage.
+- Spacing in an attachment's name is evened out, and a name that breaks the decoder is flagged as
+  damage.
 - HTML is read as a mail program shows it, and what's struck out is shown as `[struck out: not]`. A
   picture that's pasted in is named like an attachment. What looks like a tag begins with "<" and a
   letter, "/", "!" or "?". Only what begins with "<!--" is a comment.
@@ -68,18 +68,16 @@
   a footer.
 - A letter has the order that the most senders used. Ties go to the version with the fewest lines,
   and then to the earliest message. Someone who sent two orders counts for both.
-- A line that writers fill in is shown with `___`, and each writer's version of it is queued.
-  If they only reword it, a wording that several senders share may be shown with no blank, and is
-  queued too. That wording gets no "Changed by" line, since it's the letter's own.
+- Each writer's version of a line that they fill in is queued. If they only reword it, a wording
+  that several senders share may be shown with no blank, and is queued too. That wording gets no
+  "Changed by" line, since it's the letter's own.
 - A line that the letter repeats gets its "Changed by" lines once, where it first appears.
 - A sentence replaces only one missing copy of a line. If several could replace it, the closest
   does, or else the earliest. The rest are "Changed:" too if they're new, and aren't shown if
   they're spare.
-- A named sentence can't make an entry urgent, but its words count in the queue's order.
-- One sender's repeats share a queue entry if there's the same to read in each.
-- The urgent entries, and then the rest, are ordered by the number of the writer's own words. An
-  "Attached:" or "Damaged:" line counts as 25. Words that several people added are divided among
-  them, and so is the same file or the same kind of damage.
+- In the queue's order, a sentence that `--ignore` names counts like any other, and an "Attached:"
+  or "Damaged:" line counts as 25 words. Words that several people added are divided among them, and
+  so is the same file or the same kind of damage. The urgent entries are ordered as the rest are.
 - A signature counts as no words. It has a capital on every word, begins with the writer's name, and
   stops at a word such as "my" or "help", or at a sentence that has no number in it.
 - For urgent terms, an accent or a vowel sign is a part of its letter, and "ß" is "ss". Korean and

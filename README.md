@@ -1,13 +1,17 @@
 # Form Letter Sorter
 
-Groups a legislative office's mail by shared campaign text, and brings forward the sentences that
-each writer added. It prints each campaign's counts and common letter, and then a reading queue.
+A legislative office gets thousands of nearly identical emails, and a personal plea for help can be
+buried in one of them. This command groups a mailbox into campaigns by the text that its messages
+share. It prints each campaign's counts and common letter, and then a reading queue of what each
+writer added or changed. So staff can read each letter once, and then read only what's personal.
+
+## Running it
+To build it you need Stet, Python 3.11 or later and a C compiler. Run these in the project's folder:
 
     stet build
     tmp/main testdata/sample.mbox
 
-Building needs Python 3.11 or later and a C compiler. Keep the folder main.foreign beside the
-program. For the sample, it prints:
+The second command sorts a sample mailbox, and prints this report:
 
 ```text
 Mailbox: 6 messages from 5 senders
@@ -41,52 +45,48 @@ READING QUEUE, most personal first
             I urge you to [-support-][+oppose+] the Wetlands Protection Act.
 ```
 
-The mailbox is an mbox file or a Maildir folder, and can't be a pipe. A campaign needs three
-senders, or as many as `--min-senders N` says, from 2 up. Senders go by From, unless that's a site
-that `--relay` names. Signatures stay in the reading queue. Every attachment that has a name gets an
-"Attached:" line, even if its text is read too.
+To sort your own mail, name an mbox file or a Maildir folder in place of the sample. It can't be a
+pipe. If you move the program, keep the folder main.foreign beside it.
 
-The exit code is 2 for a wrong option or a mailbox that can't be read, and 3 if the report can't be
-written. Ten thousand messages take two or three seconds. Mail that's shuffled from a pool of
-sentences slows down as it grows, to about 15 seconds for 30,000. NOTES.md has the finer rules.
+The exit code is 0 if the report was printed, 2 for a wrong option or a mailbox that can't be read,
+and 3 if the report can't be written.
 
-## Mail that's being delivered
-If another program has a write lock on the mbox when a run starts, by fcntl or flock, or the mbox's
-name plus ".lock" exists, there's no report and the exit code is 2. The error says "locked", and
-names any lock file. Mail that arrives later is read whole or left for the next run.
+## Options
+- `--min-senders N` sets how many senders a campaign needs, from 2 up. The default is 3.
+- `--urgent FILE` names a list of words and phrases, and puts the entries that have them first.
+- `--relay ADDRESS` names a campaign site that sends mail for its writers, so that each is counted.
+- `--ignore FILE` names text, such as a banner or a footer, that shouldn't decide the grouping.
 
-**A writer that takes no lock can go unnoticed,** and its half-written message is read as it stands.
+The last three can be repeated, and each has a section below.
 
-## Campaign sites
-Many sites send all mail from their own address, with the writer's in Reply-To, so that it looks
-like one sender's. To count the writers, name each such site's address:
+## Reading the report
+The report begins with the mailbox's totals. A sender is the address in From, unless that's a site
+that `--relay` names, and repeat messages from one address count as one sender.
 
-    tmp/main --relay noreply@civic.example --relay act@green.example inbox
+The campaigns come next, starting with the one that has the most senders. Under a campaign:
+- `Senders:` says how many wrote directly, and how many via each site that `--relay` names.
+- `Subject:` gives the subject that most of its senders used.
+- `|` begins each line of the common letter. A `___` is a blank that writers fill in.
+- `Changed by` counts the senders who made the same change to a line, which may reverse its meaning.
 
-Case doesn't matter, and naming a relay again changes nothing. If a value has no "@", or has a space
-or an angle bracket, there's no report, and the exit code is 2.
+The reading queue comes last. It has the messages that differ from their campaign's letter, that
+have an attachment or damage, or that are in no campaign. Those with the most of their writer's own
+words come first. In an entry:
+- `Message` gives the message's number in the mailbox, and its date. One sender's repeats share an
+  entry if there's the same to read in each.
+- `Urgent:` lists the terms that matched, and `See also:` points to that sender's other messages.
+- `Subject:` gives a subject that isn't the campaign's.
+- `Added:` quotes a sentence that isn't in the letter. A signature is quoted too.
+- `Changed:` quotes a rewording of one of the letter's lines. The line below it marks what was
+  `[-removed-]` and `[+added+]`.
+- `Wrote:` quotes each sentence of a message that's in no campaign.
+- `Left out:` quotes a line of the letter that the message lacks.
+- `Order:` says that the message has the letter's lines in another order.
+- `Attached:` names an attachment. Every part that has a name gets this line, even if it's inline or
+  its text is read too.
+- `Damaged:` says why the message couldn't be read in full, so that you can open the original.
 
-A message comes via a relay if that's the whole address in its From, and all other mail is direct. A
-relayed message's sender is the first address in its Reply-To. Its name is that address's own if it
-has one, and otherwise From's. Grouping and the whole report go by these senders. If Reply-To is
-missing or has no address, the name and address stay From's. A relay's messages of that kind count
-as one sender's, so their "See also" may point to strangers.
-
-**A named relay's Reply-To is taken on trust.** The site, or anyone who puts its address in From,
-can make up writers and so a campaign, or write under someone else's address.
-
-A campaign that has any relayed mail splits its senders by how their mail came:
-
-```text
-CAMPAIGN 1: 6 messages from 6 senders
-  Senders: 2 direct, 3 via noreply@civic.example, 1 via act@green.example
-```
-
-The relays are in the order first named, and a part whose count is 0 is left out. Someone whose mail
-came in several ways counts once, by their lowest-numbered message in that campaign, so the parts
-add up to the heading's count.
-
-## Urgent pleas
+## Urgent pleas (`--urgent`)
 The queue ranks by length, and pleas are often short. To put them first, list the words and phrases
 that mean casework in a UTF-8 file, one on each line. Here's a list to start from:
 
@@ -102,6 +102,9 @@ VA
 jail
 insulin
 ```
+
+Its `VA` is meant for Veterans Affairs, but also matches Virginia addresses, as in a signature's
+"Richmond, VA 23219". Save the list as terms.txt, and name it along with your mailbox:
 
     tmp/main --urgent terms.txt inbox
 
@@ -149,49 +152,36 @@ URGENT: 3 entries from 2 senders
   campaign about evictions would flood the top. So if "Families are being evicted" becomes "We are
   being evicted", that entry isn't urgent for `evict*`, which is only listed for the letter.
 
-## Changes that many senders made
-A campaign's count includes those who reworded its letter, even to say the opposite. So a change
-that at least the minimum number of its senders made, word for word, is counted below the letter:
+## Campaign sites (`--relay`)
+Many sites send all mail from their own address, with the writer's in Reply-To, so that it looks
+like one sender's. To count the writers, name each such site's address:
+
+    tmp/main --relay noreply@civic.example --relay act@green.example inbox
+
+Case doesn't matter, and naming a relay again changes nothing. If a value has no "@", or has a space
+or an angle bracket, there's no report, and the exit code is 2.
+
+A message comes via a relay if that's the whole address in its From, and all other mail is direct. A
+relayed message's sender is the first address in its Reply-To. Its name is that address's own if it
+has one, and otherwise From's. Grouping and the whole report go by these senders. If Reply-To is
+missing or has no address, the name and address stay From's. A relay's messages of that kind count
+as one sender's, so their "See also" may point to strangers.
+
+**A named relay's Reply-To is taken on trust.** The site, or anyone who puts its address in From,
+can make up writers and so a campaign, or write under someone else's address.
+
+A campaign that has any relayed mail splits its senders by how their mail came:
 
 ```text
-  Changed by 49 senders: I urge you to [-support-][+oppose+] the Wetlands Protection Act.
+CAMPAIGN 1: 6 messages from 6 senders
+  Senders: 2 direct, 3 via noreply@civic.example, 1 via act@green.example
 ```
 
-Filling in a blank is a change too. Each line of the letter gets at most three: most senders first,
-with ties going to the earliest message. Only what the queue shows as "Changed:" is counted, and a
-sentence that has under half of its words in common with the line is "Added:" there.
+The relays are in the order first named, and a part whose count is 0 is left out. Someone whose mail
+came in several ways counts once, by their lowest-numbered message in that campaign, so the parts
+add up to the heading's count.
 
-## Lines in another order
-Swapping two lines can reverse a letter too, so a message that has the printed letter's lines in
-another order is queued, with this line:
-
-```text
-  Order:    differs from the letter (open the original)
-```
-
-Only the lines that the message has word for word are compared. A line's first copies in the message
-and the letter are paired, then its second copies, and so on. If a message's plain and HTML versions
-both have a line, the first version counts. In the queue's order this is one word, divided among all
-senders whose entries have it.
-
-## Lines that a letter repeats
-Each copy of a line counts, as when a letter says "Please vote yes." after two of its bills. A
-missing copy is "Changed:" if a new sentence, or a spare copy of another line, has at least half of
-its words in common with it, and is otherwise "Left out:". Other spare copies aren't shown.
-
-## Short campaigns
-Mail is grouped by its four-word phrases, and a greeting, thanks and closing can be most of a short
-letter's. So shared text of under 20 phrases has a stricter rule. A message that's more than twice
-as long, in phrases before its signature, has no say in the campaign's phrases, and joins only if it
-has them all. And the text has to be at least half of a message from a third of the senders who
-join, or there's no campaign. That has limits:
-- **Short messages can still be grouped by their courtesies,** even if they're on different
-  subjects. So they can swell a short campaign, or hide one that they outnumber.
-- A long message that rewords a short letter is in no campaign, so it's queued in full.
-- A letter of 20 phrases or more has no such rule, so if courtesies are over half of it, personal
-  mail that has them joins it.
-
-## Banners and footers
+## Banners and footers (`--ignore`)
 Mail gateways and campaign sites stamp the same text on unrelated messages, and the mail alone can't
 tell that from a letter. Paste it from the mail into a UTF-8 file, and name the file:
 
@@ -209,6 +199,92 @@ several files. If one can't be read or isn't UTF-8, there's no report, and the e
 match.** Spacing and line wrapping don't matter, but case and punctuation do. So a stamp won't match
 if it has each writer's name in it, or runs on from a signature with no full stop or blank line
 between them. The report shows how the mail was split, with one sentence on each line.
+
+## What's proved
+Stet's prover has checked that the statements below hold for any mail, and not just for examples.
+
+The proofs start from the mail that Python has decoded. They take as given that the options are read
+and passed on, that text is split into sentences and words, and that spacing, case and accents are
+evened out. They hold however the mail is grouped, and don't rule out a crash.
+
+These are proved all the way to what's printed, on any run that sorts a mailbox and exits with 0:
+- Every sentence of a message is printed, either in its campaign's common letter or in a queue entry
+  that has the message's number and sender. So is its subject. Control characters are replaced.
+- A message has an entry if it's in no campaign, or was flagged for an attachment or damage, and the
+  entry shows each flag.
+- A message has an entry if its parts, taken as one text, have fewer copies of any line than the
+  printed letter does.
+- A message that has the printed letter's lines in another order has an entry that says so.
+- Every urgent term that matches in a message is on its entry's "Urgent:" line, or is listed for its
+  campaign's letter. That's proved for the subject, the sentences that `--ignore` doesn't name, and
+  the names on "Attached:" lines.
+- Every entry that has an "Urgent:" line comes before every entry that has none.
+
+The rest are proved of what the program works out. How that's printed is only tested.
+
+These are about senders:
+- A message is relayed exactly if From's address is a named relay's. Its sender is Reply-To's
+  address if it's relayed and has one, and otherwise From's.
+- The name and address in a direct message's Reply-To play no part.
+- Naming a relay that sent none of the mail changes nothing in the report.
+
+These are about campaigns:
+- Each message is in exactly one campaign, or in none.
+- A campaign's count of senders has each address once, whatever its case, and is at least the
+  minimum.
+- The counts for a "Senders:" line have each sender once, by how their first message in the campaign
+  came, and add up to its count of senders.
+- The campaigns have the same messages as they would if the sentences that `--ignore` names weren't
+  in the mail.
+
+These are about common letters:
+- Apart from lines that writers fill in or reword, the letter has exactly the sentences that more
+  than half of the campaign's senders wrote. Only those are left out of the queue.
+- At least two addresses wrote each line: word for word, or else all of it that's around its blanks.
+  At least two sent the letter's subject. **The order of the lines, and how often each appears,
+  aren't proved.**
+- A message's entry has each line that it's short of, as changed or as left out.
+- A "Changed by" count is exactly the number of the campaign's senders whose entries have that
+  change, and is at least the minimum. The change is never a sentence that only one of them wrote.
+
+These are about urgent terms:
+- An entry has exactly the terms that match what it shows, by the rules under "Urgent pleas".
+- Whatever the terms, the queue has the same entries, each with the same messages and the same text
+  to read.
+
+## What's only tested
+Nothing in this list is proved. It's tested on chosen and generated mail, and "Limits" has the known
+exceptions.
+- The Python in src/ finds every message, its sender's address, its text and its attachments' names,
+  and flags what wasn't read. test/decoding.py draws 3,000 messages with HTML, alternatives,
+  forwards, character sets and damage, and reads them as a Maildir and as four kinds of mbox.
+  test/changing.py locks and changes a mailbox during a run.
+- Splitting sentences and evening out their spelling loses no text, and line wrapping changes no
+  sentence.
+- The right messages are grouped together, including by the rule for short campaigns. The proofs
+  would hold even if no campaign were found.
+- Sending a message again changes no campaign's letter or senders.
+- The options, `--ignore`'s files and `--urgent`'s lists are read and passed on.
+- Reply-To is read, a fault in it spoils nothing else, and a relayed message gets the right name.
+  test/senders.py draws 3,000 From headers and Reply-To lists.
+- The right campaigns get a "Senders:" line, in the form shown above, and a sender's first message
+  is their lowest-numbered one.
+- An urgent term's words are split as described, and case and the encoding of accents don't matter.
+- "See also", the overview's counts and the order of terms are right, and a list changes nothing
+  else that's printed. test/urgent.py checks that 500 terms no more than double the time for 30,000
+  messages.
+- A letter gets the right order, subject and blanks. A change is told from an addition or an
+  omission, and every missing copy is shown.
+- After urgency, the most personal entries come first. test/ranking.py mixes pleas with routine
+  mail, and expects every plea above the rest.
+- No "Changed by" line is missing, and the right three are chosen, ordered and printed.
+- A message's sentences are kept in the order written and with their repeats. The proofs about order
+  and copies rely on that.
+- The report prints the right counts and campaign numbers, and has nothing extra.
+
+## What's checked at run time
+The mailbox can't be changed, and nothing can be written beside it, since Python runs in a sandbox
+that may only read, with no network.
 
 ## Limits
 - A message's parts are compared as one text, in which a sentence counts only in the first part that
@@ -234,81 +310,71 @@ between them. The report shows how the mail was split, with one sentence on each
 - Link addresses, remote pictures, other text between "<" and ">" in HTML, a second Subject header
   and a Maildir's subfolders aren't read or flagged.
 
-## What's proved
-The proofs start from the mail that Python has decoded. They take as given that the options are read
-and passed on, that text is split into sentences and words, and that spacing, case and accents are
-evened out. They hold however the mail is grouped, and don't rule out a crash.
+## Fine points
+NOTES.md has the rules that must always hold, and those that are finer still.
 
-These are proved all the way to what's printed, on any run that sorts a mailbox and exits with 0:
-- Every sentence of a message is printed, either in its campaign's common letter or in a queue entry
-  that has the message's number and sender. So is its subject. Control characters are replaced.
-- A message has an entry if it's in no campaign, or was flagged for an attachment or damage, and the
-  entry shows each flag.
-- A message has an entry if its parts, taken as one text, have fewer copies of any line than the
-  printed letter does.
-- A message that has the printed letter's lines in another order has an entry that says so.
-- Every urgent term that matches in a message is on its entry's "Urgent:" line, or is listed for its
-  campaign's letter. That's proved for the subject, the sentences that `--ignore` doesn't name, and
-  the names on "Attached:" lines.
-- Every entry that has an "Urgent:" line comes before every entry that has none.
+### Changes that many senders made
+A campaign's count includes those who reworded its letter, even to say the opposite. So a change
+that at least the minimum number of its senders made, word for word, is counted below the letter:
 
-The rest are proved of what the program works out. How that's printed is only tested.
+```text
+  Changed by 49 senders: I urge you to [-support-][+oppose+] the Wetlands Protection Act.
+```
 
-Senders:
-- A message is relayed exactly if From's address is a named relay's. Its sender is Reply-To's
-  address if it's relayed and has one, and otherwise From's.
-- The name and address in a direct message's Reply-To play no part.
-- Naming a relay that sent none of the mail changes nothing in the report.
+Filling in a blank is a change too. Each line of the letter gets at most three: most senders first,
+with ties going to the earliest message. Only what the queue shows as "Changed:" is counted, and a
+sentence that has under half of its words in common with the line is "Added:" there.
 
-Campaigns:
-- Each message is in exactly one campaign, or in none.
-- A campaign's count of senders has each address once, whatever its case, and is at least the
-  minimum.
-- The counts for a "Senders:" line have each sender once, by how their first message in the campaign
-  came, and add up to its count of senders.
-- The campaigns have the same messages as they would if the sentences that `--ignore` names weren't
-  in the mail.
+### Lines in another order
+Swapping two lines can reverse a letter too, so a message that has the printed letter's lines in
+another order is queued, with this line:
 
-Common letters:
-- Apart from lines that writers fill in or reword, the letter has exactly the sentences that more
-  than half of the campaign's senders wrote. Only those are left out of the queue.
-- At least two addresses wrote each line: word for word, or else all of it that's around its blanks.
-  At least two sent the letter's subject. **The order of the lines, and how often each appears,
-  aren't proved.**
-- A message's entry has each line that it's short of, as changed or as left out.
-- A "Changed by" count is exactly the number of the campaign's senders whose entries have that
-  change, and is at least the minimum. The change is never a sentence that only one of them wrote.
+```text
+  Order:    differs from the letter (open the original)
+```
 
-Urgent terms:
-- An entry has exactly the terms that match what it shows, by the rules under "Urgent pleas".
-- Whatever the terms, the queue has the same entries, each with the same messages and the same text
-  to read.
+Only the lines that the message has word for word are compared. A line's first copies in the message
+and the letter are paired, then its second copies, and so on. If a message's plain and HTML versions
+both have a line, the first version counts. In the queue's order this is one word, divided among all
+senders whose entries have it.
 
-## What's only tested
-- Finding every message, its sender's address, its text and its attachments' names (the Python in
-  src/), and flagging what wasn't read. test/decoding.py draws 3,000 messages with HTML,
-  alternatives, forwards, character sets and damage, and reads them as a Maildir and as four kinds
-  of mbox. test/changing.py locks and changes a mailbox during a run.
-- Splitting sentences and evening out their spelling, including that this loses no text, and that
-  line wrapping changes no sentence. Limits, above, has the exceptions.
-- Choosing which messages belong together, including the rule for short campaigns. The proofs would
-  hold even if no campaign were found.
-- That sending a message again changes no campaign's letter or senders.
-- Reading the options, `--ignore`'s files and `--urgent`'s lists, and passing them on.
-- Reading Reply-To, and that a fault in it spoils nothing else. Which name a relayed message gets.
-  test/senders.py draws 3,000 From headers and Reply-To lists.
-- Which campaigns get a "Senders:" line, its printed form, and that a sender's first message is
-  their lowest-numbered one.
-- What a word is for an urgent term, and that case and the encoding of accents don't matter.
-- "See also", the overview's counts, the order of terms, and that a list changes nothing else that's
-  printed. test/urgent.py checks that 500 terms no more than double the time for 30,000 messages.
-- The letter's order, which subject it gets and where its blanks go, telling a change from an
-  addition or an omission, showing every missing copy, and the rest of the queue's order.
-- That no "Changed by" line is missing, which three are chosen, and their order and printed form.
-- That a message's sentences are kept in the order written and with their repeats, which the proofs
-  about order and copies rely on.
-- The rest of the report: its counts and campaign numbers as printed, and that it has nothing extra.
+### Lines that a letter repeats
+Each copy of a line counts, as when a letter says "Please vote yes." after two of its bills. A
+missing copy is "Changed:" if a new sentence, or a spare copy of another line, has at least half of
+its words in common with it, and is otherwise "Left out:". Other spare copies aren't shown.
 
-## What's checked at run time
-The mailbox can't be changed, and nothing can be written beside it, since Python runs in a sandbox
-that may only read, with no network.
+### Short campaigns
+Mail is grouped by its four-word phrases, and a greeting, thanks and closing can be most of a short
+letter's. So shared text of under 20 phrases has a stricter rule. A message that's more than twice
+as long, in phrases before its signature, has no say in the campaign's phrases, and joins only if it
+has them all. And the text has to be at least half of a message from a third of the senders who
+join, or there's no campaign. That has limits:
+- **Short messages can still be grouped by their courtesies,** even if they're on different
+  subjects. So they can swell a short campaign, or hide one that they outnumber.
+- A long message that rewords a short letter is in no campaign, so it's queued in full.
+- A letter of 20 phrases or more has no such rule, so if courtesies are over half of it, personal
+  mail that has them joins it.
+
+### Mail that's being delivered
+If another program has a write lock on the mbox when a run starts, by fcntl or flock, or the mbox's
+name plus ".lock" exists, there's no report and the exit code is 2. The error says "locked", and
+names any lock file. Mail that arrives later is read whole or left for the next run.
+
+**A writer that takes no lock can go unnoticed,** and its half-written message is read as it stands.
+
+### Speed
+Ten thousand messages take two or three seconds. Mail that's shuffled from a pool of sentences slows
+down as it grows, to about 15 seconds for 30,000.
+
+## Working on the code
+The command is src/main.stet, and mail passes through these files in src/:
+1. mail_reader.py reads and decodes the mailbox, with the Python files beside it.
+2. messages.stet finds each message's sender, and sentences.stet splits its text.
+3. campaigns.stet sorts the messages, as grouping.stet decides by the rules in templates.stet.
+4. letters.stet rebuilds each campaign's letter, and alignment.stet compares each message with it.
+5. reading_queue.stet decides what to read, and ranking.stet and urgency.stet put that in order.
+6. report.stet writes the report.
+
+A module's tests are beside it, those of the whole command are in src/end_to_end/, and the scripts
+in test/ run the built program. To check a change, run `stet prove --thorough` and then
+`stet test --thorough --scripts`.
