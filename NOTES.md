@@ -52,9 +52,10 @@
   message's parts, apart from well-known notices about MIME. Any other attachment is only named.
 - Spacing in an attachment's name is evened out, and a name that breaks the decoder is flagged as
   damage.
-- HTML is read as a mail program shows it, and what's struck out is shown as `[struck out: not]`. A
-  picture that's pasted in is named like an attachment. What looks like a tag begins with "<" and a
-  letter, "/", "!" or "?". Only what begins with "<!--" is a comment.
+- HTML is read as a mail program shows it, apart from README.md's limits, and what's struck out is
+  shown as `[struck out: not]`. A picture that's pasted in is named like an attachment. What looks
+  like a tag begins with "<" and a letter, "/", "!" or "?". Only what begins with "<!--" is a
+  comment.
 - Of a plain and an HTML version, one is skipped only if the other has all of its sentences, whole
   and in order. Emphasis, bullets, quote marks and spelled-out links aren't a difference there.
 - A message joins a campaign if it has more than half of the campaign's four-word phrases, apart

@@ -287,28 +287,53 @@ The mailbox can't be changed, and nothing can be written beside it, since Python
 that may only read, with no network.
 
 ## Limits
-- A message's parts are compared as one text, in which a sentence counts only in the first part that
-  has it. So there's no entry if the plain version has the whole letter, and only the HTML one drops
-  a line or turns it into another of the letter's lines. And a letter that's cut into two parts gets
-  a "Left out:" for a line that it has in both.
-- Brief personal letters can make a campaign of their courtesies alone, though what else they say is
-  still queued. Naming the courtesies with `--ignore` prevents that, but can leave a very short
-  letter with no campaign.
+Some mail is misread:
+- Style sheets, hidden text, struck-out paragraphs and `</br>` can be misread in HTML, so a change
+  can go unqueued.
+- In HTML, what looks like a tag is the writer's text if another "<" comes before its ">". A "<"
+  inside a quoted attribute value doesn't count, and comments, scripts and styles stay hidden. So
+  `<a thousand a month :->` is still taken for a tag, and a real tag that lacks its ">" is shown.
+- Link addresses, remote pictures, other text between "<" and ">" in HTML, a second Subject header
+  and a Maildir's subfolders aren't read or flagged.
+- Text with no declared character set can be garbled, with no "Damaged:" line.
+- An mbox that's cut short isn't flagged either. Unusual separators or bare CRs make it one message,
+  and a "From " line that's pasted into a message can start another.
+
+Some sentences are split wrongly:
+- An abbreviation such as "Dept." ends a sentence, so the term `Dept. of Veterans Affairs` misses
+  its own text.
+- A greeting runs into the line below it if that begins in lower case.
 - A wrap that leaves "As a voter," alone on a line looks like a greeting, and may cut that sentence
   in two.
 - A single ">" that begins a line, followed by a space and then a digit or "$", is the writer's
   text, unless the line directly above or below also begins with ">". So a wrap still loses the sign
   in "> half", or one that's in or next to a quote, or next to an mbox's ">From". And a one-line
   quote that begins with an amount keeps its mark, so it differs from the letter.
-- In HTML, what looks like a tag is the writer's text if another "<" comes before its ">". A "<"
-  inside a quoted attribute value doesn't count, and comments, scripts and styles stay hidden. So
-  `<a thousand a month :->` is still taken for a tag, and a real tag that lacks its ">" is shown.
+
+Some campaigns are false, or are missed:
+- Brief personal letters can make a campaign of their courtesies alone, though what else they say is
+  still queued. Naming the courtesies with `--ignore` prevents that, but can leave a very short
+  letter with no campaign.
 - Text from enough addresses can be a campaign, even if it's one family's plea. Read small
   campaigns' letters, list its likely words with `--urgent`, or raise `--min-senders`.
 - Very short mail, and mail from a site with one address that `--relay` doesn't name, is queued and
   not counted as a campaign.
-- Link addresses, remote pictures, other text between "<" and ">" in HTML, a second Subject header
-  and a Maildir's subfolders aren't read or flagged.
+- `--relay` takes no comma-separated list, and reads one as a single address. Repeat the option.
+
+The report can mislead:
+- A message's parts are compared as one text, in which a sentence counts only in the first part that
+  has it. So there's no entry if the plain version has the whole letter, and only the HTML one drops
+  a line or turns it into another of the letter's lines. And a letter that's cut into two parts gets
+  a "Left out:" for a line that it has in both.
+- Lines that are alike can be mixed up, doubled or wrongly "Left out:", and a plea that resembles
+  one can miss being urgent.
+- A line that has no majority may show a minority's wording, and a line's fourth shared change gets
+  no "Changed by".
+- A plea with a capital on every word can rank as a signature.
+
+A run can stop or stall:
+- A broken link in a Maildir stops the run.
+- A fill-in line of 375,000 words takes about two minutes.
 
 ## Fine points
 NOTES.md has the rules that must always hold, and those that are finer still.
