@@ -79,8 +79,9 @@
 - In the queue's order, a sentence that `--ignore` names counts like any other, and an "Attached:"
   or "Damaged:" line counts as 25 words. Words that several people added are divided among them, and
   so is the same file or the same kind of damage. The urgent entries are ordered as the rest are.
-- A signature counts as no words. It has a capital on every word, begins with the writer's name, and
-  stops at a word such as "my" or "help", or at a sentence that has no number in it.
+- A signature counts as no words. It has a capital on every word, begins at a sentence that has a
+  word of the writer's name or address, and stops at a word such as "my" or "help", or at a sentence
+  that has no number in it.
 - For urgent terms, an accent or a vowel sign is a part of its letter, and "ß" is "ss". Korean and
   full-width Latin letters come in runs, like any others.
 - `--ignore` names sentences, so a subject or an attachment's name with the same text still matches.
